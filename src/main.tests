@@ -1,0 +1,116 @@
+// These tests run the real server on a simulated network, disk and clock.
+import multipart
+import server/access_test { Customer }
+import server/request_search
+import server/scenarios { Reply, TestClient, anonymous, as_user, day, wait }
+
+with scenarios
+
+fn with_server(scenario: fn()) { scenarios.run(main, scenario) }
+
+fn sign_up(name: Str) -> TestClient {
+  as_user(name).with_login(anonymous().post("/join", "name={name}&password={name}+password", :form))
+}
+
+fn log_in(name: Str) -> TestClient {
+  as_user(name)
+    .with_login(anonymous().post("/login", "name={name}&password={name}+password", :form))
+}
+
+// This has two jumps, which are symmetrical about 4.5 mL and 10.5 mL.
+const two_jumps = """
+  Volume (mL),pH
+  0,2.0
+  1,2.1
+  2,2.2
+  3,2.3
+  4,2.4
+  5,6.0
+  6,6.1
+  7,6.2
+  8,6.3
+  9,6.4
+  10,6.5
+  11,11.0
+  12,11.1
+  13,11.2
+  14,11.3
+  15,11.4
+  """
+
+fn post_form(client: TestClient, parts: [multipart.Part]) -> Reply {
+  form = multipart.encode(parts)
+  client.with_header("content-type", form.content_type).call_with_bytes("POST", "/runs", form.body)
+}
+
+fn post_run(
+  client: TestClient,
+  export: [u8] = two_jumps,
+  sample: Str = "maleic acid",
+  concentration: Str = "0.1",
+  spacing: Str = "0.5",
+) -> Reply {
+  post_form(client, [
+    :file("file", "run.csv", "text/csv", export),
+    :field("sample", sample),
+    :field("concentration", concentration),
+    :field("spacing", spacing),
+  ])
+}
+
+test "an upload is answered with its run" {
+  with_server(() => {
+    run = post_run(sign_up("ann"), sample: " Äpfelsäure ")
+    expect run.status() == 201
+    expect run.text_at("sample") == "Äpfelsäure" and run.text_at("file_name") == "run.csv"
+    expect run.json_at("concentration_mol_per_l") == "0.100000"
+    expect run.json_at("spacing_ml") == "0.500000"
+    expect post_run(anonymous()).status() == 401
+  })
+}
+
+fn refuses_field(reply: Reply, name: Str) -> Bool {
+  reply.status() == 400 and reply.text_at("field") == name
+}
+
+test "a field that's missing or wrong is named" {
+  with_server(() => {
+    ann = sign_up("ann")
+    expect refuses_field(post_run(ann, sample: " "), "sample")
+    expect refuses_field(post_run(ann, sample: "x".repeat(201)), "sample")
+    for wrong in ["", "0", "-1", "NaN", "0.1 M", "0.0000001", "10001"] {
+      expect refuses_field(post_run(ann, concentration: wrong), "concentration")
+      expect refuses_field(post_run(ann, spacing: wrong), "spacing")
+    }
+
+    no_file =
+      post_form(ann, [:field("sample", "a"), :field("concentration", "1"), :field("spacing", "1")])
+    expect refuses_field(no_file, "file")
+  })
+}
+
+// The access test and the search find each route by themselves, but can't make up an upload.
+fn set_up_customer(name: Str) -> Customer {
+  (owner, spare) = (sign_up(name), log_in(name))
+  expect post_run(owner, sample: "{name}'s sample").status() == 201
+  Customer { people: [owner], leavers: [(spare, spare.new_request("POST", "/logout", ""))] }
+}
+
+test "each route keeps members apart" {
+  set_time_limit(5m)
+  access_test.run(with_server, set_up_customer)
+}
+
+// This fails if a generated request breaks a rule in state.stet, causes a panic or gets a 500.
+test "no sequence of requests breaks a rule" (seed: request_search.Seed) {
+  request_search.run(with_server, seed, set_up_customer)
+}
+
+test "an old session needs the password to delete the account" {
+  with_server(() => {
+    ann = sign_up("ann")
+    wait(day)
+    expect ann.delete("/me").status() == 403
+    expect ann.call("DELETE", "/me", `{"password":"ann password"}`).status() == 204
+  })
+}

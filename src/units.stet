@@ -1,0 +1,8 @@
+// The quantities of a titration. They're exact decimals, so a rule that's proved about one holds
+// for the digits that are reported. The ranges are far wider than any titrator's.
+
+pub type Milliliters = Decimal(6)
+pub type Spacing = Milliliters where 0 < it <= 10_000
+
+pub type MolesPerLiter = Decimal(6)
+pub type Concentration = MolesPerLiter where 0 < it <= 100

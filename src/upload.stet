@@ -1,0 +1,53 @@
+// Reads and checks the form that a run is uploaded with.
+import error
+import multipart
+import unicode
+import ./state { FileName, SampleName }
+import ./units { Concentration, Milliliters, MolesPerLiter, Spacing }
+
+pub data Upload {
+  sample: SampleName,
+  concentration: Concentration,
+  spacing: Spacing,
+  file_name: FileName,
+  content: [u8],
+}
+
+// Fails with a 400 that names the first field that's missing or wrong.
+pub fn read(form: multipart.Form) -> Upload {
+  sample = error.check_field(
+    "sample",
+    SampleName.of(field(form, "sample")),
+    "must have 1 to 200 characters",
+  )
+
+  concentration = error.check_field(
+    "concentration",
+    read_concentration(field(form, "concentration")),
+    "must be in mol/L, above 0 and at most 100, with up to 6 decimal places",
+  )
+
+  spacing = error.check_field(
+    "spacing",
+    read_spacing(field(form, "spacing")),
+    "must be in mL, above 0 and at most 10000, with up to 6 decimal places",
+  )
+
+  file = error.check_field("file", form.file("file"), "must be the instrument's export")
+  file_name = error.check_field(
+    "file",
+    FileName.of(file.header.client_file_name),
+    "must have a name of at most 255 bytes",
+  )
+
+  Upload { sample, concentration, spacing, file_name, content: file.content }
+}
+
+// A field that's left out is refused in the same words as a blank one.
+fn field(form: multipart.Form, name: Str) -> Str { unicode.trim(form.fields.get(name) else "") }
+
+fn read_concentration(text: Str) -> Concentration? {
+  Concentration.of(try MolesPerLiter.read(text))
+}
+
+fn read_spacing(text: Str) -> Spacing? { Spacing.of(try Milliliters.read(text)) }
