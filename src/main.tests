@@ -1,8 +1,10 @@
 // These tests run the real server on a simulated network, disk and clock.
 import multipart
+import tasks
 import server/access_test { Customer }
 import server/request_search
-import server/scenarios { Reply, TestClient, anonymous, as_user, day, wait }
+import server/scenarios { Reply, TestClient, anonymous, as_user, day, kill, start, wait }
+import server/two_worlds
 
 with scenarios
 
@@ -89,10 +91,69 @@ test "a field that's missing or wrong is named" {
   })
 }
 
+test "a run and its file survive a crash, until the run is deleted" {
+  with_server(() => {
+    ann = sign_up("ann")
+    run = post_run(ann)
+    path = "/runs/{run.text_at("id")}"
+    kill()
+    start([])
+    expect ann.get(path).body == run.body
+    original = ann.get("{path}/original")
+    expect original.body == two_jumps
+    expect original.header("content-disposition").contains("run.csv")
+
+    expect ann.delete(path).status() == 204
+    expect ann.get(path).status() == 404 and ann.get("{path}/original").status() == 404
+  })
+}
+
+test "runs are listed in pages, newest first" {
+  with_server(() => {
+    ann = sign_up("ann")
+    for sample in ["a", "b", "c"] { expect post_run(ann, sample: sample).status() == 201 }
+    first = ann.get("/runs?limit=2")
+    expect first.text_at("runs.0.sample") == "c" and first.text_at("runs.1.sample") == "b"
+    second = ann.get("/runs?limit=2&from={first.text_at("next")}")
+    expect second.int_at("runs.size") == 1 and second.text_at("runs.0.sample") == "a"
+    expect second.json_at("next") == "null"
+  })
+}
+
+test "when two requests delete the same run, only one succeeds" {
+  with_server(() => {
+    ann = sign_up("ann")
+    id = post_run(ann).text_at("id")
+    statuses = simulate(only: [], () => tasks.map_index(2, _ => ann.delete("/runs/{id}").status()))
+    expect statuses.has(204) and statuses.has(404)
+  })
+}
+
+fn export_of(sample: Str) -> Text { "Sample {sample}\n{two_jumps}" }
+
+// Each run of this has a different fault: a crash, a power loss, a full disk or a failed sync.
+test "whatever fails, an acknowledged run is kept, and every saved run has its own file" {
+  set_time_limit(5m)
+  with_server(() => {
+    ann = sign_up("ann")
+    replies = simulate(() => tasks.map_index(2, i => post_run(ann, export_of("{i}"), "{i}")))
+
+    saved = ann.get("/runs")
+    for reply in replies {
+      if reply.end is :status(201) { expect saved.contains(reply.text_at("id")) }
+    }
+
+    for i in 0..saved.int_at("runs.size") {
+      original = ann.get("/runs/{saved.text_at("runs.{i}.id")}/original")
+      expect original.body == export_of(saved.text_at("runs.{i}.sample"))
+    }
+  })
+}
+
 // The access test and the search find each route by themselves, but can't make up an upload.
 fn set_up_customer(name: Str) -> Customer {
   (owner, spare) = (sign_up(name), log_in(name))
-  expect post_run(owner, sample: "{name}'s sample").status() == 201
+  expect post_run(owner, export_of(name), name).status() == 201
   Customer { people: [owner], leavers: [(spare, spare.new_request("POST", "/logout", ""))] }
 }
 
@@ -104,6 +165,14 @@ test "each route keeps members apart" {
 // This fails if a generated request breaks a rule in state.stet, causes a panic or gets a 500.
 test "no sequence of requests breaks a rule" (seed: request_search.Seed) {
   request_search.run(with_server, seed, set_up_customer)
+}
+
+// Ann uploads in only one of two worlds, and Bo and a guest have to be sent the same in both.
+test "nobody else can tell that Ann has a run" {
+  two_worlds.run(with_server, worlds => {
+    (ann, bo) = (set_up_customer("ann").people[0], set_up_customer("bo").people[0])
+    _ = worlds.secretly(owner: ann, outsiders: [bo, anonymous()], () => post_run(ann))
+  })
 }
 
 test "an old session needs the password to delete the account" {

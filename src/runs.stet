@@ -2,7 +2,7 @@
 import json { Json }
 import multipart
 import server/attachments
-import server/http { Created, Reply, Response, SignedIn }
+import server/http { Created, Reply, Request, Response, SignedIn }
 import server/private_rows { Private }
 import server/rules
 import server/verbs { Verbs }
@@ -15,6 +15,10 @@ const max_form_bytes = 4 << 20
 
 pub fn add_routes(edit router: http.Router<Text>) {
   router.with(http.Options { max_body: max_form_bytes }, group => group.write("POST /runs", create))
+  router.read("GET /runs", list)
+  router.read("GET /runs/:id", show)
+  router.stream("GET /runs/:id/original", download_original)
+  router.write("DELETE /runs/:id", delete)
 }
 
 // Responses have their own type, so that a field added to the stored Run isn't sent by accident.
@@ -63,4 +67,46 @@ fn create(caller: SignedIn<Text>, form: multipart.Form) -> Response {
       Created(view(id, run)).respond()
     },
   )
+}
+
+type PageSize = Int where 1 <= it <= 200
+data Wanted is http.Query { from: Text = "", limit: PageSize = 50 }
+
+data RunPage { runs: List<RunView>, next: Text? }
+RunPage is Json { writes_null = true }
+
+// Ids sort by when they were made, so the newest run comes first.
+fn list(caller: SignedIn<Text>, request: Request, wanted: Wanted) -> RunPage {
+  database.read(request, state => {
+    viewer = access.viewer_for(caller)
+    rows = state.runs.all().under(viewer.owner()).reversed()
+    page = rows.page(wanted.from, wanted.limit, ((_, id), stored) => {
+      view(id, try access.read_run(viewer, stored))
+    })
+
+    RunPage { runs: page.items, next: page.next }
+  })
+}
+
+fn own_run(caller: SignedIn<Text>, request: Request, id: Str) -> Run {
+  database.read(request, state => access.run(state, access.viewer_for(caller), id))
+}
+
+fn show(caller: SignedIn<Text>, request: Request, id: Str) -> RunView {
+  view(id, own_run(caller, request, id))
+}
+
+fn download_original(caller: SignedIn<Text>, edit out: http.Stream, request: Request, id: Str) {
+  run = own_run(caller, request, id)
+  folder = database.upload_folder()
+  attachments.send(request, folder, run.file, "application/octet-stream", run.file_name, edit out)
+}
+
+fn delete(caller: SignedIn<Text>, request: Request, id: Str) -> Response {
+  database.write(request, caller, (state, tx) => {
+    viewer = access.writer_for(tx)
+    _ = access.run(state, viewer, id)  // This fails unless the viewer has such a run.
+    state.runs.remove(viewer.key(id))
+    http.empty(204)
+  })
 }
