@@ -2,7 +2,11 @@
 // for the digits that are reported. The ranges are far wider than any titrator's.
 
 pub type Milliliters = Decimal(6)
+pub type Volume = Milliliters where 0 <= it <= 10_000
 pub type Spacing = Milliliters where 0 < it <= 10_000
+
+pub type PhUnits = Decimal(4)
+pub type Ph = PhUnits where -20 <= it <= 20
 
 pub type MolesPerLiter = Decimal(6)
 pub type Concentration = MolesPerLiter where 0 < it <= 100
