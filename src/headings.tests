@@ -1,0 +1,34 @@
+test "common headings are recognized, with their units" {
+  for heading in [
+    "V",
+    "Volume",
+    "vol.",
+    "V/mL",
+    "volume_ml",
+    "NaOH added (cm³)",
+    "0.1 mol/L NaOH [mL]",
+  ] {
+    expect find_columns([heading, "pH"]) == Columns { volume: 0, ph: 1, count: 2 }
+  }
+
+  expect find_columns(["Measured value [pH]", "Volume (µL)"])
+    == Columns { volume: 1, ph: 0, count: 2, unit: :microliters }
+  expect find_columns(["V (L)", "PH"])?.unit == :liters
+}
+
+test "derivatives, increments and rates aren't taken for the measurements" {
+  for other in [
+    "dpH/dV", "pH/mL", "ΔpH", "delta pH", "dV (mL)", "ΔV (mL)", "Volume increment", "Rate (mL/min)",
+  ] {
+    expect find_columns([other, "Volume", "pH"]) == Columns { volume: 1, ph: 2, count: 3 }
+  }
+}
+
+expect find_columns(["Volume", "mV"]) is none
+expect find_columns(["Time", "pH"]) is none
+
+test "a row of units has nothing else in the two columns" {
+  columns = Columns { volume: 0, ph: 1, count: 2 }
+  expect columns.unit_in_row(["[uL]", "[pH]"]) == :microliters
+  expect columns.unit_in_row(["5 mL", ""]) is none and columns.unit_in_row(["mL", "7"]) is none
+}

@@ -1,0 +1,88 @@
+fn points(export: [u8]) -> List<(Int, Volume, Ph)> {
+  readings_in(export).map(reading => (reading.row, reading.volume, reading.ph))
+}
+
+test "a table is read with any common separator and line ending" {
+  export = each(
+    "volume,pH\n0,2.9\n1.5,3.25\n",
+    "\u{feff}volume,pH\r\n0,2.9\r\n1.5,3.25",
+    "V\tpH\t\r0\t2.9\t\r1.5\t3.25\t\r",
+    "Volume, mL;pH\n0;2,9\n1,5;3,25\n;\n",
+    "\"V\",\"pH\"\n\"0\",\"2,9\"\n\"1,5\",\"3,25\"\n",
+    "Time, pH, Volume (uL), T\n0, 2.9, 0, 25\n8, 3.25, 1.5e3\n",
+    "\n0,2.9\n1.5,3.25\n",
+  )
+
+  expect points(export) == [(2, 0, 2.9), (3, 1.5, 3.25)]
+}
+
+test "rows are counted from the top of the file, with its remarks, units and blank lines" {
+  export = """
+    Titrator "A
+    Stop volume; stop pH
+    Stop volume,30,Stop pH,12
+
+    V,pH
+    [L],
+    0,2.9
+
+    0.0015,3.25
+    """
+  expect points(export) == [(7, 0, 2.9), (9, 1.5, 3.25)]
+}
+
+expect points("Increment,Volume,pH,Remark\nmL,mL,pH\n0.5,1,7,ok\n") == [(3, 1, 7)]
+
+test "UTF-16 and Latin-1 are read" {
+  var utf16 = List<u8>()
+  for unit in "\u{feff}V (µL)\tpH\r\n500\t7\r\n".to_utf16() { utf16.put_le16(unit) }
+  expect points(utf16) == [(2, 0.5, 7)]
+  expect points(concat(["V (", [0xB5], "L),pH\n500,7\n"])) == [(2, 0.5, 7)]
+}
+
+test "extra decimal places are rounded" {
+  expect points("V,pH\n0.30000000000000004,6.99999\n") == [(2, 0.3, 7)]
+}
+
+test "a row that isn't a reading is reported, and never skipped" {
+  bad = each(
+    "1,",
+    ",3",
+    "x,3",
+    "1,NaN",
+    "-1,3",
+    "10001,3",
+    "1,250",
+    "1e999,3",
+    "1,5,3,2",
+    "\"1,3",
+    "End",
+  )
+  expect points("V,pH\n{bad}\n2,4\n{bad}\n") fails :unreadable([2, 4])
+  expect points("V,pH\n{bad}\n") fails :unreadable([2])
+}
+
+test "a second table isn't joined to the first, or read in its place" {
+  expect points("V,pH\n0,2\n1,3\nV,pH\n2,4\n") fails :unreadable([4])
+  expect points("V,pH\n0,2\nuL,\n2000,4\n") fails :unreadable([3])
+}
+
+test "columns aren't guessed" {
+  export = each("", "V,mV\n0,250\n", "a,b\n0,2\n1,3\n", "1,0,2\n2,1,3\n", "0,2x\n1,3\n2,4\n")
+  expect points(export) fails :no_table
+}
+
+test "written readings are read back exactly" (written: List<(Volume, Ph)>, is_german: Bool) {
+  var export = "Volume,pH\n", expected = List<(Int, Volume, Ph)>()
+  for i, (volume, ph) in written {
+    export.add("{volume},{ph}\n")
+    expected.push((i + 2, volume, ph))
+  }
+
+  if is_german { export = export.replace(",", ";").replace(".", ",") }
+  expect points(export) == expected
+}
+
+test "no bytes cause a panic" (start: List<u8>, rest: List<u8>) {
+  _ = readings_in(concat([start, "\nV,pH\n0,1\n", rest])) catch _ { [] }
+}
