@@ -91,6 +91,31 @@ test "a field that's missing or wrong is named" {
   })
 }
 
+test "an export whose volumes fail to increase is rejected with every such row, and isn't saved" {
+  with_server(() => {
+    ann = sign_up("ann")
+    reply = post_run(ann, "Sample 7\nV,pH\n0,2\n1,3\n1,4\n\n3,5\n2,6\n4,7\n")
+    expect reply.status() == 422 and reply.text_at("error") == "volumes_not_increasing"
+    expect reply.json_at("rows") == "[5,8]"
+    expect ann.get("/runs").int_at("runs.size") == 0
+  })
+}
+
+test "an export that can't be read is rejected with the reason" {
+  with_server(() => {
+    ann = sign_up("ann")
+    for (export, code, rows) in [
+      ("", "no_table", "[]"),
+      ("V,pH\n0,2\n", "too_few_readings", "[]"),
+      ("V,pH\n0,2\n1,\n2,4\n", "unreadable_rows", "[3]"),
+    ] {
+      reply = post_run(ann, export)
+      expect reply.status() == 422 and reply.text_at("error") == code
+      expect reply.json_at("rows") == rows
+    }
+  })
+}
+
 test "a run and its file survive a crash, until the run is deleted" {
   with_server(() => {
     ann = sign_up("ann")

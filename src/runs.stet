@@ -44,8 +44,15 @@ fn view(id: Str, run: Run) -> RunView {
   }
 }
 
-fn create(caller: SignedIn<Text>, form: multipart.Form) -> Response {
+fn create(caller: SignedIn<Text>, request: Request, form: multipart.Form) -> Response {
   sent = upload.read(form)
+  match request.compute(() => sent.examine()) {
+    :accepted(_) => save(caller, sent)
+    :rejected(rejection) => http.json(422, json.encode(rejection))
+  }
+}
+
+fn save(caller: SignedIn<Text>, sent: upload.Upload) -> Response {
   attachments.create_many(
     rules.caller(caller),
     caller.id,

@@ -2,6 +2,9 @@
 import error
 import multipart
 import unicode
+import ./curve { Curve, CurveError }
+import ./instrument { ExportError }
+import ./rejection { Rejection }
 import ./state { FileName, SampleName }
 import ./units { Concentration, Milliliters, MolesPerLiter, Spacing }
 
@@ -41,6 +44,14 @@ pub fn read(form: multipart.Form) -> Upload {
   )
 
   Upload { sample, concentration, spacing, file_name, content: file.content }
+}
+
+pub type Outcome = accepted(Curve) | rejected(Rejection)
+
+pub fn Upload.examine(self) -> Outcome {
+  readings = instrument.readings_in(@content) catch e { return :rejected(rejection.of_export(e)) }
+  measured = Curve(readings) catch e { return :rejected(rejection.of_curve(e)) }
+  :accepted(measured)
 }
 
 // A field that's left out is refused in the same words as a blank one.

@@ -1,0 +1,37 @@
+// What a person is told when their export can't be used.
+import json { Json }
+import ./curve { CurveError }
+import ./instrument { ExportError }
+
+// This has the shape of the server's other errors, and adds the rows of the file that are at fault.
+pub data Rejection is Json { error: Text, message: Text, rows: List<Int> = [] }
+
+pub fn of_export(failure: ExportError) -> Rejection {
+  match failure {
+    :no_table => Rejection {
+      error: "no_table",
+      message: "The file has no row of headings that names a volume column and a pH column.",
+    }
+    :unreadable(rows) => Rejection {
+      error: "unreadable_rows",
+      message: "Each row needs a volume from 0 to 10000 mL, a pH from -20 to 20, and no more cells than there are headings.",
+      rows,
+    }
+  }
+}
+
+pub fn of_curve(failure: CurveError) -> Rejection {
+  claim if failure is :not_increasing(rows) { result.rows == rows }
+
+  match failure {
+    :too_few_readings => Rejection {
+      error: "too_few_readings",
+      message: "The file has fewer than two readings.",
+    }
+    :not_increasing(rows) => Rejection {
+      error: "volumes_not_increasing",
+      message: "In these rows, the volume isn't greater than in the reading before.",
+      rows,
+    }
+  }
+}
