@@ -1,0 +1,94 @@
+// A curve made ready for finding jumps: in floats, always rising, without glitches, and with an
+// estimate of its noise. Nothing here is reported as a measurement.
+import ./curve { Curve, Reading }
+
+pub data Point { volume: F64, ph: F64 }
+
+// `noise` is the standard deviation of one pH reading, and `resolution` is its last digit.
+pub data Signal { points: List<Point>, noise: F64, resolution: F64 }
+
+// A base that's titrated with an acid has a falling curve, which is turned upside down.
+pub fn Signal.new(measured: Curve) -> Signal {
+  sign = if is_falling(measured.readings) { -1.0 } else { 1.0 }
+  var points = measured.readings.map(reading => Point {
+    volume: F64(reading.volume),
+    ph: sign * F64(reading.ph),
+  })
+
+  resolution = resolution_of(measured.readings)
+  noise = max(scatter(points), resolution / 2.0)
+  for _ in 0..longest_glitch {
+    points = without_setbacks(points, setback_in_deviations * noise)
+  }
+
+  Signal { points, noise, resolution }
+}
+
+// The slope from one point to the next, in pH per mL.
+pub fn slope_after(points: [Point], at: Int) -> F64 {
+  (points[at + 1].ph - points[at].ph) / width_after(points, at)
+}
+
+pub fn width_after(points: [Point], at: Int) -> F64 { points[at + 1].volume - points[at].volume }
+
+// This compares the two halves, since the first or the last reading alone may be a glitch.
+fn is_falling(readings: [Reading]) -> Bool {
+  half = readings.size / 2
+  readings.last_items(half).sum(it => it.ph.units)
+    < readings.first_items(half).sum(it => it.ph.units)
+}
+
+fn resolution_of(readings: [Reading]) -> F64 {
+  if readings.all(it => it.ph % 0.1 == 0) { return 0.1 }
+  if readings.all(it => it.ph % 0.01 == 0) { 0.01 } else { 0.001 }
+}
+
+// On a short curve, the jumps spoil most of the misfits, so an ordinary meter's noise is the most
+// that's believed.
+const short_curve_points = 30
+const ordinary_noise = 0.02
+
+// Half of a normal distribution lies within this many deviations of its mean.
+const median_deviation = 0.6745
+
+// Estimates the noise from the median misfit, which the few steep stretches don't affect.
+fn scatter(points: [Point]) -> F64 {
+  if points.size < 5 { return ordinary_noise }
+  var misfits = List.filled_by(points.size - 4, i => misfit(points[i..i + 5]))
+  misfits.sort_by(it => it)
+  estimate = misfits[misfits.size / 2] / median_deviation
+  if points.size < short_curve_points { min(estimate, ordinary_noise) } else { estimate }
+}
+
+// How far five points are from lying on a cubic. It's their fourth divided difference, scaled so
+// that noise in the pH gives it the same deviation, however the volumes are spaced.
+fn misfit(five: [Point]) -> F64 {
+  var difference = 0.0, squares = 0.0
+  for i, point in five {
+    var weight = 1.0
+    for j, other in five {
+      if j != i { weight /= point.volume - other.volume }
+    }
+
+    difference += weight * point.ph
+    squares += weight * weight
+  }
+
+  difference.abs() / squares.sqrt()
+}
+
+const setback_in_deviations = 6.0
+const longest_glitch = 4  // readings
+
+// A titration never goes backward, so a real fall in pH is a glitch, such as a bubble on the
+// electrode. Either of its two points may be the bad one, so both go.
+fn without_setbacks(points: [Point], tolerance: F64) -> List<Point> {
+  var kept = List<Point>()
+  for i, point in points {
+    fell_to_here = i > 0 and points[i - 1].ph - point.ph > tolerance
+    falls_from_here = i + 1 < points.size and point.ph - points[i + 1].ph > tolerance
+    if not fell_to_here and not falls_from_here { kept.push(point) }
+  }
+
+  kept
+}
