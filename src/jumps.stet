@@ -1,0 +1,135 @@
+// Finds the jumps in a curve: the stretches where its slope rises and falls again by more than
+// noise can explain. The second derivative also changes sign in a buffer region, but there the
+// slope is at its lowest, so that's no jump.
+//
+// No one amount of smoothing suits every curve. Close jumps need little, or they merge, and a weak
+// jump in noisy readings needs a lot. So the curve is smoothed more and more, and each jump is
+// taken from the first pass that shows it.
+import math { pi }
+import ./signal { Point, Signal, slope_after, width_after }
+
+// A step goes from one of the signal's points to the next, and has the first one's index. A jump
+// covers the steps `first..=last`, and `steepness` is its greatest slope, in pH per mL.
+pub data Jump { first: Int, steepest: Int, last: Int, steepness: F64 }
+
+// No real sample comes near this. It bounds the work, and the size of a stored run.
+pub const max_jumps = 100
+pub data TooManyJumps {}
+
+// How far a slope may be from the truth, in standard deviations.
+const margin_in_deviations = 4.0
+
+// The least pH that a jump has to add to the slope around it. Less is taken for electrode drift.
+const least_rise = 0.05
+
+// Returns the jumps with the steepest first.
+pub fn find(signal: Signal) -> List<Jump> {
+  var found = List<Jump>()
+  if signal.points.size < 4 { return found }
+
+  // `variance` is that of all the passes together, in steps squared. Each stride is used twice, so
+  // that the next has no ripples to pick up.
+  var points = copy signal.points, variance = 0.0, pass = 0, stride = 1
+  while pass == 0 or 8 * stride <= points.size {
+    points = smoothed(points, stride)
+    variance += F64(stride * stride) / 2.0
+    slopes = slopes_of(points, signal.noise, variance)
+    valleys = find_valleys(slopes)
+    for i in 1..valleys.size {
+      (left, right) = (valleys[i - 1], valleys[i])
+      jump =
+        jump_between(slopes, left, right, max(least_rise, 3.0 * signal.resolution)) else continue
+      if found.any(known => left <= known.steepest <= right) { continue }
+      if found.size == max_jumps { fail TooManyJumps {} }
+      found.push(jump)
+    }
+
+    pass += 1
+    if pass % 2 == 0 { stride *= 2 }
+  }
+
+  found.sort_by(jump => -jump.steepness)
+  found
+}
+
+// Averages each point with those `stride` away. Volumes are averaged too, so a straight line stays
+// straight however it was sampled. The ends are mirrored, since repeating the last point instead
+// makes false jumps near it.
+fn smoothed(points: [Point], stride: Int) -> List<Point> {
+  count = points.size
+  List.filled_by(count, i => {
+    left = points[if i >= stride { i - stride } else { stride - i - 1 }]
+    right = points[if i + stride < count { i + stride } else { 2 * count - 1 - i - stride }]
+    Point {
+      volume: (left.volume + 2.0 * points[i].volume + right.volume) / 4.0,
+      ph: (left.ph + 2.0 * points[i].ph + right.ph) / 4.0,
+    }
+  })
+}
+
+// The true slope of a step is within `margin` of `value`.
+data Slope { value: F64, margin: F64, width: F64 }
+
+fn Slope.least(self) -> F64 { @value - @margin }
+
+fn Slope.most(self) -> F64 { @value + @margin }
+
+fn Slope.is_clearly_above(self, other: Slope) -> Bool { @least() > max(other.most(), 0.0) }
+
+fn slopes_of(points: [Point], noise: F64, variance: F64) -> List<Slope> {
+  // This is the noise that's left in the rise of one step, after Gaussian smoothing.
+  rise_noise = noise / (4.0 * pi.sqrt() * variance.pow(1.5)).sqrt()
+  List.filled_by(points.size - 1, i => {
+    width = width_after(points, i)
+    Slope {
+      value: slope_after(points, i),
+      margin: margin_in_deviations * rise_noise / width,
+      width,
+    }
+  })
+}
+
+// Returns the flattest steps, such that between each two the slope is clearly above both.
+fn find_valleys(slopes: [Slope]) -> List<Int> {
+  var valleys = List<Int>(), valley = 0, peak: Int? = none
+  for i, slope in slopes {
+    if peak is some(top) {
+      if slope.least() > slopes[top].least() {
+        peak = i
+      } else if slopes[top].is_clearly_above(slope) {
+        peak = none
+        valley = i
+      }
+    } else if slope.most() < slopes[valley].most() {
+      valley = i
+    } else if slope.is_clearly_above(slopes[valley]) {
+      valleys.push(valley)
+      peak = i
+    }
+  }
+
+  if peak is none { valleys.push(valley) }
+  valleys
+}
+
+// Returns the steps around the steepest that are steeper than both valleys, if they gain enough pH
+// by it.
+fn jump_between(slopes: [Slope], left: Int, right: Int, needed_rise: F64) -> Jump? {
+  var steepest = left
+  for i in left..right {
+    if slopes[i].value > slopes[steepest].value { steepest = i }
+  }
+
+  base = max(max(slopes[left].value, slopes[right].value), 0.0)
+  var first = steepest, last = steepest
+  while first > left and slopes[first - 1].value > base { first -= 1 }
+  while last < right and slopes[last + 1].value > base { last += 1 }
+
+  var rise = 0.0
+  for slope in slopes[first..last + 1] { rise += (slope.value - base) * slope.width }
+  if rise >= needed_rise {
+    Jump { first, steepest, last, steepness: slopes[steepest].value }
+  } else {
+    none
+  }
+}
