@@ -1,0 +1,84 @@
+// Places each jump's endpoint, where the smoothed second derivative goes from positive to negative.
+//
+// The smoothing here is over volume, and not over a count of readings as in jumps.stet. That would
+// pull a weak endpoint toward wherever the titrator took longer steps.
+import math { pi, tau }
+import ./curve { Curve }
+import ./jumps { Jump }
+import ./signal { Point, Signal, slope_after, width_after }
+import ./units { Milliliters, Volume }
+
+// Returns the volume of each jump's inflection, with the steepest first.
+pub fn find(measured: Curve) -> List<Volume> {
+  signal = Signal(measured)
+  jumps.find(signal).map(jump => {
+    Milliliters.from_float(locate(signal, jump), :half_even) else panic("it's between two readings")
+  })
+}
+
+// Smoothing shifts the inflection of a lopsided jump, so this smooths only until noise no longer
+// blurs it. `blur` is the standard deviation of the Gaussian, in mL.
+fn locate(signal: Signal, jump: Jump) -> F64 {
+  points = signal.points
+  (low, high) = (points[jump.first].volume, points[jump.last + 1].volume)
+  var blur = width_after(points, jump.steepest) / 2.0
+  var volume = points[jump.steepest].volume + blur
+  loop {
+    crossing = nearest_crossing(points, volume, blur)
+    if not (low < crossing < high) { return volume }
+    volume = crossing
+    if is_sharp(signal, volume, blur) { return volume }
+    blur *= F64(2).sqrt()
+    if blur > (high - low) / 4.0 { return volume }
+  }
+}
+
+// Goes toward the steeper side of `start` until the second derivative changes sign, and then
+// bisects. It's zero beyond the readings, so the walk ends.
+fn nearest_crossing(points: [Point], start: F64, blur: F64) -> F64 {
+  stride = if second_derivative(points, start, blur) > 0.0 { blur / 2.0 } else { -blur / 2.0 }
+  var near = start
+  while second_derivative(points, near + stride, blur) * stride > 0.0 { near += stride }
+
+  var low = min(near, near + stride), high = max(near, near + stride)
+  for _ in 0..24 {
+    middle = (low + high) / 2.0
+    if second_derivative(points, middle, blur) > 0.0 { low = middle } else { high = middle }
+  }
+
+  (low + high) / 2.0
+}
+
+// This is exact for straight lines between the points, smoothed by a Gaussian: each change of slope
+// adds one bell curve.
+fn second_derivative(points: [Point], volume: F64, blur: F64) -> F64 {
+  (from, to) = indexes_near(points, volume, 6.0 * blur)
+  var total = 0.0
+  for i in max(from, 1)..min(to, points.size - 1) {
+    distance = (volume - points[i].volume) / blur
+    total += (slope_after(points, i) - slope_after(points, i - 1))
+      * (-distance * distance / 2.0).exp()
+  }
+
+  total / (blur * tau.sqrt())
+}
+
+const sharp_in_deviations = 10.0
+
+// Whether the second derivative falls through zero so fast that noise can hardly move the crossing.
+fn is_sharp(signal: Signal, volume: F64, blur: F64) -> Bool {
+  points = signal.points
+  fall = second_derivative(points, volume - blur / 2.0, blur)
+    - second_derivative(points, volume + blur / 2.0, blur)
+  (from, to) = indexes_near(points, volume, 2.0 * blur)
+  step = 4.0 * blur / F64(max(to - from, 1))
+
+  // This is the noise in a Gaussian-smoothed third derivative, times the distance of the fall.
+  noise = signal.noise * (15.0 * step / (16.0 * pi.sqrt() * blur.powi(5))).sqrt()
+  fall > sharp_in_deviations * noise
+}
+
+fn indexes_near(points: [Point], volume: F64, reach: F64) -> (Int, Int) {
+  from = points.partition_point(point => point.volume < volume - reach)
+  (from, points.partition_point(point => point.volume <= volume + reach))
+}
