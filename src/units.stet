@@ -10,3 +10,5 @@ pub type Ph = PhUnits where -20 <= it <= 20
 
 pub type MolesPerLiter = Decimal(6)
 pub type Concentration = MolesPerLiter where 0 < it <= 100
+
+pub type Millimoles = Decimal(9)

@@ -1,0 +1,122 @@
+// The results of a run. inflections.stet proposes volumes, in floating point. This module decides
+// which are reported and works out the rest, in exact numbers, so its rules hold whatever is
+// proposed.
+import server/store
+import ./curve { Curve, is_interpolated }
+import ./units { Concentration, Milliliters, Millimoles, Ph, Spacing, Volume }
+
+pub data Endpoint {
+  volume: Volume,
+  half_volume: Volume,  // Halfway from the endpoint before, or from 0 mL.
+  half_ph: Ph?,         // This is none if the readings begin after `half_volume`.
+  amount: Millimoles,   // The titrant that was used over the same stretch.
+}
+
+pub type Analysis {
+  pub readonly concentration: Concentration,
+  pub readonly spacing: Spacing,
+  pub readonly first_volume: Volume,
+  pub readonly last_volume: Volume,
+  pub readonly endpoints: List<Endpoint>,
+}
+  claim every endpoint in @endpoints { @first_volume < endpoint.volume < @last_volume }
+  // A spacing is positive, so this also puts them in increasing order.
+  // allow(slow-guard): a run has at most `jumps.max_jumps` endpoints.
+  claim every j in 0..@endpoints.size {
+    every i in 0..j { @endpoints[j].volume - @endpoints[i].volume >= @spacing }
+  }
+
+pub Analysis is store.Row
+
+spec fn is_inside(volume: Volume, measured: Curve) -> Bool {
+  readings = measured.readings
+  readings[0].volume < volume < readings[readings.size - 1].volume
+}
+
+spec fn are_close(a: Volume, b: Volume, spacing: Spacing) -> Bool { -spacing < a - b < spacing }
+
+// Whether the endpoint has the half-equivalence volume and the amount for the stretch from `start`,
+// each to its last decimal place.
+spec fn follows(endpoint: Endpoint, start: Volume, concentration: Concentration) -> Bool {
+  exact_amount = (endpoint.volume.units - start.units) * concentration.units
+  0 <= start.units + endpoint.volume.units - 2 * endpoint.half_volume.units <= 1
+    and -500 <= 1000 * endpoint.amount.units - exact_amount <= 500
+}
+
+// Where `candidates` are too close together, those that come first are kept.
+pub fn Analysis.new(
+  measured: Curve,
+  candidates: [Volume],
+  concentration: Concentration,
+  spacing: Spacing,
+) -> Analysis {
+  claim result.concentration == concentration and result.spacing == spacing
+  claim result.first_volume == measured.readings[0].volume
+  claim result.last_volume == measured.readings[measured.readings.size - 1].volume
+  claim result.endpoints.map(endpoint => endpoint.volume) == choose(measured, candidates, spacing)
+  claim every endpoint in result.endpoints {
+    is_interpolated(endpoint.half_ph, endpoint.half_volume, measured.readings)
+  }
+
+  claim every i, endpoint in result.endpoints {
+    follows(endpoint, if i == 0 { 0 } else { result.endpoints[i - 1].volume }, concentration)
+  }
+
+  volumes = choose(measured, candidates, spacing)
+  endpoints = List.filled_by(volumes.size, i => {
+    endpoint_after(if i == 0 { 0 } else { volumes[i - 1] }, volumes[i], measured, concentration)
+  })
+
+  Analysis {
+    concentration,
+    spacing,
+    first_volume: measured.first_volume(),
+    last_volume: measured.last_volume(),
+    endpoints,
+  }
+}
+
+// The first endpoint is taken to use one mole of titrant for each mole of analyte.
+pub fn Analysis.analyte_amount(self) -> Millimoles? { @endpoints.first()?.amount }
+
+fn choose(measured: Curve, candidates: [Volume], spacing: Spacing) -> List<Volume> {
+  claim every volume in result { candidates.has(volume) and is_inside(volume, measured) }
+  claim every j in 0..result.size {
+    every i in 0..j { result[j] - result[i] >= spacing }
+  }
+
+  // No endpoint is lost, except to an earlier candidate that's reported close by.
+  claim every i, candidate in candidates {
+    if is_inside(candidate, measured) {
+      any kept in result {
+        are_close(kept, candidate, spacing) and candidates[..i + 1].has(kept)
+      }
+    }
+  }
+
+  var chosen = List<Volume>()
+  for candidate in candidates {
+    if not (measured.first_volume() < candidate < measured.last_volume()) { continue }
+    if chosen.any(kept => (kept - candidate).abs() < spacing) { continue }
+    chosen.insert(chosen.find_where(kept => kept > candidate) else chosen.size, candidate)
+  }
+
+  chosen
+}
+
+fn endpoint_after(
+  start: Volume,
+  volume: Volume,
+  measured: Curve,
+  concentration: Concentration,
+) -> Endpoint {
+  require start <= volume
+  claim result.volume == volume and follows(result, start, concentration)
+  claim is_interpolated(result.half_ph, result.half_volume, measured.readings)
+
+  half_volume = Milliliters.units((start.units + volume.units) / 2)
+
+  // Both factors have 6 decimal places, and the amount has 9.
+  amount = Millimoles.units(((volume - start).units * concentration.units + 500) / 1000)
+  Endpoint { volume, half_volume, half_ph: measured.ph_at(half_volume), amount }
+}
