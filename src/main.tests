@@ -71,6 +71,46 @@ test "an upload is answered with its run" {
   })
 }
 
+test "a run reports its endpoints, half-equivalence points and amounts" {
+  with_server(() => {
+    run = post_run(sign_up("ann"))
+    expect run.json_at("endpoints.0")
+      == `{"volume_ml":4.500000,"half_volume_ml":2.250000,"half_ph":2.2250,"titrant_mmol":0.450000000}`
+    expect run.json_at("endpoints.1")
+      == `{"volume_ml":10.500000,"half_volume_ml":7.500000,"half_ph":6.2500,"titrant_mmol":0.600000000}`
+    expect run.int_at("endpoints.size") == 2 and run.json_at("analyte_mmol") == "0.450000000"
+    expect run.json_at("first_volume_ml") == "0.000000"
+      and run.json_at("last_volume_ml") == "15.000000"
+  })
+}
+
+test "of two endpoints that are closer than the spacing, the steeper is reported" {
+  with_server(() => {
+    ann = sign_up("ann")
+    expect post_run(ann, spacing: "6").int_at("endpoints.size") == 2
+    run = post_run(ann, spacing: "6.000001")
+    expect run.int_at("endpoints.size") == 1 and run.json_at("endpoints.0.volume_ml") == "10.500000"
+  })
+}
+
+const no_jump = "V,pH\n0,7\n1,7.1\n"
+
+test "a curve with no jump is saved, with no endpoints and no amount" {
+  with_server(() => {
+    run = post_run(sign_up("ann"), no_jump)
+    expect run.status() == 201
+    expect run.json_at("endpoints") == "[]" and run.json_at("analyte_mmol") == "null"
+  })
+}
+
+test "a curve with too many jumps is rejected" {
+  with_server(() => {
+    stairs = List.filled_by(2_100, i => "{i},{1_001 + i / 20 * 110}e-3").join("\n")
+    reply = post_run(sign_up("ann"), stairs)
+    expect reply.status() == 422 and reply.text_at("error") == "too_many_jumps"
+  })
+}
+
 fn refuses_field(reply: Reply, name: Str) -> Bool {
   reply.status() == 400 and reply.text_at("field") == name
 }

@@ -2,6 +2,7 @@
 import json { Json }
 import ./curve { CurveError }
 import ./instrument { ExportError }
+import ./jumps
 
 // This has the shape of the server's other errors, and adds the rows of the file that are at fault.
 pub data Rejection is Json { error: Text, message: Text, rows: List<Int> = [] }
@@ -33,5 +34,12 @@ pub fn of_curve(failure: CurveError) -> Rejection {
       message: "In these rows, the volume isn't greater than in the reading before.",
       rows,
     }
+  }
+}
+
+pub fn too_many_jumps() -> Rejection {
+  Rejection {
+    error: "too_many_jumps",
+    message: "The curve has more than {jumps.max_jumps} jumps in pH.",
   }
 }

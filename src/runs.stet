@@ -7,8 +7,9 @@ import server/private_rows { Private }
 import server/rules
 import server/verbs { Verbs }
 import ./access
+import ./analysis { Analysis }
+import ./report { RunView, view }
 import ./state { database, Run }
-import ./units { Concentration, Spacing }
 import ./upload
 
 const max_form_bytes = 4 << 20
@@ -21,38 +22,15 @@ pub fn add_routes(edit router: http.Router<Text>) {
   router.write("DELETE /runs/:id", delete)
 }
 
-// Responses have their own type, so that a field added to the stored Run isn't sent by accident.
-data RunView {
-  id: Text,
-  sample: Text,
-  uploaded: Moment,
-  file_name: Text,
-  concentration_mol_per_l: Concentration,
-  spacing_ml: Spacing,
-}
-
-RunView is Json { writes_null = true }
-
-fn view(id: Str, run: Run) -> RunView {
-  RunView {
-    id,
-    sample: run.sample,
-    uploaded: run.uploaded,
-    file_name: run.file_name,
-    concentration_mol_per_l: run.concentration,
-    spacing_ml: run.spacing,
-  }
-}
-
 fn create(caller: SignedIn<Text>, request: Request, form: multipart.Form) -> Response {
   sent = upload.read(form)
   match request.compute(() => sent.examine()) {
-    :accepted(_) => save(caller, sent)
+    :accepted(analysis) => save(caller, sent, analysis)
     :rejected(rejection) => http.json(422, json.encode(rejection))
   }
 }
 
-fn save(caller: SignedIn<Text>, sent: upload.Upload) -> Response {
+fn save(caller: SignedIn<Text>, sent: upload.Upload, analysis: Analysis) -> Response {
   attachments.create_many(
     rules.caller(caller),
     caller.id,
@@ -64,10 +42,9 @@ fn save(caller: SignedIn<Text>, sent: upload.Upload) -> Response {
       run = Run {
         sample: sent.sample,
         uploaded: tx.now,
-        concentration: sent.concentration,
-        spacing: sent.spacing,
         file_name: sent.file_name,
         file: files[0],
+        analysis,
       }
 
       state.runs.insert(access.writer_for(tx).key(id), Private(tx.user_id, run))

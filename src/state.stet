@@ -4,7 +4,7 @@ import server/attachments
 import server/private_rows { Private }
 import server/saved_state { Tx }
 import server/store
-import ./units { Concentration, Spacing }
+import ./analysis { Analysis }
 
 pub type SampleName = Text where 1 <= it.char_count() <= 200
 pub type FileName = Text where it.size <= 255
@@ -12,10 +12,9 @@ pub type FileName = Text where it.size <= 255
 pub data Run {
   sample: SampleName,
   uploaded: Moment,
-  concentration: Concentration,
-  spacing: Spacing,
   file_name: FileName,     // The client chose this, so it's only for display.
   file: attachments.File,  // The instrument's export, as it was uploaded.
+  analysis: Analysis,
 }
 
 // A run's key is its owner and its id.

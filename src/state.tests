@@ -1,5 +1,6 @@
 // These tests break each rule in `State.rules` on purpose. The routes never do, so nothing else
 // would notice if a rule were weakened or removed.
+import ./curve { Curve, Reading }
 
 // Returns whether the rules let `user_id` make this edit, starting from a State in which Ann has
 // one run.
@@ -13,13 +14,13 @@ fn is_allowed(user_id: Str, make_edit: fn(edit State)) -> Bool {
 }
 
 fn a_run(sample: SampleName = "vinegar") -> Run {
+  measured = Curve([Reading { row: 1, volume: 0, ph: 2 }, Reading { row: 2, volume: 1, ph: 12 }])
   Run {
     sample,
     uploaded: Moment.epoch(),
-    concentration: 0.1,
-    spacing: 0.5,
     file_name: "run.csv",
     file: attachments.fake_file(),
+    analysis: Analysis(measured, [0.5], 0.1, 0.5),
   }
 }
 

@@ -1,9 +1,12 @@
-// Reads and checks the form that a run is uploaded with.
+// Reads and checks the form that a run is uploaded with, and analyzes its export.
 import error
 import multipart
 import unicode
-import ./curve { Curve, CurveError }
-import ./instrument { ExportError }
+import ./analysis { Analysis }
+import ./curve { Curve }
+import ./inflections
+import ./instrument
+import ./jumps
 import ./rejection { Rejection }
 import ./state { FileName, SampleName }
 import ./units { Concentration, Milliliters, MolesPerLiter, Spacing }
@@ -46,12 +49,16 @@ pub fn read(form: multipart.Form) -> Upload {
   Upload { sample, concentration, spacing, file_name, content: file.content }
 }
 
-pub type Outcome = accepted(Curve) | rejected(Rejection)
+pub type Outcome = accepted(Analysis) | rejected(Rejection)
 
 pub fn Upload.examine(self) -> Outcome {
   readings = instrument.readings_in(@content) catch e { return :rejected(rejection.of_export(e)) }
   measured = Curve(readings) catch e { return :rejected(rejection.of_curve(e)) }
-  :accepted(measured)
+  candidates = inflections.find(measured) catch jumps.TooManyJumps(_) {
+    return :rejected(rejection.too_many_jumps())
+  }
+
+  :accepted(Analysis(measured, candidates, @concentration, @spacing))
 }
 
 // A field that's left out is refused in the same words as a blank one.
