@@ -1,4 +1,5 @@
 // These tests run the real server on a simulated network, disk and clock.
+import csv
 import multipart
 import tasks
 import server/access_test { Customer }
@@ -108,6 +109,39 @@ test "a curve with too many jumps is rejected" {
     stairs = List.filled_by(2_100, i => "{i},{1_001 + i / 20 * 110}e-3").join("\n")
     reply = post_run(sign_up("ann"), stairs)
     expect reply.status() == 422 and reply.text_at("error") == "too_many_jumps"
+  })
+}
+
+fn sheet_of(client: TestClient, run: Reply) -> List<List<Text>> {
+  reply = client.get("/runs/{run.text_at("id")}/results.csv")
+  expect reply.header("content-type") == "text/csv; charset=utf-8"
+  expect reply.header("content-disposition").starts_with("attachment")
+  csv.rows(reply.body, ',')
+}
+
+test "the sheet has a row for each endpoint" {
+  with_server(() => {
+    ann = sign_up("ann")
+    run = post_run(ann, sample: "maleic acid, old")
+    details = "maleic acid, old|{run.text_at("uploaded")}|0.100000|0.500000|0.450000000"
+    expect sheet_of(ann, run).map(row => row.join("|")) == [
+      "Sample|Uploaded|Titrant (mol/L)|Spacing (mL)|Analyte (mmol)|Endpoint|Equivalence volume (mL)|Half-equivalence volume (mL)|Half-equivalence pH|Titrant since previous endpoint (mmol)",
+      "{details}|1|4.500000|2.250000|2.2250|0.450000000",
+      "{details}|2|10.500000|7.500000|6.2500|0.600000000",
+    ]
+  })
+}
+
+test "the sheet leaves blank what wasn't measured, and a sample's name can't run as a formula" {
+  with_server(() => {
+    ann = sign_up("ann")
+    rows = sheet_of(ann, post_run(ann, no_jump, "=1+1"))
+    expect rows.size == 2 and rows[1][0] == "'=1+1"
+    expect rows[1][4..] == ["", "", "", "", "", ""]
+
+    late_start = two_jumps.replace("0,2.0\n1,2.1\n2,2.2\n", "2.5,2.25\n")
+    first = sheet_of(ann, post_run(ann, late_start))[1]
+    expect first[6].starts_with("4.") and first[8] == ""
   })
 }
 

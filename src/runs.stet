@@ -5,10 +5,12 @@ import server/attachments
 import server/http { Created, Reply, Request, Response, SignedIn }
 import server/private_rows { Private }
 import server/rules
+import server/sheets
 import server/verbs { Verbs }
 import ./access
 import ./analysis { Analysis }
 import ./report { RunView, view }
+import ./sheet
 import ./state { database, Run }
 import ./upload
 
@@ -18,6 +20,7 @@ pub fn add_routes(edit router: http.Router<Text>) {
   router.with(http.Options { max_body: max_form_bytes }, group => group.write("POST /runs", create))
   router.read("GET /runs", list)
   router.read("GET /runs/:id", show)
+  router.read("GET /runs/:id/results.csv", download_sheet)
   router.stream("GET /runs/:id/original", download_original)
   router.write("DELETE /runs/:id", delete)
 }
@@ -78,6 +81,10 @@ fn own_run(caller: SignedIn<Text>, request: Request, id: Str) -> Run {
 
 fn show(caller: SignedIn<Text>, request: Request, id: Str) -> RunView {
   view(id, own_run(caller, request, id))
+}
+
+fn download_sheet(caller: SignedIn<Text>, request: Request, id: Str) -> Response {
+  sheets.download("titration-{id}.csv", sheet.of_run(show(caller, request, id)))
 }
 
 fn download_original(caller: SignedIn<Text>, edit out: http.Stream, request: Request, id: Str) {
