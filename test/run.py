@@ -1,0 +1,99 @@
+#!/usr/bin/env python3
+"""Runs the built server: the largest uploads that it allows, and a restart after a kill."""
+import json
+import math
+import os
+import random
+import subprocess
+import time
+import urllib.error
+import urllib.request
+from concurrent.futures import ThreadPoolExecutor
+
+MAX_FORM_BYTES = 4 << 20
+MAX_FILE_BYTES = MAX_FORM_BYTES - 1000  # The rest of the form takes less than the difference.
+opener = urllib.request.build_opener(urllib.request.ProxyHandler({}))
+
+
+def start():
+    server = subprocess.Popen([os.environ["PROGRAM"]], stdout=subprocess.PIPE)
+    assert server.stdout.readline(), "the server didn't start"
+    return server
+
+
+def call(path, body=None, content_type="application/json", token=None):
+    headers = {"Content-Type": content_type} if body else {}
+    if token:
+        headers["Authorization"] = f"Bearer {token}"
+    try:
+        reply = opener.open(urllib.request.Request(os.environ["URL"] + path, body, headers), timeout=60)
+    except urllib.error.HTTPError as refusal:
+        reply = refusal
+    return reply.status, reply.read()
+
+
+def upload(token, name, export):
+    fields = {"sample": name, "concentration": "0.1", "spacing": "0.000001"}
+    part = '--edge\r\nContent-Disposition: form-data; name="{}"{}\r\n\r\n{}\r\n'
+    form = "".join(part.format(key, "", value) for key, value in fields.items())
+    form += part.format("file", '; filename="run.csv"', export) + "--edge--\r\n"
+    began = time.monotonic()
+    status, body = call("/runs", form.encode(), "multipart/form-data; boundary=edge", token)
+    print(f"{name}: {status} in {time.monotonic() - began:.2f} s")
+    return status, json.loads(body)
+
+
+def largest(row):
+    """An export with as many of row(0), row(1) and so on as fit."""
+    lines, size = ["V,pH\n"], 5
+    while size + len(line := row(len(lines) - 1) + "\n") <= MAX_FILE_BYTES:
+        lines.append(line)
+        size += len(line)
+    return "".join(lines)
+
+
+def noisy_row(i):
+    volume = i / 10_000
+    ph = 6 + 2 * math.tanh((volume - 10) * 5) + 2 * math.tanh((volume - 11) * 5) + volume / 10
+    return f"{volume:.4f},{ph + random.gauss(0, 0.01):.3f}"
+
+
+random.seed(1)
+server = start()
+try:
+    token = json.loads(call("/join", b'{"name":"ann","password":"a long password"}')[1])["token"]
+
+    dense = largest(noisy_row)
+    with ThreadPoolExecutor(3) as pool:
+        for status, run in pool.map(lambda _: upload(token, "dense", dense), range(3)):
+            volumes = [round(endpoint["volume_ml"], 1) for endpoint in run["endpoints"]]
+            assert status == 201 and volumes == [10, 11], run
+
+    status, reply = upload(token, "most readings", largest(lambda i: f"{i}e-3,7"))
+    assert status == 201 and reply["endpoints"] == [], reply
+
+    status, reply = upload(token, "most jumps", largest(lambda i: f"{i}e-3,{i // 20 % 20}"))
+    assert status == 422 and reply["error"] == "too_many_jumps", reply
+
+    for row, error, first_row in [("1,7", "volumes_not_increasing", 3), ("x", "unreadable_rows", 2)]:
+        export = largest(lambda _: row)
+        status, reply = upload(token, error, export)
+        assert status == 422 and reply["error"] == error, (status, reply["error"])
+        assert reply["rows"] == list(range(first_row, export.count("\n") + 1))
+
+    for filler in ["x\n", "\n", ",", "v ", "a," * 900 + "\n"]:
+        status, reply = upload(token, "no table", filler * (MAX_FILE_BYTES // len(filler)))
+        assert status == 422 and reply["error"] == "no_table", reply
+
+    server.kill()
+    server.wait()
+    server = start()
+    path = f"/runs/{run['id']}"
+    assert json.loads(call(path, token=token)[1]) == run
+    assert call(f"{path}/original", token=token) == (200, dense.encode())
+    assert len(call(f"{path}/results.csv", token=token)[1].splitlines()) == 3
+
+    server.terminate()
+    assert server.wait(20) == 0
+finally:
+    server.kill()
