@@ -67,6 +67,14 @@ test "a change in the size of the steps doesn't pull a weak endpoint" {
   expect_endpoints(lab_meter().measure(volumes, v => phthalic.ph_at(v)), [10.13, 20.26], 0.15)
 }
 
+test "an electrode's slow wander is no endpoint, and doesn't hide a weak one" {
+  (noise, memory) = each((0.005, 0.9), (0.01, 0.8), (0.01, 0.95))
+  meter = Meter { noise, memory, seed: u64(each(1..6)) }
+  step = each(0.02, 0.1, 0.5)
+  expect_endpoints(meter.measure(even_steps(step, 40.0), v => acetic.ph_at(v)), [20.13], step / 2.0)
+  expect find(meter.measure(even_steps(step, 30.0), v => phthalic.ph_at(v))).size == 2
+}
+
 test "a glitch is no endpoint" {
   (from, to) = each((0.0, 0.0), (8.0, 8.0), (8.0, 8.5), (30.0, 30.25), (40.0, 40.0))
   offset = each(-2.0, 2.0)

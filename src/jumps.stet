@@ -19,8 +19,8 @@ pub data TooManyJumps {}
 // How far a slope may be from the truth, in standard deviations.
 const margin_in_deviations = 4.0
 
-// The least pH that a jump has to add to the slope around it. Less is taken for electrode drift.
-const least_rise = 0.05
+// The least pH that the top half of a jump has to gain. Less is taken for electrode drift.
+const least_rise = 0.025
 
 // Returns the jumps with the steepest first.
 pub fn find(signal: Signal) -> List<Jump> {
@@ -29,16 +29,23 @@ pub fn find(signal: Signal) -> List<Jump> {
 
   // `variance` is that of all the passes together, in steps squared. Each stride is used twice, so
   // that the next has no ripples to pick up.
-  var points = copy signal.points, variance = 0.0, pass = 0, stride = 1
+  var points = copy signal.points, variance = 0.0, pass = 0, stride = 1, noise = signal.noise
   while pass == 0 or 8 * stride <= points.size {
     points = smoothed(points, stride)
     variance += F64(stride * stride) / 2.0
-    slopes = slopes_of(points, signal.noise, variance)
+
+    // Each pass has to stand out from the electrode's wander over about the stretch that it
+    // averages.
+    if signal.noise_over(if pass == 0 { 2 } else { 4 * stride }) is some(wander) {
+      noise = max(noise, wander)
+    }
+
+    slopes = slopes_of(points, noise, variance)
     valleys = find_valleys(slopes)
     for i in 1..valleys.size {
       (left, right) = (valleys[i - 1], valleys[i])
       jump =
-        jump_between(slopes, left, right, max(least_rise, 3.0 * signal.resolution)) else continue
+        jump_between(slopes, left, right, max(least_rise, 1.5 * signal.resolution)) else continue
       if found.any(known => left <= known.steepest <= right) { continue }
       if found.size == max_jumps { fail TooManyJumps {} }
       found.push(jump)
@@ -112,24 +119,31 @@ fn find_valleys(slopes: [Slope]) -> List<Int> {
   valleys
 }
 
-// Returns the steps around the steepest that are steeper than both valleys, if they gain enough pH
-// by it.
+// Returns the steps around the steepest that are steeper than both valleys, if they gain enough pH.
+// Only the top half of the peak counts toward that. A valley may be low by chance, and a long run
+// of ordinary steps would then add up to a jump.
 fn jump_between(slopes: [Slope], left: Int, right: Int, needed_rise: F64) -> Jump? {
   var steepest = left
   for i in left..right {
     if slopes[i].value > slopes[steepest].value { steepest = i }
   }
 
+  steepness = slopes[steepest].value
   base = max(max(slopes[left].value, slopes[right].value), 0.0)
-  var first = steepest, last = steepest
-  while first > left and slopes[first - 1].value > base { first -= 1 }
-  while last < right and slopes[last + 1].value > base { last += 1 }
-
-  var rise = 0.0
-  for slope in slopes[first..last + 1] { rise += (slope.value - base) * slope.width }
-  if rise >= needed_rise {
-    Jump { first, steepest, last, steepness: slopes[steepest].value }
-  } else {
-    none
+  halfway = (base + steepness) / 2.0
+  (from, to) = steps_above(slopes, halfway, steepest)
+  if slopes[from..to + 1].sum(slope => (slope.value - halfway) * slope.width) < needed_rise {
+    return none
   }
+
+  (first, last) = steps_above(slopes, base, steepest)
+  Jump { first, steepest, last, steepness }
+}
+
+// The first and last of the unbroken steps around `middle` whose slopes are above `level`.
+fn steps_above(slopes: [Slope], level: F64, middle: Int) -> (Int, Int) {
+  var first = middle, last = middle
+  while first > 0 and slopes[first - 1].value > level { first -= 1 }
+  while last + 1 < slopes.size and slopes[last + 1].value > level { last += 1 }
+  (first, last)
 }

@@ -52,14 +52,16 @@ pub fn Sample.dynamic_steps(self, last: F64) -> List<F64> {
   volumes
 }
 
-// A pH meter, whose readings have normal noise and are rounded to `places`.
-pub data Meter { noise: F64 = 0.0, places: Int = 3, seed: u64 = 1 }
+// A pH meter, whose readings have normal noise and are rounded to `places`. `memory` is the
+// correlation between one reading's error and the next's, which makes the readings wander.
+pub data Meter { noise: F64 = 0.0, memory: F64 = 0.0, places: Int = 3, seed: u64 = 1 }
 
 pub fn Meter.measure(self, volumes: [F64], true_ph: fn(F64) -> F64) -> Curve {
-  var rng = random.new(@seed), readings = List<Reading>()
+  var rng = random.new(@seed), readings = List<Reading>(), deviation = 0.0
   scale = F64(10).powi(@places)
   for i, volume in volumes {
-    ph = ((true_ph(volume) + @noise * rng.normal()) * scale).round() / scale
+    deviation = @memory * deviation + (1.0 - @memory * @memory).sqrt() * @noise * rng.normal()
+    ph = ((true_ph(volume) + deviation) * scale).round() / scale
     readings.push(Reading {
       row: i + 2,
       volume: Milliliters.from_float(volume, :half_even) else panic("a volume is finite"),

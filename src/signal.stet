@@ -24,6 +24,25 @@ pub fn Signal.new(measured: Curve) -> Signal {
   Signal { points, noise, resolution }
 }
 
+// With fewer averages than this, the curve's own shape would be taken for noise.
+const fewest_averages = 50
+
+// A real electrode wanders, so that averaging removes less of its noise than it should. This
+// returns the noise that independent readings would need, to leave as much in averages of `count`.
+// It's none if the curve is too short to tell.
+pub fn Signal.noise_over(self, count: Int) -> F64? {
+  require count >= 1
+
+  if @points.size / count < fewest_averages { return none }
+  averages = List.filled_by(@points.size / count, i => mean(@points[i * count..(i + 1) * count]))
+  scatter(averages) * F64(count).sqrt()
+}
+
+fn mean(points: [Point]) -> Point {
+  count = F64(points.size)
+  Point { volume: points.sum(it => it.volume) / count, ph: points.sum(it => it.ph) / count }
+}
+
 // The slope from one point to the next, in pH per mL.
 pub fn slope_after(points: [Point], at: Int) -> F64 {
   (points[at + 1].ph - points[at].ph) / width_after(points, at)
