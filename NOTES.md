@@ -21,3 +21,23 @@
    buffer region.
 6. A run that I was told is saved is kept, with my file byte for byte, until I delete it.
 7. Nobody else can see or change my runs.
+
+## Other rules
+- A row number is a line of the file, counted from 1, with its remarks, headings and blank lines.
+- A volume fails to increase if it isn't greater than the one just before it. So one volume that's
+  far too high is reported at the row after it.
+- Under the headings, there may be one row of units. Any other line that isn't blank or a reading,
+  such as a footer, rejects the upload. Those rows are reported before any that are out of order.
+- A volume with no unit is in mL. A comma inside a number is a decimal comma.
+- If several headings fit, the first is used. Increments and derivatives, such as `dV`, don't fit.
+- An export may be in UTF-8, Latin-1, or little-endian UTF-16 with a byte-order mark.
+- Volumes are from 0 to 10,000 mL, and are rounded to 6 decimal places. A pH is from -20 to 20, and
+  is rounded to 4. A concentration or a spacing with more than 6 places is refused.
+- The pH may rise or fall with the titrant. Readings that go sharply the other way are left out of
+  the search for endpoints, but a half-equivalence pH always uses the readings as they were sent.
+- Endpoints that are exactly the spacing apart count as separate.
+- A curve with no jump is saved, with no endpoints and no analyte amount. One with fewer than two
+  readings, or more than 100 jumps, is rejected. A rejected upload isn't stored.
+- Results are worked out once, at the upload. Sending a form again makes a second run, even with
+  the same idempotency key.
+- A member may keep 10,000 runs and 1 GiB of files. Deleting the account deletes them.
