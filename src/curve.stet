@@ -14,14 +14,17 @@ spec fn fails_to_increase(readings: [Reading], at: Int) -> Bool {
   1 <= at < readings.size and readings[at].volume <= readings[at - 1].volume
 }
 
-// Whether `rows` has the row of each reading whose volume fails to increase, and no other.
-spec fn are_offending_rows(rows: [Int], readings: [Reading]) -> Bool {
-  (every i in 1..readings.size {
-    if fails_to_increase(readings, i) { rows.has(readings[i].row) }
-  })
-    and every row in rows {
-      any i in 1..readings.size { fails_to_increase(readings, i) and readings[i].row == row }
-    }
+// Whether `rows` are those of the readings whose volumes fail to increase: one for each, in the
+// readings' order, and no other.
+pub spec fn are_offending_rows(rows: [Int], readings: [Reading]) -> Bool {
+  offenders = range_list(0, readings.size).filter(i => fails_to_increase(readings, i))
+  rows == offenders.map(i => readings[i].row)
+}
+
+pub spec fn is_in_file_order(readings: [Reading]) -> Bool {
+  every j in 0..readings.size {
+    every i in 0..j { readings[i].row < readings[j].row }
+  }
 }
 
 pub fn Curve.new(take readings: List<Reading>) -> Curve {
@@ -32,6 +35,16 @@ pub fn Curve.new(take readings: List<Reading>) -> Curve {
       or any i in 1..(old readings).size { fails_to_increase(old readings, i) })
   claim if fails CurveError.not_increasing(rows) { are_offending_rows(rows, old readings) }
   claim if fails CurveError.too_few_readings { (old readings).size < 2 }
+
+  // A person is told at least one row, and can work down their file without meeting one twice.
+  claim if fails CurveError.not_increasing(rows) {
+    rows.size > 0
+      and if is_in_file_order(old readings) {
+        every j in 0..rows.size {
+          every i in 0..j { rows[i] < rows[j] }
+        }
+      }
+  }
 
   if readings.size < 2 { fail CurveError.too_few_readings }
   offending = offending_rows(readings)
@@ -44,6 +57,10 @@ fn offending_rows(readings: [Reading]) -> List<Int> {
 
   var rows = List<Int>()
   for i in 1..readings.size {
+    // The rows so far are those of the offenders so far.
+    invariant rows
+      == range_list(0, i).filter(at => fails_to_increase(readings, at)).map(at => readings[at].row)
+
     if readings[i].volume <= readings[i - 1].volume { rows.push(readings[i].row) }
   }
 
