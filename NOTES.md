@@ -28,7 +28,8 @@
   far too high is reported at the row after it.
 - Under the headings, there may be one row of units. Any other line that isn't blank or a reading,
   such as a footer, rejects the upload. Those rows are reported before any that are out of order.
-- A volume with no unit is in mL. A comma inside a number is a decimal comma.
+- A volume with no unit is in mL. The liters in a concentration or a rate, such as `g/L` or `L/h`,
+  aren't its unit. A comma inside a number is a decimal comma.
 - If several headings fit, the first is used. Increments and derivatives, such as `dV`, don't fit.
 - An export may be in UTF-8, Latin-1, or little-endian UTF-16 with a byte-order mark.
 - Volumes are from 0 to 10,000 mL, and are rounded to 6 decimal places. A pH is from -20 to 20, and

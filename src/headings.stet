@@ -50,11 +50,14 @@ fn mentions_volume(words: [Text]) -> Bool {
 
 fn is_other(words: [Text]) -> Bool { words.any(word => other_words.has(word)) }
 
-// The units of a concentration or a rate don't count, as in "0.1 mol/L" and "mL/min".
+const amount_words = ["g", "mg", "ug", "µg", "μg", "kg", "eq", "meq"]
+const time_words = ["s", "sec", "min", "h"]
+
+// The units of a concentration or a rate don't count, as in "0.1 mol/L", "4 g/L" and "mL/min".
 fn unit_in(words: [Text]) -> VolumeUnit? {
   for i, word in words {
-    is_concentration = i > 0 and words[i - 1].ends_with("mol")
-    is_rate = words.get(i + 1) is some(next) and (next == "min" or next == "s")
+    is_concentration = i > 0 and (words[i - 1].ends_with("mol") or amount_words.has(words[i - 1]))
+    is_rate = words.get(i + 1) is some(next) and time_words.has(next)
     if is_concentration or is_rate { continue }
     for unit in VolumeUnit.all {
       if unit.spellings.has(word) { return unit }

@@ -24,6 +24,12 @@ test "derivatives, increments and rates aren't taken for the measurements" {
   }
 }
 
+test "the liters of a concentration or a rate aren't the volume's unit" {
+  per_liter = each("mol/L", "g/L", "mg/L", "g/dm3", "eq/L", "meq/L", "g L-1", "L/h", "L/sec")
+  expect find_columns(["NaOH, 4 {per_liter} (mL)", "pH"])?.unit == :milliliters
+  expect find_columns(["Titrant ({per_liter})", "Volume", "pH"])?.volume == 1
+}
+
 expect find_columns(["Volume", "mV"]) is none
 expect find_columns(["Time", "pH"]) is none
 
