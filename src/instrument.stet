@@ -46,7 +46,12 @@ fn decode(export: [u8]) -> Text {
   if export.utf8() is some(text) { text.trim_prefix("\u{feff}") } else { Text.from_latin1(export) }
 }
 
-data Table { columns: Columns, readings: List<Reading> = [], unreadable: List<Int> = [] }
+data Table {
+  columns: Columns,
+  has_units: Bool = false,  // Whether there's a row of units under the headings.
+  readings: List<Reading> = [],
+  unreadable: List<Int> = [],
+}
 
 fn read_table(text: Str, separator: csv.Separator) -> Table? {
   var found: Table? = none, row = 0, is_first = true
@@ -76,8 +81,9 @@ fn read_table(text: Str, separator: csv.Separator) -> Table? {
 fn Table.add(edit self, row: Int, cells: [Text]) {
   if reading_in(row, cells, @columns) is some(reading) { return @readings.push(reading) }
   if @readings.is_empty() {
-    if @unreadable.is_empty() and @columns.unit_in_row(cells) is some(unit) {
+    if not @has_units and @unreadable.is_empty() and @columns.unit_in_row(cells) is some(unit) {
       @columns.unit = unit
+      @has_units = true
       return
     }
 

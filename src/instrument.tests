@@ -67,6 +67,10 @@ test "a second table isn't joined to the first, or read in its place" {
   expect points("V,pH\n0,2\nuL,\n2000,4\n") fails :unreadable([3])
 }
 
+test "a second row of units doesn't overrule the first" {
+  expect points("V,pH\nuL,\nL,\n1,2\n2,3\n") fails :unreadable([3])
+}
+
 test "columns aren't guessed" {
   export = each("", "V,mV\n0,250\n", "a,b\n0,2\n1,3\n", "1,0,2\n2,1,3\n", "0,2x\n1,3\n2,4\n")
   expect points(export) fails :no_table
