@@ -1,6 +1,6 @@
 // Reads a titrator's export: a table of volume against pH, which may have other lines above it.
 import csv
-import ./curve { Reading }
+import ./curve { is_in_file_order, Reading }
 import ./headings { Columns }
 import ./units { Milliliters, Ph, PhUnits, Volume }
 
@@ -12,7 +12,18 @@ const separators: [csv.Separator; 3] = ['\t', ';', ',']
 // Returns the table's readings in the file's order. A row is a line, so a quoted cell can't span
 // two. Every row of the table is either blank, a reading, or reported as unreadable.
 pub fn readings_in(export: [u8]) -> List<Reading> {
-  text = decode(export).replace("\r\n", "\n").replace("\r", "\n")
+  claim if succeeds { is_in_file_order(result) }
+
+  // They're all of one table, which has no unreadable row.
+  claim if succeeds {
+    any separator in separators {
+      read_table(text_of(export), separator) is some(found)
+        and result == found.readings
+        and found.unreadable.is_empty()
+    }
+  }
+
+  text = text_of(export)
   var first_failure: ExportError? = none
   for separator in separators {
     match read_table(text, separator) {
@@ -31,6 +42,8 @@ pub fn readings_in(export: [u8]) -> List<Reading> {
   fail first_failure else ExportError.no_table
 }
 
+fn text_of(export: [u8]) -> Text { decode(export).replace("\r\n", "\n").replace("\r", "\n") }
+
 // Windows software writes UTF-16 with a byte-order mark, UTF-8, or a legacy encoding. Latin-1
 // stands in for the last, where only the µ of a unit matters.
 fn decode(export: [u8]) -> Text {
@@ -48,30 +61,73 @@ fn decode(export: [u8]) -> Text {
 
 data Table {
   columns: Columns,
-  has_units: Bool = false,  // Whether there's a row of units under the headings.
+  header_rows: Int,         // The lines down to the headings, or to the row of units under them.
+  has_units: Bool = false,  // Whether there's such a row.
   readings: List<Reading> = [],
   unreadable: List<Int> = [],
 }
 
+// Whether the first `count` lines are blank rows.
+spec fn are_blank(lines: [Str], count: Int, separator: csv.Separator) -> Bool {
+  every line in lines[..count] { filled_cells(line, separator) is none }
+}
+
+spec fn Table.is_headed_by(self, cells: [Text]) -> Bool {
+  if @has_units {
+    @columns.unit_in_row(cells) == @columns.unit
+  } else {
+    headings.find_columns(cells) == @columns
+  }
+}
+
+// Whether the table has what's in the first `count` lines, from its header down, and nothing else.
+spec fn Table.holds(self, lines: [Str], count: Int, separator: csv.Separator) -> Bool {
+  0 <= @header_rows <= count <= lines.size
+    and (are_blank(lines, @header_rows, separator)
+      or filled_cells(lines[@header_rows - 1], separator) is some(last) and @is_headed_by(last))
+    and (every reading in @readings {
+      @header_rows < reading.row <= count
+        and filled_cells(lines[reading.row - 1], separator) is some(cells)
+        and reading_in(reading.row, cells, @columns) == reading
+    })
+    and every row in @header_rows + 1..=count {
+      filled_cells(lines[row - 1], separator) is none
+        or @unreadable.has(row)
+        or any reading in @readings { reading.row == row }
+    }
+}
+
 fn read_table(text: Str, separator: csv.Separator) -> Table? {
+  spec lines = text.split('\n').list()
+  claim if result is some(found) { is_in_file_order(found.readings) }
+  claim if result is some(found) { found.holds(lines, lines.size, separator) }
+
   var found: Table? = none, row = 0, is_first = true
   for line in text.split('\n') {
+    invariant 0 <= row
+    invariant if found is some(current) {
+      not is_first
+        and is_in_file_order(current.readings)
+        and every reading in current.readings { reading.row <= row }
+    }
+
+    invariant row + _rest.remaining().size == lines.size
+    invariant every i, rest in _rest.remaining() { lines[row + i].bytes == rest }
+    invariant if is_first { are_blank(lines, row, separator) }
+    invariant if found is some(current) { current.holds(lines, row, separator) }
+
+    prove line == lines[row]
     row += 1
-    if line.is_blank() { continue }
-
-    // A line with malformed quotes has no cells, so it's unreadable and not blank.
-    cells = cells_of(line, separator) else []
-    if not cells.is_empty() and ends_by(cells, 0) { continue }
-
+    cells = filled_cells(line, separator) else continue
     if is_first and is_pair_of_numbers(cells) {
-      found = Table { columns: Columns { volume: 0, ph: 1, count: 2 } }
+      found = Table { columns: Columns { volume: 0, ph: 1, count: 2 }, header_rows: row - 1 }
     }
 
     is_first = false
     if edit found is some(current) {
       current.add(row, cells)
     } else if headings.find_columns(cells) is some(columns) {
-      found = Table { columns }
+      found = Table { columns, header_rows: row }
     }
   }
 
@@ -79,23 +135,43 @@ fn read_table(text: Str, separator: csv.Separator) -> Table? {
 }
 
 fn Table.add(edit self, row: Int, cells: [Text]) {
+  spec was = old self
+  claim if reading_in(row, cells, was.columns) is some(reading) {
+    self == Table { ..was, readings: @readings } and @readings == was.readings + [reading]
+  } else {
+    (self == Table { ..was, unreadable: @unreadable } and @unreadable == was.unreadable + [row])
+      or (@header_rows == row
+        and @is_headed_by(cells)
+        and @readings.is_empty()
+        and was.readings.is_empty())
+  }
+
   if reading_in(row, cells, @columns) is some(reading) { return @readings.push(reading) }
   if @readings.is_empty() {
     if not @has_units and @unreadable.is_empty() and @columns.unit_in_row(cells) is some(unit) {
       @columns.unit = unit
       @has_units = true
+      @header_rows = row
       return
     }
 
     // Until the readings begin, later headings win, since a remark such as "Stop volume, stop pH"
     // looks like headings too.
     if headings.find_columns(cells) is some(columns) {
-      self = Table { columns }
+      self = Table { columns, header_rows: row }
       return
     }
   }
 
   @unreadable.push(row)
+}
+
+// Returns none for a blank row. A line with malformed quotes has no cells, so it's unreadable and
+// not blank.
+fn filled_cells(line: Str, separator: csv.Separator) -> List<Text>? {
+  if line.is_blank() { return none }
+  cells = cells_of(line, separator) else return some([])
+  if not cells.is_empty() and ends_by(cells, 0) { none } else { cells }
 }
 
 fn cells_of(line: Str, separator: csv.Separator) -> List<Text>? {
@@ -118,6 +194,8 @@ fn is_pair_of_numbers(cells: [Text]) -> Bool {
 }
 
 fn reading_in(row: Int, cells: [Text], columns: Columns) -> Reading? {
+  claim if result is some(reading) { reading.row == row }
+
   // Extra cells may be numbers that were split at their decimal commas.
   if not ends_by(cells, columns.count) { return none }
 

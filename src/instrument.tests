@@ -90,3 +90,43 @@ test "written readings are read back exactly" (written: List<(Volume, Ph)>, is_g
 test "no bytes cause a panic" (start: List<u8>, rest: List<u8>) {
   _ = readings_in(concat([start, "\nV,pH\n0,1\n", rest])) catch _ { [] }
 }
+
+type Line = reading(Volume, Ph) | blank | empty_cells | remark | half_written(Volume)
+type Encoding = utf8 | utf8_with_mark | utf16
+
+fn encoded(text: Str, encoding: Encoding) -> List<u8> {
+  match encoding {
+    :utf8 => copy text.bytes
+    :utf8_with_mark => concat(["\u{feff}", text])
+    :utf16 => "\u{feff}{text}".to_utf16().flat_map(unit => [u8.wrap(unit), u8(unit >> 8)])
+  }
+}
+
+// The proofs stop at how lines and cells are split, and would let every export be refused.
+test "any table's readings or unreadable rows are found on their lines" (
+  lines: List<Line>,
+  encoding: Encoding,
+) {
+  (separator, ending) = each((",", "\n"), (";", "\r\n"), ("\t", "\r"))
+  var rows: List<Text> = ["Sample 7", "", "pH{separator}T{separator}V"]
+  var expected = List<(Int, Volume, Ph)>(), unreadable = List<Int>()
+  for line in lines {
+    rows.push(match line {
+      :reading(volume, ph) => "{ph}{separator}25{separator}{volume}"
+      :blank => " "
+      :empty_cells => "{separator}{separator}"
+      :remark => "paused"
+      :half_written(volume) => "{separator}25{separator}{volume}"
+    })
+
+    if line is :reading(volume, ph) { expected.push((rows.size, volume, ph)) }
+    if line is :remark | :half_written(_) { unreadable.push(rows.size) }
+  }
+
+  export = encoded(rows.join(ending), encoding)
+  if unreadable.is_empty() {
+    expect points(export) == expected
+  } else {
+    expect points(export) fails :unreadable(reported) and reported == unreadable
+  }
+}
