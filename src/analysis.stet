@@ -2,7 +2,7 @@
 // which are reported and works out the rest, in exact numbers, so its rules hold whatever is
 // proposed.
 import server/store
-import ./curve { Curve, is_interpolated }
+import ./curve { Curve, is_interpolated, Reading }
 import ./units { Concentration, Milliliters, Millimoles, Ph, Spacing, Volume }
 
 pub data Endpoint {
@@ -43,6 +43,26 @@ spec fn follows(endpoint: Endpoint, start: Volume, concentration: Concentration)
     and -500 <= 1000 * endpoint.amount.units - exact_amount <= 500
 }
 
+// Whether these are results for `readings`, by each rule in SPEC.md.
+pub spec fn Analysis.describes(
+  self,
+  readings: [Reading],
+  concentration: Concentration,
+  spacing: Spacing,
+) -> Bool {
+  @concentration == concentration
+    and @spacing == spacing
+    and readings.first()?.volume == @first_volume
+    and readings.last()?.volume == @last_volume
+    and every i, endpoint in @endpoints {
+      start = if i == 0 { 0 } else { @endpoints[i - 1].volume }
+      readings[0].volume < endpoint.volume < readings[readings.size - 1].volume
+        and (i == 0 or endpoint.volume - start >= spacing)
+        and follows(endpoint, start, concentration)
+        and is_interpolated(endpoint.half_ph, endpoint.half_volume, readings)
+    }
+}
+
 // Where `candidates` are too close together, those that come first are kept.
 pub fn Analysis.new(
   measured: Curve,
@@ -77,7 +97,28 @@ pub fn Analysis.new(
 }
 
 // The first endpoint is taken to use one mole of titrant for each mole of analyte.
-pub fn Analysis.analyte_amount(self) -> Millimoles? { @endpoints.first()?.amount }
+pub fn Analysis.analyte_amount(self) -> Millimoles? {
+  claim (result is none) == @endpoints.is_empty()
+  claim if result is some(amount) { amount == @endpoints[0].amount }
+
+  @endpoints.first()?.amount
+}
+
+// The analyte amount is the first endpoint's volume times the concentration, to its last place.
+pub proof fn amount_is_titrant_used(
+  analysis: Analysis,
+  readings: [Reading],
+  concentration: Concentration,
+  spacing: Spacing,
+) {
+  require analysis.describes(readings, concentration, spacing)
+  claim if analysis.analyte_amount() is some(amount) {
+    amount >= 0
+      and -500
+        <= 1000 * amount.units - analysis.endpoints[0].volume.units * concentration.units
+        <= 500
+  }
+}
 
 fn choose(measured: Curve, candidates: [Volume], spacing: Spacing) -> List<Volume> {
   claim every volume in result { candidates.has(volume) and is_inside(volume, measured) }

@@ -10,7 +10,7 @@ pub type Curve { pub readonly readings: List<Reading> }
 
 pub type CurveError = too_few_readings | not_increasing(rows: List<Int>)
 
-spec fn fails_to_increase(readings: [Reading], at: Int) -> Bool {
+pub spec fn fails_to_increase(readings: [Reading], at: Int) -> Bool {
   1 <= at < readings.size and readings[at].volume <= readings[at - 1].volume
 }
 

@@ -3,7 +3,7 @@ import error
 import multipart
 import unicode
 import ./analysis { Analysis }
-import ./curve { Curve }
+import ./curve { are_offending_rows, Curve, fails_to_increase }
 import ./inflections
 import ./instrument
 import ./jumps
@@ -21,6 +21,15 @@ pub data Upload {
 
 // Fails with a 400 that names the first field that's missing or wrong.
 pub fn read(form: multipart.Form) -> Upload {
+  claim if succeeds {
+    result.sample == field(form, "sample")
+      and MolesPerLiter.read(field(form, "concentration")) == result.concentration
+      and Milliliters.read(field(form, "spacing")) == result.spacing
+      and form.file("file") is some(file)
+      and result.file_name == file.header.client_file_name
+      and result.content == file.content
+  }
+
   sample = error.check_field(
     "sample",
     SampleName.of(field(form, "sample")),
@@ -52,6 +61,32 @@ pub fn read(form: multipart.Form) -> Upload {
 pub type Outcome = accepted(Analysis) | rejected(Rejection)
 
 pub fn Upload.examine(self) -> Outcome {
+  // Results are for the file's own readings, and the form's own concentration and spacing.
+  claim if result is :accepted(analysis) {
+    instrument.readings_in(@content) returns readings
+      and analysis.describes(readings, @concentration, @spacing)
+  }
+
+  // Volumes that ever fail to increase are rejected, with each such row once, from the top down.
+  claim if instrument.readings_in(@content) returns readings {
+    if any i in 1..readings.size { fails_to_increase(readings, i) } {
+      result is :rejected(refusal)
+        and refusal.error == "volumes_not_increasing"
+        and are_offending_rows(refusal.rows, readings)
+        and every i in 1..refusal.rows.size { refusal.rows[i - 1] < refusal.rows[i] }
+    }
+  }
+
+  // Any other curve is accepted unless it has too many jumps, with all that the search proposes.
+  claim if instrument.readings_in(@content) returns readings {
+    if Curve(readings) returns measured {
+      if inflections.find(measured) returns candidates {
+        result is :accepted(analysis)
+          and analysis == Analysis(measured, candidates, @concentration, @spacing)
+      }
+    }
+  }
+
   readings = instrument.readings_in(@content) catch e { return :rejected(rejection.of_export(e)) }
   measured = Curve(readings) catch e { return :rejected(rejection.of_curve(e)) }
   candidates = inflections.find(measured) catch jumps.TooManyJumps(_) {
