@@ -28,7 +28,36 @@ pub data EndpointView {
 
 pub EndpointView is Json { writes_null = true }
 
+// Whether this has the run's details and each of its endpoints, in order and unchanged.
+pub spec fn RunView.shows(self, id: Str, run: Run) -> Bool {
+  stored = run.analysis
+  @id == id
+    and @sample == run.sample
+    and @uploaded == run.uploaded
+    and @file_name == run.file_name
+    and @concentration_mol_per_l == stored.concentration
+    and @spacing_ml == stored.spacing
+    and @first_volume_ml == stored.first_volume
+    and @last_volume_ml == stored.last_volume
+    and @analyte_mmol == stored.endpoints.first()?.amount
+    and @endpoints.size == stored.endpoints.size
+    and every i, shown in @endpoints {
+      shown.volume_ml == stored.endpoints[i].volume
+        and shown.half_volume_ml == stored.endpoints[i].half_volume
+        and shown.half_ph == stored.endpoints[i].half_ph
+        and shown.titrant_mmol == stored.endpoints[i].amount
+    }
+}
+
 pub fn view(id: Str, run: Run) -> RunView {
+  claim result.shows(id, run)
+
+  // SPEC.md's rules hold of the numbers that a person is given.
+  claim every i, shown in result.endpoints {
+    result.first_volume_ml < shown.volume_ml < result.last_volume_ml
+      and (i == 0 or shown.volume_ml - result.endpoints[i - 1].volume_ml >= result.spacing_ml)
+  }
+
   results = run.analysis
   RunView {
     id,
@@ -47,4 +76,9 @@ pub fn view(id: Str, run: Run) -> RunView {
       titrant_mmol: endpoint.amount,
     }),
   }
+}
+
+// No digit is lost on the way into JSON.
+pub proof fn view_reads_back(shown: RunView) {
+  claim json.try_decode<RunView>(json.encode(shown)) == shown
 }
