@@ -5,13 +5,14 @@ import server/attachments
 import server/http { Created, Reply, Request, Response, SignedIn }
 import server/private_rows { Private }
 import server/rules
+import server/saved_state { Tx }
 import server/sheets
 import server/verbs { Verbs }
 import ./access
 import ./analysis { Analysis }
 import ./report { RunView, view }
 import ./sheet
-import ./state { database, Run }
+import ./state { database, Run, State }
 import ./upload
 
 const max_form_bytes = 4 << 20
@@ -26,6 +27,11 @@ pub fn add_routes(edit router: http.Router<Text>) {
 }
 
 fn create(caller: SignedIn<Text>, request: Request, form: multipart.Form) -> Response {
+  // Only this form is saved, and only with the results that were accepted for it.
+  claim before save(_, saved, results) {
+    saved == upload.read(form) and saved.examine() == :accepted(results)
+  }
+
   sent = upload.read(form)
   match request.compute(() => sent.examine()) {
     :accepted(analysis) => save(caller, sent, analysis)
@@ -34,26 +40,49 @@ fn create(caller: SignedIn<Text>, request: Request, form: multipart.Form) -> Res
 }
 
 fn save(caller: SignedIn<Text>, sent: upload.Upload, analysis: Analysis) -> Response {
+  claim before attachments.create_many(_, owner, _, contents, _, _) {
+    owner == caller.id and contents.size == 1 and contents[0] == sent.content
+  }
+
+  claim before add_run(_, _, added, _, results) { added == sent and results == analysis }
+
   attachments.create_many(
     rules.caller(caller),
     caller.id,
     database.upload_folder(),
     [sent.content],
     database,
-    (state, tx, files) => {
-      id = tx.new_id()
-      run = Run {
-        sample: sent.sample,
-        uploaded: tx.now,
-        file_name: sent.file_name,
-        file: files[0],
-        analysis,
-      }
-
-      state.runs.insert(access.writer_for(tx).key(id), Private(tx.user_id, run))
-      Created(view(id, run)).respond()
-    },
+    (state, tx, files) => Created(add_run(edit state, edit tx, sent, files[0], analysis)).respond(),
   )
+}
+
+fn add_run(
+  edit state: State,
+  edit tx: Tx,
+  sent: upload.Upload,
+  file: attachments.File,
+  analysis: Analysis,
+) -> RunView {
+  // The reply shows the run that's stored, and no other row changes.
+  spec expected = Run {
+    sample: sent.sample,
+    uploaded: old tx.now,
+    file_name: sent.file_name,
+    file,
+    analysis,
+  }
+
+  claim if succeeds {
+    key = (tx.user_id, result.id)
+    state.runs.row(key) == Private(tx.user_id, expected)
+      and state.runs.differs_only_at(old state.runs, key)
+      and result.shows(result.id, expected)
+  }
+
+  id = tx.new_id()
+  run = Run { sample: sent.sample, uploaded: tx.now, file_name: sent.file_name, file, analysis }
+  state.runs.insert(access.writer_for(tx).key(id), Private(tx.user_id, run))
+  view(id, run)
 }
 
 type PageSize = Int where 1 <= it <= 200
