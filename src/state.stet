@@ -38,14 +38,17 @@ pub State is saved_state.Stored {
     State { runs } = after  // A new table won't compile until it's listed here.
 
     only_own_runs = runs.all_changes(before.runs, ((owner, _), _, _) => owner == tx.user_id)
-    tx.guard_rule("a member can change only their own runs", only_own_runs)
+    kept_only_own_runs = tx.keeps_rule("a member can change only their own runs", only_own_runs)
+    proved require kept_only_own_runs
 
     // A run's owner decides who can read it.
     true_owner = runs.all_new_values(before.runs, row => row.owner, id => id == tx.user_id)
-    tx.guard_rule("a run belongs to the member who uploaded it", true_owner)
+    kept_true_owner = tx.keeps_rule("a run belongs to the member who uploaded it", true_owner)
+    proved require kept_true_owner
 
     never_edited = runs.all_changes(before.runs, (_, was, now) => was is none or now is none)
-    tx.guard_rule("a saved run is never edited", never_edited)
+    kept_never_edited = tx.keeps_rule("a saved run is never edited", never_edited)
+    proved require kept_never_edited
 
     // A request may break this rule. It has a message, so that gets 409 and not 500.
     run_count = runs.count_under(tx.user_id)
