@@ -17,7 +17,7 @@ import ./runs
 import ./state { database }
 
 // A saved run can only be read for its owner, once they've signed in or in a change that's made
-// for them. That takes this claim and the three in src/access.stet.
+// for them. That takes this claim and those in src/access.stet.
 // - It trusts sign-in, and doesn't cover another program that opens the same data.
 // - It doesn't follow a run's text once that's been read. Nor does it hide keys, counts or what's
 //   in an index, and `==` can confirm an exact guess.

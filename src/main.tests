@@ -271,6 +271,9 @@ test "nobody else can tell that Ann has a run" {
   two_worlds.run(with_server, worlds => {
     (ann, bo) = (set_up_customer("ann").people[0], set_up_customer("bo").people[0])
     _ = worlds.secretly(owner: ann, outsiders: [bo, anonymous()], () => post_run(ann))
+
+    // The test can't make up an upload, and the id of Bo's next run mustn't count Ann's.
+    expect post_run(bo).status() == 201
   })
 }
 

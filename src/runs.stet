@@ -8,7 +8,7 @@ import server/rules
 import server/saved_state { Tx }
 import server/sheets
 import server/verbs { Verbs }
-import ./access
+import ./access { Viewer }
 import ./analysis { Analysis }
 import ./report { RunView, view }
 import ./sheet
@@ -91,24 +91,35 @@ data Wanted is http.Query { from: Text = "", limit: PageSize = 50 }
 data RunPage { runs: List<RunView>, next: Text? }
 RunPage is Json { writes_null = true }
 
-// Ids sort by when they were made, so the newest run comes first.
 fn list(caller: SignedIn<Text>, request: Request, wanted: Wanted) -> RunPage {
-  database.read(request, state => {
-    viewer = access.viewer_for(caller)
-    rows = state.runs.all().under(viewer.owner()).reversed()
-    page = rows.page(wanted.from, wanted.limit, ((_, id), stored) => {
-      view(id, try access.read_run(viewer, stored))
-    })
+  database.read(request, state => page_of(state, access.viewer_for(caller), wanted))
+}
 
-    RunPage { runs: page.items, next: page.next }
+// Ids sort by when they were made, so the newest run comes first.
+fn page_of(state: State, viewer: Viewer, wanted: Wanted) -> RunPage {
+  claim every shown in result.runs {
+    viewer.own_run(state, shown.id) is some(run) and shown.shows(shown.id, run)
+  }
+
+  rows = state.runs.all().under(viewer.owner()).reversed()
+  page = rows.page(wanted.from, wanted.limit, ((_, id), stored) => {
+    view(id, try access.read_run(viewer, stored))
   })
+
+  RunPage { runs: page.items, next: page.next }
 }
 
 fn own_run(caller: SignedIn<Text>, request: Request, id: Str) -> Run {
+  claim before access.run(_, viewer, wanted) { viewer.owner() == caller.id and wanted == id }
+
   database.read(request, state => access.run(state, access.viewer_for(caller), id))
 }
 
 fn show(caller: SignedIn<Text>, request: Request, id: Str) -> RunView {
+  claim if succeeds {
+    last own_run(_, _, id) returned run and result.shows(id, run)
+  }
+
   view(id, own_run(caller, request, id))
 }
 
@@ -117,16 +128,29 @@ fn download_sheet(caller: SignedIn<Text>, request: Request, id: Str) -> Response
 }
 
 fn download_original(caller: SignedIn<Text>, edit out: http.Stream, request: Request, id: Str) {
+  claim before attachments.send(_, _, file, _, _, _) {
+    last own_run(_, _, id) returned stored and identical(file, stored.file)
+  }
+
   run = own_run(caller, request, id)
   folder = database.upload_folder()
   attachments.send(request, folder, run.file, "application/octet-stream", run.file_name, edit out)
 }
 
 fn delete(caller: SignedIn<Text>, request: Request, id: Str) -> Response {
+  claim before remove_run(_, _, removed) { removed == id }
+
   database.write(request, caller, (state, tx) => {
-    viewer = access.writer_for(tx)
-    _ = access.run(state, viewer, id)  // This fails unless the viewer has such a run.
-    state.runs.remove(viewer.key(id))
+    remove_run(edit state, access.writer_for(tx), id)
     http.empty(204)
   })
+}
+
+fn remove_run(edit state: State, viewer: Viewer, id: Str) {
+  claim succeeds == (viewer.own_run(old state, id) is not none)
+  claim if succeeds { state.runs.row((viewer.owner(), id)) is none }
+  claim state.runs.differs_only_at(old state.runs, (viewer.owner(), id))
+
+  _ = access.run(state, viewer, id)  // This fails unless the viewer has such a run.
+  state.runs.remove(viewer.key(id))
 }
