@@ -4,8 +4,12 @@ import multipart
 import tasks
 import server/access_test { Customer }
 import server/request_search
-import server/scenarios { Reply, TestClient, anonymous, as_user, day, kill, start, wait }
+import server/scenarios {
+  Reply, TestClient, anonymous, as_user, becomes_true, count_files_containing,
+  count_writes_containing, day, kill, power_loss, start, stored_rows, wait,
+}
 import server/two_worlds
+import ./units { Millimoles }
 
 with scenarios
 
@@ -165,6 +169,21 @@ test "a field that's missing or wrong is named" {
   })
 }
 
+test "a field or a file that's sent twice is refused, and neither is picked" {
+  with_server(() => {
+    ann = sign_up("ann")
+    parts: List<multipart.Part> = [
+      :file("file", "run.csv", "text/csv", two_jumps),
+      :field("sample", "a"),
+      :field("concentration", "0.1"),
+      :field("spacing", "0.5"),
+    ]
+
+    expect post_form(ann, parts).status() == 201
+    for part in parts { expect post_form(ann, parts + [part]).status() == 400 }
+  })
+}
+
 test "an export whose volumes fail to increase is rejected with every such row, and isn't saved" {
   with_server(() => {
     ann = sign_up("ann")
@@ -207,6 +226,56 @@ test "a run and its file survive a crash, until the run is deleted" {
   })
 }
 
+test "a file comes back byte for byte, whatever its encoding and line endings" {
+  with_server(() => {
+    ann = sign_up("ann")
+    var utf16 = List<u8>()
+    for unit in "\u{feff}V (µL)\tpH\r\n0\t2\r\n500\t7\r\n".to_utf16() { utf16.put_le16(unit) }
+    every_byte = List.filled_by(256, i => u8(i))
+    for export in [utf16, concat([every_byte, "\r--\r\nV,pH\r0,2\r1,3\r\n\r\n"])] {
+      id = post_run(ann, export).text_at("id")
+      expect ann.get("/runs/{id}/original").bytes() == export
+    }
+  })
+}
+
+test "a file is erased with its run or its account, and a rejected one is never written" {
+  with_server(() => {
+    (ann, bo) = (sign_up("ann"), sign_up("bo"))
+    expect post_run(ann, "Sample rejected\nV,pH\n1,2\n1,3\n").status() == 422
+    expect count_writes_containing("Sample rejected") == 0
+
+    // Bo's file has the same bytes as one of Ann's.
+    deleted = post_run(ann, export_of("deleted"))
+    for sample in ["left", "shared"] { expect post_run(ann, export_of(sample)).status() == 201 }
+    kept = post_run(bo, export_of("shared"))
+    for text in ["Sample deleted", "Sample left"] { expect count_files_containing(text) == 1 }
+
+    expect ann.delete("/runs/{deleted.text_at("id")}").status() == 204
+    expect becomes_true(day, () => count_files_containing("Sample deleted") == 0)
+    expect count_files_containing("Sample left") == 1
+
+    expect ann.call("DELETE", "/me", `{"password":"ann password"}`).status() == 204
+    expect becomes_true(day, () => count_files_containing("Sample left") == 0)
+    expect stored_rows("runs").size == 1
+    expect bo.get("/runs/{kept.text_at("id")}/original").body == export_of("shared")
+    expect sign_up("ann").get("/runs").int_at("runs.size") == 0
+  })
+}
+
+test "an upload that races with its account's deletion leaves nothing behind" {
+  with_server(() => {
+    ann = sign_up("ann")
+    statuses = simulate(only: [], () => tasks.map_index(3, i => {
+      (if i == 0 { ann.delete("/me") } else { post_run(ann, export_of("late")) }).status()
+    }))
+
+    expect statuses[0] == 204 and statuses[1..].all(status => status is 201 | 401)
+    expect becomes_true(day, () => count_files_containing("Sample late") == 0)
+    expect stored_rows("runs").is_empty()
+  })
+}
+
 test "runs are listed in pages, newest first" {
   with_server(() => {
     ann = sign_up("ann")
@@ -245,6 +314,97 @@ test "whatever fails, an acknowledged run is kept, and every saved run has its o
     for i in 0..saved.int_at("runs.size") {
       original = ann.get("/runs/{saved.text_at("runs.{i}.id")}/original")
       expect original.body == export_of(saved.text_at("runs.{i}.sample"))
+    }
+  })
+}
+
+test "whatever fails, a deletion takes all of its run or none, and nothing of another" {
+  set_time_limit(5m)
+  with_server(() => {
+    ann = sign_up("ann")
+
+    // The two files have the same bytes.
+    (doomed, kept) = (post_run(ann), post_run(ann))
+    path = "/runs/{doomed.text_at("id")}"
+    deletion = simulate(() => ann.delete(path))
+
+    expect_saved(ann, kept, two_jumps)
+    if deletion.end is :status(204) or ann.get(path).status() == 404 {
+      expect_missing(ann, doomed)
+    } else {
+      expect_saved(ann, doomed, two_jumps)
+    }
+  })
+}
+
+fn expect_saved(client: TestClient, run: Reply, export: Str) {
+  path = "/runs/{run.text_at("id")}"
+  expect client.get(path).body == run.body and client.get("{path}/original").body == export
+}
+
+fn expect_missing(client: TestClient, run: Reply) {
+  for route in ["", "/original", "/results.csv"] {
+    expect client.get("/runs/{run.text_at("id")}{route}").status() == 404
+  }
+}
+
+type Member = ann | bo
+
+type Action =
+  | upload(Member)
+  | upload_unsorted(Member)
+  | delete(Member, which: u8)
+  | crash
+  | power_cut
+
+type Actions = List<Action> where it.size <= 12
+data ModelRun { owner: Member, reply: Reply, export: Text, is_deleted: Bool = false }
+
+test "the server agrees with a plain list of runs" (actions: Actions) {
+  set_time_limit(5m)
+  with_server(() => {
+    clients = [sign_up("ann"), sign_up("bo")]
+    var model = List<ModelRun>()
+    for step, action in [Action.upload(:ann), :upload(:bo)] + actions {
+      match action {
+        :upload(owner) => {
+          export = export_of("{step}")
+          reply = post_run(clients[Int(owner)], export, "{step}", concentration: "{step + 1}")
+          expect reply.status() == 201
+          expect Millimoles.read(reply.json_at("analyte_mmol"))
+            == Millimoles.units(4_500_000_000 * (step + 1))
+          model.push(ModelRun { owner, reply, export })
+        }
+        :upload_unsorted(member) => {
+          expect post_run(clients[Int(member)], "{two_jumps}\n14.5,11.35").status() == 422
+        }
+        :delete(member, which) => {
+          edit run = model[Int(which) % model.size]
+          is_theirs = run.owner == member and not run.is_deleted
+          reply = clients[Int(member)].delete("/runs/{run.reply.text_at("id")}")
+          expect reply.status() == if is_theirs { 204 } else { 404 }
+          if is_theirs { run.is_deleted = true }
+        }
+        :crash | :power_cut => {
+          if action is :crash { kill() } else { power_loss() }
+          start([])
+        }
+      }
+    }
+
+    for member in Member.all {
+      client = clients[Int(member)]
+      var newest_first = List<Text>()
+      for run in model {
+        if run.owner == member and not run.is_deleted {
+          expect_saved(client, run.reply, run.export)
+          newest_first.insert(0, run.reply.body)
+        } else {
+          expect_missing(client, run.reply)
+        }
+      }
+
+      expect client.get("/runs").json_at("runs") == "[{newest_first.join(",")}]"
     }
   })
 }
