@@ -1,6 +1,11 @@
 # Notes
 
 ## Open questions
+- **Which is worse, a false endpoint or a missed one?** Rule 5 fails in some runs when the electrode
+  wanders by 0.003 pH or more, and README.md has the figures. The search takes such a wander's bump
+  for a weak endpoint like citric acid's. Each stricter test that was tried either missed many more
+  real endpoints or left most of the false ones, so for now weak endpoints are favored. Asking the
+  form how many endpoints to expect would stop most false ones from being reported.
 - **Who may see a run?** SPEC.md doesn't say. People sign up, and each sees only their own runs, so
   staff can't see a student's.
 - **What is the analyte amount of a polyprotic acid?** The form gives no stoichiometry and no sample
@@ -30,6 +35,9 @@
   such as a footer, rejects the upload. Those rows are reported before any that are out of order.
 - A volume with no unit is in mL. The liters in a concentration or a rate, such as `g/L` or `L/h`,
   aren't its unit. A comma inside a number is a decimal comma.
+- Tabs are tried as the separator first, then semicolons, then commas. All that's above the headings
+  is a remark, even a table with a later separator.
+- A form that has the same field or file twice is refused.
 - If several headings fit, the first is used. Increments and derivatives, such as `dV`, don't fit.
 - An export may be in UTF-8, Latin-1, or little-endian UTF-16 with a byte-order mark.
 - Volumes are from 0 to 10,000 mL, and are rounded to 6 decimal places. A pH is from -20 to 20, and

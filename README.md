@@ -45,9 +45,34 @@ stands out from the noise (src/jumps.stet). So close jumps stay apart, and weak 
 endpoint is where the smoothed second derivative changes sign (src/inflections.stet). The spacing
 then decides which are reported (src/analysis.stet).
 
-On simulated curves, a sharp endpoint is within half a dosing step of the true one. Weak ones, such
-as citric acid's first two, need small steps and a quiet electrode, or they're missed. An electrode
-that wanders by 0.02 pH or more can add a false one.
+### Its limits
+
+These figures are from simulated curves. No real instrument's export has been tried.
+
+With a quiet electrode, whose noise is up to 0.003 pH and doesn't wander, a sharp endpoint is within
+half a dosing step of the true one. A weak one can be several steps off.
+
+**An electrode that wanders can add a false endpoint, from about 0.003 pH.** Nothing marks such an
+endpoint. It often comes first, and then the analyte amount is far too low, and the next endpoint's
+half-equivalence pH is wrong too. These are the worst shares of runs that had one:
+
+| Wander (standard deviation) | Acetic | Phosphoric | Phthalic | Citric |
+|-|-|-|-|-|
+| 0.002 pH | none seen | none seen | none seen | none seen |
+| 0.003 pH | none seen | none seen | none seen | 0.8% |
+| 0.005 pH | 0.2% | none seen | 0.2% | 2.6% |
+| 0.01 pH | 7.4% | 2.4% | 4.0% | 14% |
+| 0.02 pH | 64% | 35% | 44% | 63% |
+
+Each is the worst of 150 kinds of curve, with 1,000 runs of each: 99 to 1,599 evenly spaced readings over 25 to
+42 mL, a pH with two or three places, and a wander that keeps 0.5 to 0.98 of itself from one reading
+to the next. Another curve could do worse, and most do better. Acetic acid over 30 mL, in steps of
+0.05 or 0.1 mL, with a wander of 0.01 pH that keeps 0.9, gets a false endpoint in about 1% of runs.
+Noise that doesn't wander added none up to 0.01 pH, and under 0.1% at 0.02 pH.
+
+**A weak endpoint can be missed,** and if it's the first, the analyte amount is too high. On 799
+readings of citric acid, a wander of 0.002 pH hid one in 2% of runs, 0.005 pH in 11% and 0.01 pH in
+20%. Coarse steps or a pH with two places hide them too, even with a quiet electrode.
 
 ## What's checked
 

@@ -1,6 +1,6 @@
 import ./curve { Reading }
 import ./samples { acetic, citric, even_steps, hydrochloric, Meter, phosphoric, phthalic, Sample }
-import ./units { Ph }
+import ./units { Ph, PhUnits }
 
 fn expect_endpoints(measured: Curve, expected: [F64], tolerance: F64) {
   found = find(measured).sorted()
@@ -17,6 +17,17 @@ test "a sharp endpoint is found to within half a step" {
   expect_endpoints(
     lab_meter().measure(even_steps(step, 40.0), v => sample.ph_at(v)),
     expected,
+    step / 2.0,
+  )
+}
+
+test "a sharp endpoint is within half a step wherever it falls between two readings" {
+  step = each(0.05, 0.2, 1.0)
+  weak_mmol = 1.0 + F64(each(0..10)) * step / 100.0
+  sample = Sample { ..phosphoric, weak_mmol }
+  expect_endpoints(
+    lab_meter().measure(even_steps(step, 30.0), v => sample.ph_at(v)),
+    [10.0 * weak_mmol, 20.0 * weak_mmol],
     step / 2.0,
   )
 }
@@ -75,6 +86,50 @@ test "an electrode's slow wander is no endpoint, and doesn't hide a weak one" {
   expect find(meter.measure(even_steps(step, 30.0), v => phthalic.ph_at(v))).size == 2
 }
 
+// In how many runs an endpoint was found that's not within 1.5 mL of its own true one, and in how
+// many a true one was missed.
+data Faults { added: Int, missed: Int }
+
+fn faults_in(runs: Int, meter: Meter, sample: Sample, volumes: [F64]) -> Faults {
+  truth = List.filled_by(sample.pkas.size, i => F64(i + 1) * 10.0 * sample.weak_mmol)
+  true_phs = volumes.map(volume => sample.ph_at(volume))
+  var faults = Faults { added: 0, missed: 0 }
+  for seed in 1..=runs {
+    found = find(Meter { ..meter, seed: u64(seed) }.measure(volumes, volume => {
+      true_phs[volumes.partition_point(other => other < volume)]
+    }))
+
+    hits = truth.count(volume => found.any(other => (F64(other) - volume).abs() < 1.5))
+    if found.size > hits { faults.added += 1 }
+    if hits < truth.size { faults.missed += 1 }
+  }
+
+  faults
+}
+
+// The next three tests hold the search to README.md's figures, mostly on the curves where it did
+// worst. A stricter search adds fewer endpoints and misses more, so they limit both.
+test "wander adds an endpoint to acetic acid no more often than was measured" {
+  set_time_limit(5m)
+  (noise, most_added) = each((0.003, 0), (0.005, 2), (0.01, 74))
+  faults = faults_in(1_000, Meter { noise, memory: 0.95 }, acetic, even_steps(25.0 / 798.0, 25.0))
+  expect faults.added <= most_added and faults.missed == 0
+}
+
+test "wander adds or hides an endpoint of citric acid no more often than was measured" {
+  set_time_limit(5m)
+  (noise, most_added, most_missed) = each((0.002, 0, 22), (0.005, 26, 108), (0.01, 139, 201))
+  faults = faults_in(1_000, Meter { noise, memory: 0.95 }, citric, even_steps(27.0 / 798.0, 27.0))
+  expect faults.added <= most_added and faults.missed <= most_missed
+}
+
+test "a wander of 0.01 pH adds an endpoint to about 1 in 100 ordinary runs of acetic acid" {
+  set_time_limit(5m)
+  meter = Meter { noise: 0.01, memory: 0.9 }
+  faults = [0.05, 0.1].map(step => faults_in(400, meter, acetic, even_steps(step, 30.0)))
+  expect faults.sum(it => it.added) <= 8 and faults.all(it => it.missed == 0)
+}
+
 test "a glitch is no endpoint" {
   (from, to) = each((0.0, 0.0), (8.0, 8.0), (8.0, 8.5), (30.0, 30.25), (40.0, 40.0))
   offset = each(-2.0, 2.0)
@@ -108,4 +163,29 @@ test "any curve's inflections are inside it" (points: List<(Volume, Ph)>) {
   for volume in find(measured) {
     expect measured.first_volume() < volume < measured.last_volume()
   }
+}
+
+// Generated points seldom make a jump that survives as more than a glitch. These curves only rise,
+// with flat stretches and jumps, and their steps are from a millionth of a mL to 10 mL.
+type Magnitude = Int where 0 <= it <= 7
+type Stretch { count: Magnitude, width: Magnitude, rise: Magnitude }
+
+test "any rising curve's inflections are inside it, and are the same upside down" (
+  stretches: List<Stretch>,
+) {
+  var readings: List<Reading> = [Reading { row: 1, volume: 0, ph: -20 }]
+  for stretch in stretches {
+    for _ in 0..=4 * stretch.count {
+      last = readings[readings.size - 1]
+      volume = Volume.of(last.volume + Milliliters.units(10.pow(stretch.width))) else break
+      ph = Ph.of(last.ph + PhUnits.units(4.pow(stretch.rise) - 1)) else break
+      readings.push(Reading { row: last.row + 1, volume, ph })
+    }
+  }
+
+  if readings.size < 2 { return }
+  rising = Curve(readings)
+  found = find(rising)
+  for volume in found { expect rising.first_volume() < volume < rising.last_volume() }
+  expect find(Curve(readings.map(reading => Reading { ..reading, ph: -reading.ph }))) == found
 }
