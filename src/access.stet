@@ -25,11 +25,7 @@ pub fn writer_for(tx: Tx) -> Viewer {
 }
 
 // The member whose rows the viewer works with.
-pub fn Viewer.owner(self) -> Str {
-  claim result == @reader.owner
-
-  @reader.owner
-}
+pub fn Viewer.owner(self) -> Str { @reader.owner }
 
 // The key of one of those rows.
 pub fn Viewer.key(self, id: Str) -> (Text, Text) { (@owner(), id) }

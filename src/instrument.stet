@@ -104,7 +104,6 @@ fn read_table(text: Str, separator: csv.Separator) -> Table? {
 
   var found: Table? = none, row = 0, is_first = true
   for line in text.split('\n') {
-    invariant 0 <= row
     invariant if found is some(current) {
       not is_first
         and is_in_file_order(current.readings)
