@@ -169,7 +169,7 @@ test "a field that's missing or wrong is named" {
   })
 }
 
-test "a field or a file that's sent twice is refused, and neither is picked" {
+test "each part of the form has to be sent exactly once" {
   with_server(() => {
     ann = sign_up("ann")
     parts: List<multipart.Part> = [
@@ -180,7 +180,25 @@ test "a field or a file that's sent twice is refused, and neither is picked" {
     ]
 
     expect post_form(ann, parts).status() == 201
-    for part in parts { expect post_form(ann, parts + [part]).status() == 400 }
+    for i, name in ["file", "sample", "concentration", "spacing"] {
+      expect post_form(ann, parts + [parts[i]]).status() == 400
+      expect refuses_field(post_form(ann, parts[..i] + parts[i + 1..]), name)
+    }
+  })
+}
+
+// The claim on `upload.read` would let it refuse any form.
+test "fields at the ends of their ranges are accepted" {
+  with_server(() => {
+    ann = sign_up("ann")
+    for (concentration, spacing) in [("100.000000", "0.000001"), ("0.000001", "10000.000000")] {
+      run = post_run(ann, two_jumps, "é".repeat(200), concentration, spacing)
+      expect run.status() == 201 and run.json_at("spacing_ml") == spacing
+      expect run.json_at("concentration_mol_per_l") == concentration
+    }
+
+    expect refuses_field(post_run(ann, concentration: "100.000001"), "concentration")
+    expect refuses_field(post_run(ann, spacing: "10000.000001"), "spacing")
   })
 }
 
