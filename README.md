@@ -72,28 +72,71 @@ Noise that doesn't wander added none up to 0.01 pH, and under 0.1% at 0.02 pH.
 
 **A weak endpoint can be missed,** and if it's the first, the analyte amount is too high. On 799
 readings of citric acid, a wander of 0.002 pH hid one in 2% of runs, 0.005 pH in 11% and 0.01 pH in
-20%. Coarse steps or a pH with two places hide them too, even with a quiet electrode.
+20%. Coarse steps hide them even with a quiet electrode, more so if the pH has only two places.
 
 ## What's checked
 
-**Proved,** for any readings and whatever volumes the search proposes:
+The proofs are about calls that return. They trust Stet's libraries, including sign-in, the store
+and the readers of forms and CSV.
+
+### Proved
+
+**From the file to its readings** (src/instrument.stet)
+- If an export is read, each reading comes from the line that it names, and they're in the file's
+  order. Under the headings and any row of units, every row that isn't blank is one of them.
+- This stops at decoding the text, splitting a line into cells, telling a blank row, recognizing
+  headings and units, and reading a cell's number. Those are only tested, as is which exports are
+  refused as unreadable.
+
+**From the readings to the results** (src/upload.stet, src/analysis.stet and src/curve.stet),
+whatever volumes the search proposes
+- The results are for those readings, and for the form's own spacing and concentration.
+- Two or more readings are rejected if a volume ever fails to increase, with each such row once, in
+  increasing order, and no other. Otherwise they're accepted as they came, unless the search finds
+  too many jumps.
 - Every endpoint is strictly between the first and last measured volumes.
 - Endpoints are in increasing volume, and no two are closer than the spacing.
-- A proposed volume inside the curve is left out only if one that was proposed before it is
-  reported, less than the spacing away.
-- Two or more readings are refused exactly when a volume fails to increase, with every such row and
-  no other. Otherwise they're kept as they came.
+- Every endpoint is a proposed volume. A proposed volume inside the curve is left out only if one
+  that was proposed before it is reported, less than the spacing away.
 - Each half-equivalence pH is on the line between the two neighboring readings that bracket its
   volume, to its last decimal place. It's left out only if no two readings do.
 - Each half-equivalence volume and each endpoint's amount of titrant is right to its last place.
+- The analyte amount is the first endpoint's volume times the concentration, to its last place, and
+  is left out only if there's no endpoint.
+- None of this says that an endpoint is a true equivalence point. See "Its limits" above.
 
-**Checked on every change to the stored data:** a member can change only their own runs, and a
-saved run is never edited.
+**From the results to the reply** (src/runs.stet, src/report.stet and src/sheet.stet)
+- An upload stores the form's own sample name and file name, with the results that were accepted for
+  it, and changes no other run. The bytes that it hands to the file store are the form's file.
+- A run that's shown, listed or returned by an upload has the stored details and endpoints, in order
+  and unchanged, and its JSON reads back with no digit lost.
+- The sheet is given a row for each endpoint, whose volumes, pH, amounts and concentration read back
+  as those same numbers.
+- Deleting a run removes that run, and no other.
+- These are about the functions that the routes call, and stop where a value is handed to a library.
+  That each route goes on to save, delete or send it is only tested. So are the status, the JSON's
+  field names, the sheet's headings and CSV text, and that a list leaves out no run.
 
-**Only tested:**
-- Reading the form and the export, including row numbers and units.
+**Who can reach a run** (src/access.stet and src/state.stet)
+- No route edits a saved run, changes another member's runs, or stores a run under another's name.
+- A run can be read only for its owner, and a list has only the member's own.
+- Looking a run up by its id, as showing, downloading and deleting do, finds it exactly when it's
+  the member's. Other members' runs make no difference to that answer or its refusal.
+- That they make no difference to a list's pages or to an upload is only tested. Nothing checks how
+  long a reply takes.
+
+### Checked on every change to the stored data
+- A member has at most 10,000 runs.
+- No run is edited, changed by another member or stored under another's name, which is also proved.
+
+The file store enforces the limit of 1 GiB a member, which no test here reaches.
+
+### Only tested
+Besides what's named above:
 - Finding the jumps, placing their endpoints and proposing the steepest first. The tests use curves
-  worked out from charge balance, with noise, wander, glitches and uneven steps.
-- Carrying the results into the JSON and the sheet.
-- That runs and their files survive crashes and disk faults, and that no route shows one member's
-  runs to another.
+  worked out from charge balance, with noise, wander, glitches and uneven steps. They repeat some of
+  the measurements in "Its limits", and fail if those get worse.
+- That a valid form is accepted, and that a wrong one is refused with the field's name.
+- That runs and their files survive crashes and disk faults, byte for byte, until they're deleted.
+- That deleting a run or an account erases its files, and that a rejected upload isn't written.
+- The largest uploads, through the built server (test/run.py).
