@@ -130,3 +130,18 @@ test "any table's readings or unreadable rows are found on their lines" (
     expect points(export) fails :unreadable(reported) and reported == unreadable
   }
 }
+
+test "a heading's volumes are read in the unit that it names" {
+  expect points("Volume of L-ascorbic acid (mL),pH\n2,7\n") == [(2, 2, 7)]
+  expect points("NaOH 0.1 moles/L (mL),pH\n2,7\n") == [(2, 2, 7)]
+  expect points("Volume (microliter),pH\n2,7\n") == [(2, 0.002, 7)]
+  expect points("V (dm^3),pH\n2,7\n") == [(2, 2_000, 7)]
+}
+
+test "a unit that isn't known isn't taken for mL" {
+  expect points("Volume (drops),pH\n2,7\n") fails :no_table
+
+  // A µ is lost like this when a sheet is saved in an encoding that lacks it, or in a DOS one.
+  expect points("V (?L),pH\n2,7\n") fails :no_table
+  expect points(concat(["V (", [0xE6], "L),pH\n2,7\n"])) fails :no_table
+}
