@@ -38,3 +38,54 @@ test "a row of units has nothing else in the two columns" {
   expect columns.unit_in_row(["[uL]", "[pH]"]) == :microliters
   expect columns.unit_in_row(["5 mL", ""]) is none and columns.unit_in_row(["mL", "7"]) is none
 }
+
+// Words about the titrant or the sample, many of which look like a unit.
+const descriptions = [
+  "NaOH",
+  "of 0.1 M HCl",
+  "of L-ascorbic acid",
+  "(L-histidine)",
+  "0.1 mol/L",
+  "(0.1 moles/L)",
+  "0.1 M/L",
+  "0.1 mol per liter",
+  "2 equiv/dm3",
+  "into 25 mL of acid",
+  "(from a 500 µL syringe)",
+  "of H-form resin",
+  "at 2 mL/min",
+]
+
+// None stands for a unit that can't be converted.
+const unit_words: List<(Text, VolumeUnit?)> = [
+  ("mL", :milliliters),
+  ("cm^3", :milliliters),
+  ("millilitre", :milliliters),
+  ("µL", :microliters),
+  ("microliter", :microliters),
+  ("mm3", :microliters),
+  ("L", :liters),
+  ("Liter", :liters),
+  ("dm^3", :liters),
+  ("drops", none),
+  ("nL", none),
+  ("?L", none),
+  ("g", none),
+  ("10^-3 L", none),
+  ("Tropfen", none),
+]
+
+test "whatever else a heading says, it gives its own unit or is refused" {
+  description = each(descriptions)
+  (word, unit) = each(unit_words)
+  for heading in ["Volume {description} ({word})", "V [{word}] {description}"] {
+    expect find_columns([heading, "pH"])?.unit == unit
+  }
+
+  // Without brackets, it may be unclear which of the words is the unit.
+  for mark in ["/", " / ", ", ", " in "] {
+    expect find_columns(["Volume{mark}{word}", "pH"])?.unit == unit
+    found = find_columns(["Volume {description}{mark}{word}", "pH"])
+    expect found is none or found?.unit == unit
+  }
+}
