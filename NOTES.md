@@ -33,8 +33,11 @@
   far too high is reported at the row after it.
 - Under the headings, there may be one row of units. Any other line that isn't blank or a reading,
   such as a footer, rejects the upload. Those rows are reported before any that are out of order.
-- A volume with no unit is in mL. The liters in a concentration or a rate, such as `g/L` or `L/h`,
-  aren't its unit. A comma inside a number is a decimal comma.
+- A volume with no unit is in mL. A unit that's alone in brackets is the column's, whatever else the
+  heading says. A heading doesn't fit if its unit is unknown or in doubt, as in `V (drops)`,
+  `V (10^-3 L)` or `Volume of L-histidine`. In the brackets of one with no unit, there may only be a
+  common titrant and its concentration, as in `V (0.1 M NaOH)`.
+- A comma inside a number is a decimal comma.
 - Tabs are tried as the separator first, then semicolons, then commas. All that's above the headings
   is a remark, even a table with a later separator.
 - A form that has the same field or file twice is refused.

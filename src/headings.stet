@@ -1,10 +1,20 @@
 // Recognizes the volume and pH columns of an export by their headings.
 import unicode
 
-pub table VolumeUnit | per_milliliter: F64 | spellings: List<Text> {
-  microliters        | 1000.0              | ["ul", "µl", "μl", "microliters", "microlitres"]  // The micro sign, and mu.
-  milliliters        | 1.0                 | ["ml", "cm3", "cm³", "cc", "milliliters", "millilitres"]
-  liters             | 0.001               | ["l", "dm3", "dm³", "liters", "litres"]
+// A µ is either the micro sign or a mu.
+pub table VolumeUnit | per_milliliter: F64 | symbols: List<Text>                             | prefix: Str {
+  microliters        | 1000.0              | ["ul", "µl", "μl", "mcl", "mm3", "mm³", "mm^3"] | "micro"
+  milliliters        | 1.0                 | ["ml", "mls", "mℓ", "cc", "cm3", "cm³", "cm^3"] | "milli"
+  liters             | 0.001               | ["l", "dm3", "dm³", "dm^3"]                     | ""
+}
+
+fn unit_called(word: Str) -> VolumeUnit? {
+  for unit in VolumeUnit.all {
+    is_spelled_out = word.strip_prefix(unit.prefix) is some("liter" | "liters" | "litre" | "litres")
+    if is_spelled_out or unit.symbols.has(word) { return unit }
+  }
+
+  none
 }
 
 // Columns are counted from 0, and `count` is how many the table has.
@@ -19,10 +29,12 @@ const other_words = [
 
 // Returns none unless the row has a heading for each column. If several fit, the first is used.
 pub fn find_columns(cells: [Text]) -> Columns? {
-  headings = cells.map(cell => words_of(cell))
-  ph = try headings.find_where(words => is_ph(words))
-  volume = try headings.find_where(words => is_volume(words))
-  Columns { volume, ph, count: cells.size, unit: unit_in(headings[volume]) else :milliliters }
+  ph = try cells.find_where(cell => is_ph(words_of(cell)))
+  for volume, cell in cells {
+    if volume_unit_of(cell) is some(unit) { return Columns { volume, ph, count: cells.size, unit } }
+  }
+
+  none
 }
 
 // Returns the volumes' unit if this is a row of units, such as "[mL],[pH]".
@@ -30,42 +42,93 @@ pub fn Columns.unit_in_row(self, cells: [Text]) -> VolumeUnit? {
   under_volume = words_of(try cells.get(@volume))
   under_ph = words_of(cells.get(@ph) else "")
   if under_volume.size == 1 and under_ph.all(word => word == "ph") {
-    unit_in(under_volume)
+    unit_called(under_volume[0])
   } else {
     none
   }
 }
 
 fn is_ph(words: [Text]) -> Bool {
-  words.has("ph") and not mentions_volume(words) and not is_other(words)
+  words.has("ph") and not names_volume(words) and units_in(words).is_empty() and not is_other(words)
 }
 
-fn is_volume(words: [Text]) -> Bool {
-  mentions_volume(words) and not words.has("ph") and not is_other(words)
-}
-
-fn mentions_volume(words: [Text]) -> Bool {
-  unit_in(words) is not none or words.any(word => volume_words.has(word))
-}
+fn names_volume(words: [Text]) -> Bool { words.any(word => volume_words.has(word)) }
 
 fn is_other(words: [Text]) -> Bool { words.any(word => other_words.has(word)) }
 
-const amount_words = ["g", "mg", "ug", "µg", "μg", "kg", "eq", "meq"]
-const time_words = ["s", "sec", "min", "h"]
+// Returns none unless this is the heading of the volumes, and its unit is beyond doubt. A wrong
+// guess would make every result 1,000 times too large or too small.
+fn volume_unit_of(heading: Str) -> VolumeUnit? {
+  words = words_of(heading)
+  if words.has("ph") or is_other(words) { return none }
 
-// The units of a concentration or a rate don't count, as in "0.1 mol/L", "4 g/L" and "mL/min".
-fn unit_in(words: [Text]) -> VolumeUnit? {
-  for i, word in words {
-    is_concentration = i > 0 and (words[i - 1].ends_with("mol") or amount_words.has(words[i - 1]))
-    is_rate = words.get(i + 1) is some(next) and time_words.has(next)
-    if is_concentration or is_rate { continue }
-    for unit in VolumeUnit.all {
-      if unit.spellings.has(word) { return unit }
-    }
+  bracketed = units_in_brackets(heading)
+  if bracketed.first() is some(unit) {
+    return if bracketed.all(other => other == unit) { unit } else { none }
   }
 
-  none
+  match units_in(words) {
+    [] if names_volume(words) and has_no_unit(heading) => :milliliters
+    [(at, unit)] if is_own_unit(words, at, unit) => unit
+    else => none
+  }
 }
+
+const opening_brackets = ascii_set("([\{")
+const closing_brackets = ascii_set(")]}")
+
+// The units that have a pair of brackets to themselves.
+fn units_in_brackets(heading: Str) -> List<VolumeUnit> {
+  heading.split_in(opening_brackets)[1..].filter_map(rest => {
+    [word] = words_of(rest.cut_in(closing_brackets).0) else return none
+    unit_called(word)
+  })
+}
+
+const amount_words = ["g", "mg", "ug", "µg", "μg", "kg", "eq", "meq"]
+
+// Each word that's a unit, with its index. Those of concentrations such as "4 g/L" are left out.
+fn units_in(words: [Text]) -> List<(Int, VolumeUnit)> {
+  var found = List<(Int, VolumeUnit)>()
+  for i, word in words {
+    is_concentration = i > 0 and (words[i - 1].ends_with("mol") or amount_words.has(words[i - 1]))
+    if not is_concentration and unit_called(word) is some(unit) { found.push((i, unit)) }
+  }
+
+  found
+}
+
+const time_words = ["s", "sec", "min", "h"]
+
+// Whether the unit at `at` is the column's, and not part of "25 mL" or "mL/min". An L turns up in
+// too much else, such as "moles/L" and "L-histidine", so it has to be placed as in "Volume in L".
+fn is_own_unit(words: [Text], at: Int, unit: VolumeUnit) -> Bool {
+  (before, after) = (words.get(at - 1), words.get(at + 1))
+  if unit is :liters {
+    after is none and (before is none or before == "in" or names_volume(words[at - 1..at]))
+  } else {
+    not (before is some(word) and is_number(word))
+      and not (after is some(word) and time_words.has(word))
+  }
+}
+
+fn is_number(word: Str) -> Bool { word.bytes.all(byte => byte.is_digit()) }
+
+const unit_marks = ascii_set("([\{/,")
+
+const titrant_words = [
+  "titrant", "acid", "base", "naoh", "koh", "hcl", "h2so4", "hno3", "added", "total", "of", "m",
+  "n", "mol", "l",
+]
+
+// Where a unit would stand, "V (0.1 M NaOH)" only describes the titrant. Any other word there may
+// be a unit that isn't known, as in "V (drops)".
+fn has_no_unit(heading: Str) -> Bool {
+  marked = heading.lower_ascii().replace(" in ", ",")
+  words_of(marked.cut_in(unit_marks).1 else "").all(word => describes_titrant(word))
+}
+
+fn describes_titrant(word: Str) -> Bool { is_number(word) or titrant_words.has(word) }
 
 const word_breaks = ascii_set(" \t()[]\{}/,;:=_-.#*")
 

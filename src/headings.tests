@@ -89,3 +89,16 @@ test "whatever else a heading says, it gives its own unit or is refused" {
     expect found is none or found?.unit == unit
   }
 }
+
+test "a volume with no unit is in mL, though its heading describes the titrant" {
+  heading = each(
+    "V(NaOH)",
+    "Volume dispensed",
+    "Volume of sodium hydroxide",
+    "Volume (0.1 M HCl)",
+    "Volume of 0.1 mol/L NaOH",
+    "Volume, total",
+  )
+
+  expect find_columns([heading, "pH"])?.unit == :milliliters
+}

@@ -11,7 +11,7 @@ pub fn of_export(failure: ExportError) -> Rejection {
   match failure {
     :no_table => Rejection {
       error: "no_table",
-      message: "The file has no row of headings that names a volume column and a pH column.",
+      message: "The file has no row of headings that names a pH column and a volume column in mL, µL or L, such as Volume (mL).",
     }
     :unreadable(rows) => Rejection {
       error: "unreadable_rows",
