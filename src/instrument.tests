@@ -145,3 +145,8 @@ test "a unit that isn't known isn't taken for mL" {
   expect points("V (?L),pH\n2,7\n") fails :no_table
   expect points(concat(["V (", [0xE6], "L),pH\n2,7\n"])) fails :no_table
 }
+
+test "volts and increments aren't read as the volume" {
+  other = each("E (V)", "potential_V", "∆V (mL)")
+  expect points("{other},Volume (mL),pH\n0.01,0,6.9\n0.2,3,3.6\n") == [(2, 0, 6.9), (3, 3, 3.6)]
+}
