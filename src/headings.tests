@@ -102,3 +102,33 @@ test "a volume with no unit is in mL, though its heading describes the titrant" 
 
   expect find_columns([heading, "pH"])?.unit == :milliliters
 }
+
+// None of these is the running volume or pH, though each has a word of their headings.
+const other_columns = [
+  "E (V)",
+  "U/V",
+  "Potential [V]",
+  "signal_v",
+  "Voltage, V",
+  "V (mV)",
+  "V (V)",
+  "∆V (mL)",
+  "∆ V",
+  "∆ pH",
+  "ΔV (mL)",
+  "dV/dt (mL/min)",
+  "Volume rate (mL/min)",
+  "Titrant (moles/L)",
+  "Sample (mL)",
+]
+
+test "another column is never taken for a measurement, wherever it stands" {
+  (other, at) = (each(other_columns), each(0..=2))
+  volume = each("V", "V NaOH", "Titrant V", "Volume (mL)")
+  var cells: List<Text> = [volume, "pH"]
+  cells.insert(at, other)
+  expect find_columns(cells) is some(found)
+    and cells[found.volume] == volume
+    and cells[found.ph] == "pH"
+  expect find_columns([other, "pH"]) is none and find_columns([volume, other]) is none
+}
