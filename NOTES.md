@@ -41,7 +41,8 @@
 - Tabs are tried as the separator first, then semicolons, then commas. All that's above the headings
   is a remark, even a table with a later separator.
 - A form that has the same field or file twice is refused.
-- If several headings fit, the first is used. Increments and derivatives, such as `dV`, don't fit.
+- If several headings fit, the first is used. Increments and derivatives, such as `dV`, don't fit,
+  and nor do volts, as in `E (V)`.
 - An export may be in UTF-8, Latin-1, or little-endian UTF-16 with a byte-order mark.
 - Volumes are from 0 to 10,000 mL, and are rounded to 6 decimal places. A pH is from -20 to 20, and
   is rounded to 4. A concentration or a spacing with more than 6 places is refused.

@@ -20,7 +20,7 @@ fn unit_called(word: Str) -> VolumeUnit? {
 // Columns are counted from 0, and `count` is how many the table has.
 pub data Columns { volume: Size, ph: Size, count: Size, unit: VolumeUnit = :milliliters }
 
-const volume_words = ["v", "vol", "volume", "volumen"]
+const volume_words = ["vol", "volume", "volumen"]
 
 // These mark a column such as "Volume increment" or "d pH", which isn't the running measurement.
 const other_words = [
@@ -52,7 +52,11 @@ fn is_ph(words: [Text]) -> Bool {
   words.has("ph") and not names_volume(words) and units_in(words).is_empty() and not is_other(words)
 }
 
-fn names_volume(words: [Text]) -> Bool { words.any(word => volume_words.has(word)) }
+// After the name of another quantity, as in "Potential V", a V is volts.
+fn names_volume(words: [Text]) -> Bool {
+  words.any(word => volume_words.has(word))
+    or words.find("v") is some(at) and words[..at].all(word => describes_titrant(word))
+}
 
 fn is_other(words: [Text]) -> Bool { words.any(word => other_words.has(word)) }
 
@@ -133,7 +137,7 @@ fn describes_titrant(word: Str) -> Bool { is_number(word) or titrant_words.has(w
 const word_breaks = ascii_set(" \t()[]\{}/,;:=_-.#*")
 
 fn words_of(cell: Str) -> List<Text> {
-  lower = unicode.lower(cell)
+  lower = unicode.lower(cell).replace("∆", "δ")  // The increment sign looks like a capital delta.
   var words = List<Text>()
   for word in lower.split_in(word_breaks) {
     if not word.is_empty() { words.push(word) }
