@@ -23,6 +23,15 @@ pub fn readings_in(export: [u8]) -> List<Reading> {
     }
   }
 
+  // No reading is passed over as a remark, whichever separator it has.
+  claim if succeeds {
+    every separator in separators {
+      if read_table(text_of(export), separator) is some(other) and not other.readings.is_empty() {
+        not result.is_empty() and result[0].row <= other.readings[0].row
+      }
+    }
+  }
+
   text = text_of(export)
   var first_failure: ExportError? = none
   for separator in separators {
