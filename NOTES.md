@@ -38,8 +38,8 @@
   `V (10^-3 L)` or `Volume of L-histidine`. In the brackets of one with no unit, there may only be a
   common titrant and its concentration, as in `V (0.1 M NaOH)`.
 - A comma inside a number is a decimal comma.
-- Tabs are tried as the separator first, then semicolons, then commas. All that's above the headings
-  is a remark, even a table with a later separator.
+- The file's table is the first that has a reading, whatever its separator. All that's above its
+  headings is a remark. A second table rejects the upload, as a footer does.
 - A form that has the same field or file twice is refused.
 - If several headings fit, the first is used. Increments and derivatives, such as `dV`, don't fit,
   and nor do volts, as in `E (V)`.

@@ -6,7 +6,7 @@ import ./units { Milliliters, Ph, PhUnits, Volume }
 
 pub type ExportError = no_table | unreadable(rows: List<Int>)
 
-// Commas come last, since a file with another separator may have them in its numbers.
+// Commas lose a tie, since a file with another separator may have them in its numbers.
 const separators: [csv.Separator; 3] = ['\t', ';', ',']
 
 // Returns the table's readings in the file's order. A row is a line, so a quoted cell can't span
@@ -33,22 +33,27 @@ pub fn readings_in(export: [u8]) -> List<Reading> {
   }
 
   text = text_of(export)
-  var first_failure: ExportError? = none
+  var best: Table? = none
   for separator in separators {
-    match read_table(text, separator) {
-      none => {}
-      some(found) if found.readings.is_empty() and not found.unreadable.is_empty() => {
-        // The line that looked like headings may only be a remark, with another separator in it.
-        if first_failure is none { first_failure = :unreadable(found.unreadable) }
-      }
-      some(found) => {
-        if not found.unreadable.is_empty() { fail ExportError.unreadable(found.unreadable) }
-        return found.readings
-      }
-    }
+    found = read_table(text, separator) else continue
+    if best is some(current) and not found.outranks(current) { continue }
+    best = found
   }
 
-  fail first_failure else ExportError.no_table
+  chosen = best else fail ExportError.no_table
+  if not chosen.unreadable.is_empty() { fail ExportError.unreadable(chosen.unreadable) }
+  chosen.readings
+}
+
+// The file's table is the one whose readings begin first. Headings with no readings under them may
+// only be a remark, so among those the last wins.
+fn Table.outranks(self, other: Table) -> Bool {
+  match (@readings.first(), other.readings.first()) {
+    (some(first), some(other_first)) => first.row < other_first.row
+    (some(_), none) => true
+    (none, some(_)) => false
+    (none, none) => @header_rows > other.header_rows
+  }
 }
 
 fn text_of(export: [u8]) -> Text { decode(export).replace("\r\n", "\n").replace("\r", "\n") }
