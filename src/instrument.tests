@@ -155,3 +155,12 @@ test "a table isn't passed over for a later one with another separator" {
   expect points("V,pH\n0,2\n2,3\n1,4\nV;pH\n10;7\n11;8\n") fails :unreadable([5, 6, 7])
   expect points("V,pH\n0,2\n1,3\nEnd volume\tEnd pH\n") fails :unreadable([4])
 }
+
+test "a row of units isn't taken for new headings" {
+  expect points("V,pH\nuL,pH\nL,pH\n1,2\n2,3\n") fails :unreadable([3])
+  expect points("Increment,Volume,pH\nmL,mL,pH units\n1,2,3\n") == [(3, 2, 3)]
+}
+
+test "a row of units doesn't overrule the heading's unit" {
+  expect points("V (mL),pH\nL,\n1,2\n2,3\n") fails :unreadable([2])
+}
