@@ -164,3 +164,28 @@ test "a row of units isn't taken for new headings" {
 test "a row of units doesn't overrule the heading's unit" {
   expect points("V (mL),pH\nL,\n1,2\n2,3\n") fails :unreadable([2])
 }
+
+test "volumes are read only in a unit that the whole header agrees on" {
+  units = [("mL", 2.0), ("uL", 0.002), ("L", 2_000.0)]
+  under_ph = each("", "pH", "[pH units]", "25 °C pH")
+  var header: List<Text> = ["Increment,Volume,pH"], stated = List<F64>()
+  for row in 0..3 {
+    // Each of the three rows may state a unit. Under the headings, one that doesn't is left out.
+    (name, milliliters) = units.get(each(0..=3)) else continue
+    stated.push(milliliters)
+    if row == 0 {
+      header[0] = "Increment,Volume ({name}),pH"
+    } else {
+      header.push("{name},{name},{under_ph}")
+    }
+  }
+
+  found = points("{header.join("\n")}\n1,2,7\n") catch _ {
+    expect header.size == 3
+      or stated.min() != stated.max()
+      or (header.size == 2 and under_ph == "25 °C pH")
+    return
+  }
+
+  expect found.size == 1 and stated.all(milliliters => F64(found[0].1) == milliliters)
+}
