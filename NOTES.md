@@ -31,8 +31,9 @@
 - A row number is a line of the file, counted from 1, with its remarks, headings and blank lines.
 - A volume fails to increase if it isn't greater than the one just before it. So one volume that's
   far too high is reported at the row after it.
-- Under the headings, there may be one row of units. Any other line that isn't blank or a reading,
-  such as a footer, rejects the upload. Those rows are reported before any that are out of order.
+- Under the headings, there may be one row of units, which has to agree with them. Any other line
+  that isn't blank or a reading, such as a footer, rejects the upload. Those rows are reported before
+  any that are out of order.
 - A volume with no unit is in mL. A unit that's alone in brackets is the column's, whatever else the
   heading says. A heading doesn't fit if its unit is unknown or in doubt, as in `V (drops)`,
   `V (10^-3 L)` or `Volume of L-histidine`. In the brackets of one with no unit, there may only be a

@@ -18,7 +18,13 @@ fn unit_called(word: Str) -> VolumeUnit? {
 }
 
 // Columns are counted from 0, and `count` is how many the table has.
-pub data Columns { volume: Size, ph: Size, count: Size, unit: VolumeUnit = :milliliters }
+pub data Columns {
+  volume: Size,
+  ph: Size,
+  count: Size,
+  unit: VolumeUnit = :milliliters,
+  is_unit_in_heading: Bool = false,
+}
 
 const volume_words = ["vol", "volume", "volumen"]
 
@@ -31,21 +37,27 @@ const other_words = [
 pub fn find_columns(cells: [Text]) -> Columns? {
   ph = try cells.find_where(cell => is_ph(words_of(cell)))
   for volume, cell in cells {
-    if volume_unit_of(cell) is some(unit) { return Columns { volume, ph, count: cells.size, unit } }
+    unit = volume_unit_of(cell) else continue
+    is_unit_in_heading = not units_in(words_of(cell)).is_empty()
+    return Columns { volume, ph, count: cells.size, unit, is_unit_in_heading }
   }
 
   none
 }
 
-// Returns the volumes' unit if this is a row of units, such as "[mL],[pH]".
+// Returns the unit that the row has in the volumes' column, if it has nothing else there.
+pub fn Columns.unit_under_volume(self, cells: [Text]) -> VolumeUnit? {
+  [word] = words_of(try cells.get(@volume)) else return none
+  unit_called(word)
+}
+
+// Returns the volumes' unit if this is a row of units, such as "[mL],[pH]", that agrees with the
+// heading.
 pub fn Columns.unit_in_row(self, cells: [Text]) -> VolumeUnit? {
-  under_volume = words_of(try cells.get(@volume))
+  unit = try @unit_under_volume(cells)
+  if @is_unit_in_heading and unit != @unit { return none }
   under_ph = words_of(cells.get(@ph) else "")
-  if under_volume.size == 1 and under_ph.all(word => word == "ph") {
-    unit_called(under_volume[0])
-  } else {
-    none
-  }
+  if under_ph.all(word => word is "ph" | "unit" | "units") { unit } else { none }
 }
 
 fn is_ph(words: [Text]) -> Bool {

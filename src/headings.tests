@@ -1,18 +1,12 @@
 test "common headings are recognized, with their units" {
-  for heading in [
-    "V",
-    "Volume",
-    "vol.",
-    "V/mL",
-    "volume_ml",
-    "NaOH added (cm³)",
-    "0.1 mol/L NaOH [mL]",
-  ] {
-    expect find_columns([heading, "pH"]) == Columns { volume: 0, ph: 1, count: 2 }
+  plain = Columns { volume: 0, ph: 1, count: 2 }
+  for heading in ["V", "Volume", "vol."] { expect find_columns([heading, "pH"]) == plain }
+  for heading in ["V/mL", "volume_ml", "NaOH added (cm³)", "0.1 mol/L NaOH [mL]"] {
+    expect find_columns([heading, "pH"]) == Columns { ..plain, is_unit_in_heading: true }
   }
 
   expect find_columns(["Measured value [pH]", "Volume (µL)"])
-    == Columns { volume: 1, ph: 0, count: 2, unit: :microliters }
+    == Columns { volume: 1, ph: 0, count: 2, unit: :microliters, is_unit_in_heading: true }
   expect find_columns(["V (L)", "PH"])?.unit == :liters
 }
 

@@ -169,8 +169,8 @@ fn Table.add(edit self, row: Int, cells: [Text]) {
     }
 
     // Until the readings begin, later headings win, since a remark such as "Stop volume, stop pH"
-    // looks like headings too.
-    if headings.find_columns(cells) is some(columns) {
+    // looks like headings too. So does a row of units such as "mL,pH", which mustn't win.
+    if @columns.unit_under_volume(cells) is none and headings.find_columns(cells) is some(columns) {
       self = Table { columns, header_rows: row }
       return
     }
