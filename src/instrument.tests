@@ -189,3 +189,8 @@ test "volumes are read only in a unit that the whole header agrees on" {
 
   expect found.size == 1 and stated.all(milliliters => F64(found[0].1) == milliliters)
 }
+
+test "a thousands separator isn't read as a decimal mark, where the pH shows that it's none" {
+  expect points("V (uL)\tpH\n0\t2.9\n1,000\t3.5\n2,000\t4.1\n") fails :unreadable([3, 4])
+  expect points("V (uL);pH\n0;2,9\n1.000;3,5\n2.000;4,1\n") fails :unreadable([3, 4])
+}
