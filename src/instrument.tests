@@ -194,3 +194,18 @@ test "a thousands separator isn't read as a decimal mark, where the pH shows tha
   expect points("V (uL)\tpH\n0\t2.9\n1,000\t3.5\n2,000\t4.1\n") fails :unreadable([3, 4])
   expect points("V (uL);pH\n0;2,9\n1.000;3,5\n2.000;4,1\n") fails :unreadable([3, 4])
 }
+
+test "grouped microliters are read as they were meant, or not at all" (
+  microliters: u16,
+  ph: Ph,
+  is_german: Bool,
+) {
+  (mark, groups) = if is_german { (",", ".") } else { (".", ",") }
+  volume = Int(microliters).with_commas().replace(",", each(groups, " ", "'"))
+  found = points("V (uL)\tpH\n{volume}\t{ph.text().replace(".", mark)}\n") catch _ {
+    expect microliters >= 1_000
+    return
+  }
+
+  expect found == [(2, Milliliters.units(1_000 * Int(microliters)), ph)]
+}
