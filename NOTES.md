@@ -38,7 +38,8 @@
   heading says. A heading doesn't fit if its unit is unknown or in doubt, as in `V (drops)`,
   `V (10^-3 L)` or `Volume of L-histidine`. In the brackets of one with no unit, there may only be a
   common titrant and its concentration, as in `V (0.1 M NaOH)`.
-- A comma inside a number is a decimal comma.
+- A comma inside a number is a decimal comma. A row whose volume and pH have different marks, such
+  as `1,500` and `4.2`, is unreadable.
 - The file's table is the first that has a reading, whatever its separator. All that's above its
   headings is a remark. A second table rejects the upload, as a footer does.
 - A form that has the same field or file twice is refused.

@@ -212,13 +212,21 @@ fn reading_in(row: Int, cells: [Text], columns: Columns) -> Reading? {
   // Extra cells may be numbers that were split at their decimal commas.
   if not ends_by(cells, columns.count) { return none }
 
-  volume = try number_in(try cells.get(columns.volume)) / columns.unit.per_milliliter
-  ph = try number_in(try cells.get(columns.ph))
+  (volume_cell, ph_cell) = (try cells.get(columns.volume), try cells.get(columns.ph))
+  if have_different_marks(volume_cell, ph_cell) { return none }
+
+  volume = try number_in(volume_cell) / columns.unit.per_milliliter
+  ph = try number_in(ph_cell)
   Reading {
     row,
     volume: try Volume.of(try Milliliters.from_float(volume, :half_even)),
     ph: try Ph.of(try PhUnits.from_float(ph, :half_even)),
   }
+}
+
+// One of the two marks then groups thousands, as in 1,500 µL at pH 4.2.
+fn have_different_marks(a: Str, b: Str) -> Bool {
+  (a.has(',') and b.has('.')) or (a.has('.') and b.has(','))
 }
 
 // Going through a float accepts any number of places, as in 0.30000000000000004.

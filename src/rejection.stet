@@ -15,7 +15,7 @@ pub fn of_export(failure: ExportError) -> Rejection {
     }
     :unreadable(rows) => Rejection {
       error: "unreadable_rows",
-      message: "Each row needs a volume from 0 to 10000 mL, a pH from -20 to 20, and no more cells than there are headings.",
+      message: "Each row needs a volume from 0 to 10000 mL, a pH from -20 to 20, the same decimal mark in both, and no more cells than there are headings.",
       rows,
     }
   }
