@@ -189,3 +189,10 @@ test "any rising curve's inflections are inside it, and are the same upside down
   for volume in found { expect rising.first_volume() < volume < rising.last_volume() }
   expect find(Curve(readings.map(reading => Reading { ..reading, ph: -reading.ph }))) == found
 }
+
+test "a meter that shows tenths has one endpoint for acetic acid, though its readings are offset" {
+  measured =
+    Meter {}.measure(even_steps(0.02, 30.0), v => (10.0 * acetic.ph_at(v)).round() / 10.0 + 0.03)
+
+  expect_endpoints(measured, [20.13], 0.02)
+}
