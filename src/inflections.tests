@@ -196,3 +196,16 @@ test "a meter that shows tenths has one endpoint for acetic acid, though its rea
 
   expect_endpoints(measured, [20.13], 0.02)
 }
+
+test "the steps of a coarse meter are no endpoints, however its readings are written" {
+  (sample, expected) = each((hydrochloric, 1), (acetic, 1), (phosphoric, 2))
+  (tick, offset) = (each(0.02, 0.0342, 0.1, 0.2, 0.25, 0.5), each(0.0, 0.03))
+  (step, retyped) = (each(0.02, 0.1, 0.5), each(none, 0.0, 5.0))
+  measured = Meter {}.measure(even_steps(step, 30.0), v => {
+    ph = sample.ph_at(v)
+    if retyped == v { ph } else { (ph / tick).round() * tick + offset }
+  })
+
+  truth: List<F64> = if expected == 2 { [10.13, 20.26] } else { [20.13] }
+  expect_endpoints(measured, truth, max(step, 0.3))
+}
