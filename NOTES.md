@@ -50,6 +50,8 @@
   is rounded to 4. A concentration or a spacing with more than 6 places is refused.
 - The pH may rise or fall with the titrant. Readings that go sharply the other way are left out of
   the search for endpoints, but a half-equivalence pH always uses the readings as they were sent.
+- A curve that moves only in stairs of up to 0.5 pH, with flat stretches between them, is taken to
+  be from a coarse meter. Those stairs aren't jumps.
 - Endpoints that are exactly the spacing apart count as separate.
 - A curve with no jump is saved, with no endpoints and no analyte amount. One with fewer than two
   readings, or more than 100 jumps, is rejected. A rejected upload isn't stored.

@@ -43,8 +43,12 @@ test "heavy smoothing makes no jump out of a steep start" {
   expect steepest_steps(meter.measure(even_steps(0.2, 40.0), v => boric.ph_at(v))).size == 1
 }
 
+// The pH creeps up between the jumps, or they'd be the steps of a coarse meter.
 fn stairs(count: Int) -> Curve {
-  Meter {}.measure(even_steps(1.0, F64(20 * count + 19)), v => 1.001 + 0.11 * (v / 20.0).floor())
+  Meter {}.measure(
+    even_steps(1.0, F64(20 * count + 19)),
+    v => 1.0 + v / 1000.0 + 0.11 * (v / 20.0).floor(),
+  )
 }
 
 test "there may be 100 jumps, and no more" {

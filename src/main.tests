@@ -110,7 +110,7 @@ test "a curve with no jump is saved, with no endpoints and no amount" {
 
 test "a curve with too many jumps is rejected" {
   with_server(() => {
-    stairs = List.filled_by(2_100, i => "{i},{1_001 + i / 20 * 110}e-3").join("\n")
+    stairs = List.filled_by(2_100, i => "{i},{1_000 + i + i / 20 * 110}e-3").join("\n")
     reply = post_run(sign_up("ann"), stairs)
     expect reply.status() == 422 and reply.text_at("error") == "too_many_jumps"
   })

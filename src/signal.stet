@@ -1,10 +1,11 @@
 // A curve made ready for finding jumps: in floats, always rising, without glitches, and with an
 // estimate of its noise. Nothing here is reported as a measurement.
 import ./curve { Curve, Reading }
+import ./units { PhUnits }
 
 pub data Point { volume: F64, ph: F64 }
 
-// `noise` is the standard deviation of one pH reading, and `resolution` is its last digit.
+// `noise` is the standard deviation of one pH reading, and `resolution` is the meter's least step.
 pub data Signal { points: List<Point>, noise: F64, resolution: F64 }
 
 // A base that's titrated with an acid has a falling curve, which is turned upside down.
@@ -58,8 +59,31 @@ fn is_falling(readings: [Reading]) -> Bool {
 }
 
 fn resolution_of(readings: [Reading]) -> F64 {
+  written = last_digit_of(readings)
+  if tick_of(readings) is some(tick) { max(written, F64(tick)) } else { written }
+}
+
+fn last_digit_of(readings: [Reading]) -> F64 {
   if readings.all(it => it.ph % 0.1 == 0) { return 0.1 }
   if readings.all(it => it.ph % 0.01 == 0) { 0.01 } else { 0.001 }
+}
+
+// A larger step is taken for a jump, even between two flat stretches.
+const coarsest_tick: PhUnits = 0.5
+
+// A meter may be coarser than its digits, as when a calibration is added to its readings. The curve
+// is then a staircase, and this returns its lowest stair.
+fn tick_of(readings: [Reading]) -> PhUnits? {
+  steps = List.filled_by(readings.size - 1, i => (readings[i + 1].ph - readings[i].ph).abs())
+  var stairs = List<PhUnits>()
+  for i in 1..steps.size - 1 {
+    if steps[i - 1] == 0 and steps[i] > 0 and steps[i + 1] == 0 { stairs.push(steps[i]) }
+  }
+
+  // A fine meter repeats itself now and then by chance, but it also takes many smaller steps.
+  tick = try stairs.min()
+  smaller_steps = steps.count(step => step > 0 and step * 2 < tick)
+  if tick <= coarsest_tick and smaller_steps < stairs.size { tick } else { none }
 }
 
 // On a short curve, the jumps spoil most of the misfits, so an ordinary meter's noise is the most
