@@ -1,3 +1,4 @@
+import random
 import ./curve { Reading }
 import ./samples { acetic, citric, even_steps, hydrochloric, Meter, phosphoric, phthalic, Sample }
 import ./units { Ph, PhUnits }
@@ -208,4 +209,15 @@ test "the steps of a coarse meter are no endpoints, however its readings are wri
 
   truth: List<F64> = if expected == 2 { [10.13, 20.26] } else { [20.13] }
   expect_endpoints(measured, truth, max(step, 0.3))
+}
+
+// `noise_at` gives the deviation of the reading at each volume. No reading depends on another.
+fn unevenly_noisy(sample: Sample, step: F64, seed: Int, noise_at: fn(F64) -> F64) -> Curve {
+  var rng = random.new(u64(seed))
+  Meter {}.measure(even_steps(step, 30.0), v => sample.ph_at(v) + noise_at(v) * rng.normal())
+}
+
+test "an electrode that turns noisy after the endpoint adds no other" {
+  measured = unevenly_noisy(acetic, 0.1, each(1..6), v => if v > 22.0 { 0.03 } else { 0.003 })
+  expect_endpoints(measured, [20.13], 0.05)
 }
