@@ -221,3 +221,26 @@ test "an electrode that turns noisy after the endpoint adds no other" {
   measured = unevenly_noisy(acetic, 0.1, each(1..6), v => if v > 22.0 { 0.03 } else { 0.003 })
   expect_endpoints(measured, [20.13], 0.05)
 }
+
+// Each of the 540 curves has a burst of 32 readings or more. Noise can't be ruled out altogether,
+// so this allows a wrong result in 1% of them.
+test "a burst of noise seldom adds or hides an endpoint, wherever it is" {
+  set_time_limit(5m)
+  var wrong = 0, seed = 0
+  for (sample, count) in [(acetic, 1), (phosphoric, 2), (phthalic, 2)] {
+    for (from, to) in [(0.0, 7.0), (13.0, 17.0), (22.0, 30.0)] {
+      for step in [0.05, 0.1] {
+        for burst in [0.015, 0.03, 0.1] {
+          for _ in 0..10 {
+            seed += 1
+            measured =
+              unevenly_noisy(sample, step, seed, v => if from <= v <= to { burst } else { 0.003 })
+            if find(measured).size != count { wrong += 1 }
+          }
+        }
+      }
+    }
+  }
+
+  expect wrong <= 5
+}
