@@ -21,13 +21,14 @@ pub fn find(measured: Curve) -> List<Volume> {
 fn locate(signal: Signal, jump: Jump) -> F64 {
   points = signal.points
   (low, high) = (points[jump.first].volume, points[jump.last + 1].volume)
+  ph_noise = max(signal.noise, points[jump.steepest].burst)
   var blur = width_after(points, jump.steepest) / 2.0
   var volume = points[jump.steepest].volume + blur
   loop {
     crossing = nearest_crossing(points, volume, blur)
     if not (low < crossing < high) { return volume }
     volume = crossing
-    if is_sharp(signal, volume, blur) { return volume }
+    if is_sharp(points, ph_noise, volume, blur) { return volume }
     blur *= F64(2).sqrt()
     if blur > (high - low) / 4.0 { return volume }
   }
@@ -66,15 +67,14 @@ fn second_derivative(points: [Point], volume: F64, blur: F64) -> F64 {
 const sharp_in_deviations = 10.0
 
 // Whether the second derivative falls through zero so fast that noise can hardly move the crossing.
-fn is_sharp(signal: Signal, volume: F64, blur: F64) -> Bool {
-  points = signal.points
+fn is_sharp(points: [Point], ph_noise: F64, volume: F64, blur: F64) -> Bool {
   fall = second_derivative(points, volume - blur / 2.0, blur)
     - second_derivative(points, volume + blur / 2.0, blur)
   (from, to) = indexes_near(points, volume, 2.0 * blur)
   step = 4.0 * blur / F64(max(to - from, 1))
 
   // This is the noise in a Gaussian-smoothed third derivative, times the distance of the fall.
-  noise = signal.noise * (15.0 * step / (16.0 * pi.sqrt() * blur.powi(5))).sqrt()
+  noise = ph_noise * (15.0 * step / (16.0 * pi.sqrt() * blur.powi(5))).sqrt()
   fall > sharp_in_deviations * noise
 }
 

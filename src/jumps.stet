@@ -70,6 +70,7 @@ fn smoothed(points: [Point], stride: Int) -> List<Point> {
     Point {
       volume: (left.volume + 2.0 * points[i].volume + right.volume) / 4.0,
       ph: (left.ph + 2.0 * points[i].ph + right.ph) / 4.0,
+      burst: max(points[i].burst, (left.burst + 2.0 * points[i].burst + right.burst) / 4.0),
     }
   })
 }
@@ -84,13 +85,13 @@ fn Slope.most(self) -> F64 { @value + @margin }
 fn Slope.is_clearly_above(self, other: Slope) -> Bool { @least() > max(other.most(), 0.0) }
 
 fn slopes_of(points: [Point], noise: F64, variance: F64) -> List<Slope> {
-  // This is the noise that's left in the rise of one step, after Gaussian smoothing.
-  rise_noise = noise / (4.0 * pi.sqrt() * variance.pow(1.5)).sqrt()
+  // This is the share of the noise that's left in the rise of one step, after Gaussian smoothing.
+  share_left = 1.0 / (4.0 * pi.sqrt() * variance.pow(1.5)).sqrt()
   List.filled_by(points.size - 1, i => {
     width = width_after(points, i)
     Slope {
       value: slope_after(points, i),
-      margin: margin_in_deviations * rise_noise / width,
+      margin: margin_in_deviations * share_left * max(noise, points[i].burst) / width,
       width,
     }
   })

@@ -3,7 +3,9 @@
 import ./curve { Curve, Reading }
 import ./units { PhUnits }
 
-pub data Point { volume: F64, ph: F64 }
+// `burst` is the standard deviation of the pH where the curve is far noisier than usual, and is
+// otherwise 0.
+pub data Point { volume: F64, ph: F64, burst: F64 = 0.0 }
 
 // `noise` is the standard deviation of one pH reading, and `resolution` is the meter's least step.
 pub data Signal { points: List<Point>, noise: F64, resolution: F64 }
@@ -18,6 +20,7 @@ pub fn Signal.new(measured: Curve) -> Signal {
 
   resolution = resolution_of(measured.readings)
   noise = max(scatter(points), resolution / 2.0)
+  mark_bursts(edit points, noise)
   for _ in 0..longest_glitch {
     points = without_setbacks(points, setback_in_deviations * noise)
   }
@@ -101,6 +104,34 @@ fn scatter(points: [Point]) -> F64 {
   misfits.sort_by(it => it)
   estimate = misfits[misfits.size / 2] / median_deviation
   if points.size < short_curve_points { min(estimate, ordinary_noise) } else { estimate }
+}
+
+const burst_points = 32
+const burst_stride = 8
+const burst_ratio = 2.0
+
+// The noise of the whole curve says nothing of a stretch that's far worse, as when the stirrer
+// begins to strike the electrode. The stretches that are tried overlap, and the last ends with the
+// curve.
+fn mark_bursts(edit points: [Point], noise: F64) {
+  last_start = points.size - burst_points
+  if last_start < 0 { return }
+  for from in 0..last_start + burst_stride by burst_stride {
+    start = min(from, last_start)
+    edit stretch = points[start..start + burst_points]
+    burst = scatter(stretch)
+
+    // Close jumps spoil the misfits too, but they never take the pH backward.
+    if burst > burst_ratio * noise and deepest_fall(stretch) > noise {
+      for edit point in stretch { point.burst = max(point.burst, burst) }
+    }
+  }
+}
+
+fn deepest_fall(points: [Point]) -> F64 {
+  var deepest = 0.0
+  for i in 1..points.size { deepest = max(deepest, points[i - 1].ph - points[i].ph) }
+  deepest
 }
 
 // How far five points are from lying on a cubic. It's their fourth divided difference, scaled so
