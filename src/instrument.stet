@@ -159,6 +159,13 @@ fn Table.add(edit self, row: Int, cells: [Text]) {
         and was.readings.is_empty())
   }
 
+  // A row of units moves no column, and overrules no unit that was given above it.
+  claim if @has_units {
+    @columns == Columns { ..was.columns, unit: @columns.unit }
+      and (@columns.unit == was.columns.unit
+        or not (was.has_units or was.columns.is_unit_in_heading))
+  }
+
   if reading_in(row, cells, @columns) is some(reading) { return @readings.push(reading) }
   if @readings.is_empty() {
     if not @has_units and @unreadable.is_empty() and @columns.unit_in_row(cells) is some(unit) {

@@ -16,6 +16,10 @@ const endpoint_headings: List<Text> = [
 ]
 
 pub fn of_run(run: RunView) -> csv.Writer {
+  // Every row is written, and nothing else but one row of headings.
+  claim csv.Writer.write_row.calls.size == 1 + rows_of(run).size
+  claim every row in rows_of(run) { csv.Writer.write_row(_, row) called }
+
   var sheet = csv.Writer.for_people(',', [:words])
   sheet.write_row(run_headings + endpoint_headings)
   for row in rows_of(run) { sheet.write_row(row) }
