@@ -6,12 +6,24 @@
   for a weak endpoint like citric acid's. Each stricter test that was tried either missed many more
   real endpoints or left most of the false ones, so for now weak endpoints are favored. Asking the
   form how many endpoints to expect would stop most false ones from being reported.
+- **Must citric acid's endpoints be told apart with coarse or dynamic dosing?** They aren't, even with
+  a quiet electrode, and the analyte amount is then up to three times too high. The search would have
+  to take smaller bumps for jumps, which makes the question above worse.
+- **Is a pH that sinks back after a jump a glitch?** It's taken for one, so those readings are left
+  out and the endpoint comes late or is missed, against rule 5. Keeping them would turn some real
+  glitches into endpoints.
+- **Who may sign up?** Anyone who can reach the server. Each member's storage is limited, but the
+  total isn't, and nor is how often a member uploads. One bad 4 MiB file takes about a second of CPU.
+  The alternative is accounts by invitation.
+- **Should a form that's sent twice make one run?** It makes two, even with the same idempotency key,
+  so a client that retries after a lost reply gets a duplicate. The alternative is a key for each run.
 - **Who may see a run?** SPEC.md doesn't say. People sign up, and each sees only their own runs, so
   staff can't see a student's.
 - **What is the analyte amount of a polyprotic acid?** The form gives no stoichiometry and no sample
   volume. So the amount is in millimoles, and is the titrant used up to the first endpoint, one for
   one. That's too high if the curve doesn't show the first proton's endpoint, as with sulfuric acid,
-  or if the spacing drops it. Each endpoint also gives the titrant used since the one before it.
+  or if the spacing drops it. Either doubles a diprotic acid's amount, and nothing marks the run.
+  Each endpoint also gives the titrant used since the one before it.
 - **Which of two endpoints stays when they're closer than the spacing?** The steeper one.
 - **Where is a later half-equivalence point?** Halfway between its endpoint and the one before it.
   The first is halfway from 0 mL. If no two readings bracket it, it has no pH.
@@ -55,6 +67,5 @@
 - Endpoints that are exactly the spacing apart count as separate.
 - A curve with no jump is saved, with no endpoints and no analyte amount. One with fewer than two
   readings, or more than 100 jumps, is rejected. A rejected upload isn't stored.
-- Results are worked out once, at the upload. Sending a form again makes a second run, even with
-  the same idempotency key.
+- Results are worked out once, at the upload, so a later version of the search doesn't change them.
 - A member may keep 10,000 runs and 1 GiB of files. Deleting the account deletes them.

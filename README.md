@@ -32,9 +32,9 @@ endpoints, in mL. The reply has the run's `id`, `analyte_mmol` and `endpoints`, 
 | `POST /join`, `POST /login`, `POST /logout`, `DELETE /me` | Manage your account |
 
 An export is text, separated by commas, semicolons or tabs, with a volume heading such as `V`,
-`Volume (µL)` or `NaOH (mL)`, and a `pH` heading. It may have other columns, and remarks above the
-headings. A file of just two columns of numbers needs no headings. An export that can't be used
-gets 422, with the lines of the file that are at fault:
+`Volume (µL)` or `NaOH (mL)`, and a `pH` heading. Volumes are in mL, µL or L. It may have other
+columns, and remarks above the headings. A file of just two columns of numbers needs no headings. An
+export that can't be used gets 422, with the lines of the file that are at fault:
 
     {"error":"volumes_not_increasing","message":"In these rows, the volume isn't greater than in the reading before.","rows":[5,8]}
 
@@ -68,11 +68,21 @@ Each is the worst of 150 kinds of curve, with 1,000 runs of each: 99 to 1,599 ev
 42 mL, a pH with two or three places, and a wander that keeps 0.5 to 0.98 of itself from one reading
 to the next. Another curve could do worse, and most do better. Acetic acid over 30 mL, in steps of
 0.05 or 0.1 mL, with a wander of 0.01 pH that keeps 0.9, gets a false endpoint in about 1% of runs.
-Noise that doesn't wander added none up to 0.01 pH, and under 0.1% at 0.02 pH.
+Noise that's the same throughout and doesn't wander added none up to 0.01 pH, and under 0.1% at 0.02.
 
 **A weak endpoint can be missed,** and if it's the first, the analyte amount is too high. On 799
 readings of citric acid, a wander of 0.002 pH hid one in 2% of runs, 0.005 pH in 11% and 0.01 pH in
-20%. Coarse steps hide them even with a quiet electrode, more so if the pH has only two places.
+20%. Coarse steps hide them even with a quiet electrode, more so if the pH has only two places. With
+steps of 1 mL, or dynamic dosing that aims at 0.25 pH a step, citric acid lost one or both of its weak
+endpoints in nearly every run. Steps of 0.05 mL show all three.
+
+**Other faults in the readings can mislead it too:**
+- A burst of noise added an endpoint in 1% of runs. If it's as strong as 0.1 pH and lasts 10 readings
+  or fewer, that was up to 24%.
+- One reading that's 0.1 pH off added an endpoint in up to 5% of runs with steps of 0.5 or 1 mL.
+- If the pH overshoots at a jump and sinks back, the endpoint comes late: by 0.9 mL, for three such
+  readings 0.5 mL apart. If it goes on sinking to the end of the run, the endpoint is missed.
+- If the pH is in whole numbers, its steps are taken for endpoints.
 
 ## What's checked
 
@@ -84,9 +94,10 @@ and the readers of forms and CSV.
 **From the file to its readings** (src/instrument.stet)
 - If an export is read, each reading comes from the line that it names, and they're in the file's
   order. Under the headings and any row of units, every row that isn't blank is one of them.
+- No table with another separator has a reading above them.
 - This stops at decoding the text, splitting a line into cells, telling a blank row, recognizing
-  headings and units, and reading a cell's number. Those are only tested, as is which exports are
-  refused as unreadable.
+  headings and units, and turning a row's cells into a volume in mL and a pH. Those are only tested,
+  as is which exports are refused as unreadable.
 
 **From the readings to the results** (src/upload.stet, src/analysis.stet and src/curve.stet),
 whatever volumes the search proposes
@@ -115,7 +126,7 @@ whatever volumes the search proposes
 - Deleting a run removes that run, and no other.
 - These are about the functions that the routes call, and stop where a value is handed to a library.
   That each route goes on to save, delete or send it is only tested. So are the status, the JSON's
-  field names, the sheet's headings and CSV text, and that a list leaves out no run.
+  field names, the sheet's headings, order and CSV text, and that a list leaves out no run.
 
 **Who can reach a run** (src/access.stet and src/state.stet)
 - No route edits a saved run, changes another member's runs, or stores a run under another's name.
@@ -134,8 +145,8 @@ The file store enforces the limit of 1 GiB a member, which no test here reaches.
 ### Only tested
 Besides what's named above:
 - Finding the jumps, placing their endpoints and proposing the steepest first. The tests use curves
-  worked out from charge balance, with noise, wander, glitches and uneven steps. They repeat some of
-  the measurements in "Its limits", and fail if those get worse.
+  worked out from charge balance, with noise, bursts, wander, glitches, coarse meters and uneven
+  steps. They repeat some of the measurements in "Its limits", and fail if those get worse.
 - That a valid form is accepted, and that a wrong one is refused with the field's name.
 - That runs and their files survive crashes and disk faults, byte for byte, until they're deleted.
 - That deleting a run or an account erases its files, and that a rejected upload isn't written.
