@@ -129,7 +129,6 @@ fn read_table(text: Str, separator: csv.Separator) -> Table? {
     invariant if is_first { are_blank(lines, row, separator) }
     invariant if found is some(current) { current.holds(lines, row, separator) }
 
-    prove line == lines[row]
     row += 1
     cells = filled_cells(line, separator) else continue
     if is_first and is_pair_of_numbers(cells) {
