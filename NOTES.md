@@ -49,7 +49,8 @@
 - A volume with no unit is in mL. A unit that's alone in brackets is the column's, whatever else the
   heading says. A heading doesn't fit if its unit is unknown or in doubt, as in `V (drops)`,
   `V (10^-3 L)` or `Volume of L-histidine`. In the brackets of one with no unit, there may only be a
-  common titrant and its concentration, as in `V (0.1 M NaOH)`.
+  common titrant and its concentration, as in `V (0.1 M NaOH)`. An unknown word is taken for a unit
+  only after a bracket, a slash, a comma or "in", so `Volume drops` is in mL.
 - A comma inside a number is a decimal comma. A row whose volume and pH have different marks, such
   as `1,500` and `4.2`, is unreadable.
 - The file's table is the first that has a reading, whatever its separator. All that's above its
