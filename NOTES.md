@@ -1,32 +1,9 @@
 # Notes
 
 ## Open questions
-- **Which is worse, a false endpoint or a missed one?** Rule 5 fails in some runs when the electrode
-  wanders by 0.003 pH or more, and README.md has the figures. The search takes such a wander's bump
-  for a weak endpoint like citric acid's. Each stricter test that was tried either missed many more
-  real endpoints or left most of the false ones, so for now weak endpoints are favored. Asking the
-  form how many endpoints to expect would stop most false ones from being reported.
-- **Must citric acid's endpoints be told apart with coarse or dynamic dosing?** They aren't, even with
-  a quiet electrode, and the analyte amount is then up to three times too high. The search would have
-  to take smaller bumps for jumps, which makes the question above worse.
 - **Is a pH that sinks back after a jump a glitch?** It's taken for one, so those readings are left
   out and the endpoint comes late or is missed, against rule 5. Keeping them would turn some real
   glitches into endpoints.
-- **Who may sign up?** Anyone who can reach the server. Each member's storage is limited, but the
-  total isn't, and nor is how often a member uploads. One bad 4 MiB file takes about a second of CPU.
-  The alternative is accounts by invitation.
-- **Should a form that's sent twice make one run?** It makes two, even with the same idempotency key,
-  so a client that retries after a lost reply gets a duplicate. The alternative is a key for each run.
-- **Who may see a run?** SPEC.md doesn't say. People sign up, and each sees only their own runs, so
-  staff can't see a student's.
-- **What is the analyte amount of a polyprotic acid?** The form gives no stoichiometry and no sample
-  volume. So the amount is in millimoles, and is the titrant used up to the first endpoint, one for
-  one. That's too high if the curve doesn't show the first proton's endpoint, as with sulfuric acid,
-  or if the spacing drops it. Either doubles a diprotic acid's amount, and nothing marks the run.
-  Each endpoint also gives the titrant used since the one before it.
-- **Which of two endpoints stays when they're closer than the spacing?** The steeper one.
-- **Where is a later half-equivalence point?** Halfway between its endpoint and the one before it.
-  The first is halfway from 0 mL. If no two readings bracket it, it has no pH.
 
 ## What must always hold
 1. Every endpoint lies strictly between my first and last measured volumes.
@@ -37,7 +14,7 @@
 5. I get an endpoint for each clear jump in pH that the spacing allows, and none for noise or for a
    buffer region.
 6. A run that I was told is saved is kept, with my file byte for byte, until I delete it.
-7. Nobody else can see or change my runs.
+7. Nobody else can see or change my runs, not even staff.
 
 ## Other rules
 - A row number is a line of the file, counted from 1, with its remarks, headings and blank lines.
@@ -55,7 +32,8 @@
   as `1,500` and `4.2`, is unreadable.
 - The file's table is the first that has a reading, whatever its separator. All that's above its
   headings is a remark. A second table rejects the upload, as a footer does.
-- A form that has the same field or file twice is refused.
+- A form that has the same field or file twice is refused. A form that's sent twice makes two runs,
+  even with the same idempotency key.
 - If several headings fit, the first is used. Increments and derivatives, such as `dV`, don't fit,
   and nor do volts, as in `E (V)`.
 - An export may be in UTF-8, Latin-1, or little-endian UTF-16 with a byte-order mark.
@@ -65,7 +43,12 @@
   the search for endpoints, but a half-equivalence pH always uses the readings as they were sent.
 - A curve that moves only in stairs of up to 0.5 pH, with flat stretches between them, is taken to
   be from a coarse meter. Those stairs aren't jumps.
-- Endpoints that are exactly the spacing apart count as separate.
+- Finding a weak endpoint is favored over avoiding a false one, so rule 5 gives way when an electrode
+  wanders. Citric acid's weak endpoints needn't be found with coarse or dynamic dosing.
+- Endpoints that are exactly the spacing apart count as separate. Of two that are closer, the steeper
+  stays.
+- The first half-equivalence point is halfway from 0 mL, and a later one is halfway from the endpoint
+  before it. If no two readings bracket it, it has no pH.
 - A curve with no jump is saved, with no endpoints and no analyte amount. One with fewer than two
   readings, or more than 100 jumps, is rejected. A rejected upload isn't stored.
 - Results are worked out once, at the upload, so a later version of the search doesn't change them.

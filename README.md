@@ -10,6 +10,10 @@ the amount of analyte.
     tmp/main
 
 It listens on http://127.0.0.1:8080 and keeps its data in data/. HOST, PORT and DATA change those.
+
+**Anyone who can reach the service may sign up, and its total storage has no limit.** Only each
+member's is limited, so whoever runs it has to control who can reach it, and watch the disk.
+
 Sign up, and send the token that comes back with each request:
 
     curl 127.0.0.1:8080/join --json '{"name": "ann", "password": "a long password"}'
@@ -20,6 +24,10 @@ Sign up, and send the token that comes back with each request:
 `concentration` is the titrant's, in mol/L. `spacing` is the least distance between two separate
 endpoints, in mL. The reply has the run's `id`, `analyte_mmol` and `endpoints`, each with its
 `volume_ml`, `half_volume_ml`, `half_ph` and `titrant_mmol`.
+
+**The analyte amount is the titrant up to the first endpoint, one for one,** since the form gives no
+stoichiometry. That doubles it for sulfuric acid, or where the spacing drops a diprotic acid's first
+endpoint, and nothing marks such a run.
 
 | Route | What it does |
 |-|-|
@@ -74,7 +82,7 @@ Noise that's the same throughout and doesn't wander added none up to 0.01 pH, an
 readings of citric acid, a wander of 0.002 pH hid one in 2% of runs, 0.005 pH in 11% and 0.01 pH in
 20%. Coarse steps hide them even with a quiet electrode, more so if the pH has only two places. With
 steps of 1 mL, or dynamic dosing that aims at 0.25 pH a step, citric acid lost one or both of its weak
-endpoints in nearly every run. Steps of 0.05 mL show all three.
+endpoints in nearly every run. Take finer steps: those of 0.05 mL show all three.
 
 **Other faults in the readings can mislead it too:**
 - A burst of noise added an endpoint in 1% of runs. If it's as strong as 0.1 pH and lasts 10 readings
