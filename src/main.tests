@@ -98,6 +98,77 @@ test "of two endpoints that are closer than the spacing, the steeper is reported
   })
 }
 
+// The pH is read every 0.5 mL from `first_volume`.
+fn post_readings(first_volume: F64, phs: Str) -> Reply {
+  rows = phs.words().list()
+  lines = List.filled_by(rows.size, i => "{first_volume + F64(i) / 2.0},{rows[i]}")
+  post_run(sign_up("ann"), "Volume (mL),pH\n{lines.join("\n")}")
+}
+
+fn is_between(run: Reply, path: Str, low: F64, high: F64) -> Bool {
+  run.json_at(path).to_float() is some(number) and low < number < high
+}
+
+// These readings go from 10 mL to 20 mL, and the pH jumps at the next.
+const before_jump = """
+  4.76 4.80 4.84 4.89 4.93 4.97 5.02 5.07 5.12 5.17 5.23
+  5.29 5.35 5.42 5.50 5.58 5.69 5.82 5.99 6.25 6.95
+  """
+
+test "an endpoint is where the pH jumped, though it then sinks back" {
+  rest = each(
+    "11.40 11.35 11.30 11.35 11.45 11.55 11.62 11.67 11.71 11.74 11.77",
+    "10.90 10.70 10.55 10.40",
+    "11.60 11.30 11.10 11.30 11.45 11.55 11.60 11.65 11.70",
+  )
+
+  with_server(() => {
+    run = post_readings(10.0, "{before_jump} {rest}")
+    expect run.int_at("endpoints.size") == 1
+    expect is_between(run, "endpoints.0.volume_ml", 20.0, 20.5)
+    expect is_between(run, "analyte_mmol", 2.0, 2.05)
+    expect is_between(run, "endpoints.0.half_ph", 4.76, 4.78)
+  })
+}
+
+test "a falling curve's endpoint is where the pH dropped, though it then creeps back up" {
+  phs = """
+    9.24 9.20 9.16 9.11 9.07 9.03 8.98 8.93 8.88 8.83 8.77
+    8.71 8.65 8.58 8.50 8.42 8.31 8.18 8.01 7.75 7.05 3.10 3.30 3.45 3.60
+    """
+
+  with_server(() => {
+    run = post_readings(10.0, phs)
+    expect run.int_at("endpoints.size") == 1
+    expect is_between(run, "endpoints.0.volume_ml", 20.0, 20.5)
+    expect is_between(run, "endpoints.0.half_ph", 9.22, 9.24)
+  })
+}
+
+test "phosphoric acid has both its endpoints, though the pH overshoots at the first" {
+  phs = """
+    2.24 2.30 2.37 2.44 2.52 2.61 2.71 2.84 3.02 3.29 3.98 6.90 6.70 6.55
+    6.96 7.13 7.30 7.48 7.69 7.96 8.47 10.47 10.95 11.17 11.32 11.43 11.52
+    """
+
+  with_server(() => {
+    run = post_readings(0.0, phs)
+    expect run.int_at("endpoints.size") == 2
+    expect is_between(run, "endpoints.0.volume_ml", 5.0, 5.5)
+    expect is_between(run, "endpoints.1.volume_ml", 10.0, 10.5)
+    expect is_between(run, "analyte_mmol", 0.5, 0.55)
+  })
+}
+
+test "a curve that never sinks has the same endpoint with a spike, a dip or neither" {
+  at_17_ml = each("5.50 5.58", "8.50 8.38", "2.50 5.58")
+  phs = "{before_jump.replace("5.50 5.58", at_17_ml)} 10.72 11.09 11.28 11.41 11.51 11.59"
+  with_server(() => {
+    run = post_readings(10.0, phs)
+    expect run.int_at("endpoints.size") == 1 and run.json_at("endpoints.0.volume_ml") == "20.237490"
+  })
+}
+
 const no_jump = "V,pH\n0,7\n1,7.1\n"
 
 test "a curve with no jump is saved, with no endpoints and no amount" {
