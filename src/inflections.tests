@@ -244,3 +244,90 @@ test "a burst of noise seldom adds or hides an endpoint, wherever it is" {
 
   expect wrong <= 5
 }
+
+// The pH is read every 0.5 mL from 0 mL.
+fn curve_of(phs: [F64]) -> Curve {
+  Meter {}.measure(
+    even_steps(0.5, F64(phs.size - 1) / 2.0),
+    v => phs[(2.0 * v).to_int() else panic("a volume is finite")],
+  )
+}
+
+// Adds `count` readings that go in a straight line from the last one to `ph`.
+fn add_line(edit phs: List<F64>, count: Int, ph: F64) {
+  start = phs[phs.size - 1]
+  for i in 1..=count { phs.push(start + (ph - start) * F64(i) / F64(count)) }
+}
+
+type Count = Int where 0 <= it <= 20
+type Percent = Int where 1 <= it <= 100
+
+// The pH sinks by `depth` percent of what the rule allows, stays there, and climbs back. If `up` is
+// 0, the run ends first.
+type Sag { depth: Percent, down: Count, flat: Count, up: Count }
+type Sags = List<Sag> where 1 <= it.size <= 3
+
+// After `before` readings of a buffer region, the pH jumps by 2 to 8, and may take another steep
+// step. It levels off for `delay` readings, sags, and levels off for `after` more.
+type Overshoot {
+  before: Count,
+  rise: Percent,
+  has_second_step: Bool,
+  delay: Count,
+  sags: Sags,
+  after: Count,
+  falls: Bool,
+}
+
+test "a jump has one endpoint, within its steep steps, however the pH sinks and climbs back" (
+  shape: Overshoot,
+) {
+  var phs = List.filled_by(5 + shape.before, i => 2.0 + 0.04 * F64(i))
+  (foot, rise) = (phs.size - 1, 2.0 + 0.06 * F64(shape.rise))
+  phs.push(phs[foot] + rise)
+  if shape.has_second_step { phs.push(phs[foot + 1] + 1.2) }
+  top = phs.size - 1
+  for i in 1..=shape.delay { phs.push(phs[phs.size - 1] + 0.4 / F64(i)) }
+
+  reached = phs[phs.size - 1]
+  for sag in shape.sags {
+    bottom = reached - F64(sag.depth) / 100.0 * (rise / 4.0 - 0.002)
+    add_line(edit phs, 1 + sag.down, bottom)
+    add_line(edit phs, sag.flat, bottom)
+    add_line(edit phs, sag.up, reached)
+    if sag.up == 0 { break }
+  }
+
+  is_back = shape.sags.all(sag => sag.up > 0)
+  for i in 1..=2 + shape.after {
+    phs.push(phs[phs.size - 1] + if is_back { 0.1 / F64(i) } else { 0.0 })
+  }
+
+  found = find(curve_of(phs.map(ph => if shape.falls { 14.0 - ph } else { ph })))
+  expect found.size == 1 and F64(foot) / 2.0 < F64(found[0]) < F64(top) / 2.0
+}
+
+test "an overshoot at a diprotic acid's first endpoint neither moves it nor hides the second" {
+  maleic = Sample { weak_mmol: 0.515, pkas: [1.9, 7.2] }
+  (overshoot, fading_ml) = (each(0.6, 0.9, 1.2), each(0.25, 0.5, 1.0))
+  measured = lab_meter().measure(even_steps(0.5, 14.0), v => {
+    maleic.ph_at(v) + if v > 5.15 { overshoot * ((5.5 - v) / fading_ml).exp() } else { 0.0 }
+  })
+
+  expect_endpoints(measured, [5.25, 10.25], 0.25)
+}
+
+test "a curve that jumps early is a rising one, though it sinks for the rest of the run" {
+  var phs: List<F64> = [4.0, 4.1, 4.2, 4.3, 4.4, 8.4]
+  add_line(edit phs, each(3, 40, 400), 7.5)
+  expect_endpoints(curve_of(phs), [2.25], 0.25)
+}
+
+test "a long sinking doesn't make the electrode's wander look like an endpoint" {
+  meter = Meter { noise: 0.01, memory: 0.9, seed: u64(each(1..=20)) }
+  measured = meter.measure(even_steps(0.1, 50.0), v => {
+    if v < 20.05 { acetic.ph_at(v) } else { 10.4 - v / 50.0 }
+  })
+
+  expect_endpoints(measured, [20.05], 0.05)
+}
