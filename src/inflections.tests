@@ -307,6 +307,83 @@ test "a jump has one endpoint, within its steep steps, however the pH sinks and 
   expect found.size == 1 and F64(foot) / 2.0 < F64(found[0]) < F64(top) / 2.0
 }
 
+test "a glitch just before a jump doesn't move its endpoint" {
+  (at, offset) = (each(19.0, 19.5, 20.0), each(-3.0, 1.5))
+  measured = Meter {}.measure(
+    even_steps(0.5, 30.0),
+    v => acetic.ph_at(v) + if v == at { offset } else { 0.0 },
+  )
+
+  expect_endpoints(measured, [20.25], 0.25)
+}
+
+test "two jumps with one flat step between them each have an endpoint, and the steeper is first" {
+  found = find(curve_of([2.0, 2.1, 2.2, 2.3, 2.4, 5.4, 5.5, 9.5, 9.6, 9.7, 9.8]))
+  expect found.size == 2 and 3 < found[0] < 3.5 and 2 < found[1] < 2.5
+}
+
+test "one long dose across a buffer region is no jump, though the pH gains 2" {
+  last = each(19.9, 30.0)
+  volumes = even_steps(0.1, last).filter(v => v < 1.05 or v > 19.05)
+  expected: List<F64> = if last > 20.13 { [20.13] } else { [] }
+  expect_endpoints(Meter {}.measure(volumes, v => acetic.ph_at(v)), expected, 0.05)
+}
+
+table Rise | ph: F64 {
+  slight   | 0.3
+  steep    | 0.8
+  nearly   | 1.9
+  least    | 2.0
+  large    | 4.5
+}
+
+table Fault | ph: F64 {
+  sound     | 0.0
+  sag       | -0.4
+  dip       | -3.0
+  bump      | 1.0
+  spike     | 3.0
+}
+
+type Few = Int where 0 <= it <= 4
+
+// The pH rises in one step, and creeps up for `calm` readings. The next `faulty` ones are off.
+type Passage { rise: Rise, calm: Few, fault: Fault, faulty: Few }
+
+// This is README.md's rule, for a rise that's too high to be a climb back.
+fn is_new_jump(phs: [Ph], at: Int) -> Bool {
+  5 <= at < phs.size - 3
+    and phs[at - 5..at].all(ph => phs[at] - ph >= 2)
+    and phs[at + 1..].all(ph => 4 * (phs[at] - ph) <= phs[at] - phs[at - 1])
+    and phs[..at].all(ph => phs[at] - ph >= 1)
+}
+
+test "every kept jump has an endpoint within its steep steps, whatever is around it" (
+  passages: List<Passage>,
+  falls: Bool,
+) {
+  var truth: F64 = -15.0, made = List.filled(5, truth)
+  for passage in passages {
+    if truth > 10.0 { break }
+    truth += passage.rise.ph
+    for i in 0..=passage.calm + passage.faulty {
+      made.push(truth + if i > passage.calm { passage.fault.ph } else { 0.0 })
+      truth += 0.02
+    }
+  }
+
+  phs = curve_of(made).readings.map(reading => reading.ph)
+  found = find(curve_of(made.map(ph => if falls { -ph } else { ph })))
+  for at in 0..phs.size {
+    if not is_new_jump(phs, at) { continue }
+    steep = min(F64(phs[at] - phs[at - 1]), F64(phs[at] - (phs[..at].max() else 0))) / 4.001
+    var first = at - 1, last = at
+    while first > 0 and F64(phs[first] - phs[first - 1]) > steep { first -= 1 }
+    while last + 1 < phs.size and F64(phs[last + 1] - phs[last]) > steep { last += 1 }
+    expect found.any(volume => F64(first) / 2.0 < F64(volume) < F64(last) / 2.0)
+  }
+}
+
 test "an overshoot at a diprotic acid's first endpoint neither moves it nor hides the second" {
   maleic = Sample { weak_mmol: 0.515, pkas: [1.9, 7.2] }
   (overshoot, fading_ml) = (each(0.6, 0.9, 1.2), each(0.25, 0.5, 1.0))
