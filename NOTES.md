@@ -1,9 +1,9 @@
 # Notes
 
 ## Open questions
-- **Is a pH that sinks back after a jump a glitch?** It's taken for one, so those readings are left
-  out and the endpoint comes late or is missed, against rule 5. Keeping them would turn some real
-  glitches into endpoints.
+- **Is one long dose across a buffer region a jump?** If it gains 2 pH, it meets README.md's rule for
+  a kept jump, but rule 5 gives a buffer region no endpoint. Rule 5 wins where the curve is steeper on
+  both sides of that dose. The alternative is an endpoint in mid-buffer, and about half the amount.
 
 ## What must always hold
 1. Every endpoint lies strictly between my first and last measured volumes.
@@ -15,6 +15,9 @@
    buffer region.
 6. A run that I was told is saved is kept, with my file byte for byte, until I delete it.
 7. Nobody else can see or change my runs, not even staff.
+8. A jump that my curve keeps, by README.md's rule, has its endpoint where the pH jumped, even if the
+   pH sinks back a little afterward. Neither the sinking nor the climb back adds one.
+9. A spike or a dip that returns to the curve gives me no endpoint.
 
 ## Other rules
 - A row number is a line of the file, counted from 1, with its remarks, headings and blank lines.
@@ -39,8 +42,13 @@
 - An export may be in UTF-8, Latin-1, or little-endian UTF-16 with a byte-order mark.
 - Volumes are from 0 to 10,000 mL, and are rounded to 6 decimal places. A pH is from -20 to 20, and
   is rounded to 4. A concentration or a spacing with more than 6 places is refused.
-- The pH may rise or fall with the titrant. Readings that go sharply the other way are left out of
-  the search for endpoints, but a half-equivalence pH always uses the readings as they were sent.
+- The pH may rise or fall with the titrant. A kept jump shows which, unless the pH had first gone 2
+  or more the other way. Readings that go sharply the other way are leveled or left out in the search
+  for endpoints, but a half-equivalence pH always uses the readings as they were sent.
+- A kept jump's steep steps are the unbroken ones around it that are at least a quarter as steep. Two
+  kept jumps that are joined by such steps may share an endpoint.
+- A climb back may go past the pH that had been reached, by less than 2, and still add no endpoint.
+  If it meets the rule for a kept jump, it has to go past by less than 0.5.
 - A curve that moves only in stairs of up to 0.5 pH, with flat stretches between them, is taken to
   be from a coarse meter. Those stairs aren't jumps.
 - Finding a weak endpoint is favored over avoiding a false one, so rule 5 gives way when an electrode

@@ -53,6 +53,17 @@ stands out from the noise (src/jumps.stet). So close jumps stay apart, and weak 
 endpoint is where the smoothed second derivative changes sign (src/inflections.stet). The spacing
 then decides which are reported (src/analysis.stet).
 
+Readings can't always tell a jump from a glitch, so a simple rule decides (src/kept_jumps.stet). The
+rise to a reading is a jump that the curve *keeps* if:
+- The reading has at least five readings before it, and three after it.
+- Its pH is 2 or more above each of the five just before it.
+- No later reading gives back more than a quarter of its rise from the one before.
+
+Such a jump gets one endpoint, if the spacing allows: between that reading and the one before, or
+within the jump's steep steps if it takes several. Neither a sinking after it nor the climb back adds
+one (src/sinkings.stet). The same goes, upside down, for a curve that falls. One long dose across a
+buffer region isn't a jump, if the curve is steeper on both sides of it.
+
 ### Its limits
 
 These figures are from simulated curves. No real instrument's export has been tried.
@@ -84,12 +95,15 @@ readings of citric acid, a wander of 0.002 pH hid one in 2% of runs, 0.005 pH in
 steps of 1 mL, or dynamic dosing that aims at 0.25 pH a step, citric acid lost one or both of its weak
 endpoints in nearly every run. Take finer steps: those of 0.05 mL show all three.
 
+**A rise that the rule for kept jumps doesn't cover may be taken for a jump or for a glitch.** That
+includes a jump in steps so fine that none gains 2 pH. If the pH sinks back after such a rise, its
+endpoint can come late or be missed, and the climb back can add one. Nothing marks such a run.
+
 **Other faults in the readings can mislead it too:**
 - A burst of noise added an endpoint in 1% of runs. If it's as strong as 0.1 pH and lasts 10 readings
   or fewer, that was up to 24%.
 - One reading that's 0.1 pH off added an endpoint in up to 5% of runs with steps of 0.5 or 1 mL.
-- If the pH overshoots at a jump and sinks back, the endpoint comes late: by 0.9 mL, for three such
-  readings 0.5 mL apart. If it goes on sinking to the end of the run, the endpoint is missed.
+- An overshoot can hide the next endpoint, if that's a weak one and less than about 1 pH above it.
 - If the pH is in whole numbers, its steps are taken for endpoints.
 
 ## What's checked

@@ -5,15 +5,40 @@
 import math { pi, tau }
 import ./curve { Curve }
 import ./jumps { Jump }
+import ./kept_jumps { KeptJump }
 import ./signal { Point, Signal, slope_after, width_after }
 import ./units { Milliliters, Volume }
 
 // Returns the volume of each jump's inflection, with the steepest first.
 pub fn find(measured: Curve) -> List<Volume> {
   signal = Signal(measured)
-  jumps.find(signal).map(jump => {
-    Milliliters.from_float(locate(signal, jump), :half_even) else panic("it's between two readings")
+  var found = jumps.find(signal).map(jump => Inflection {
+    volume: locate(signal, jump),
+    steepness: jump.steepness,
+    from: signal.points[jump.first].volume,
+    to: signal.points[jump.last + 1].volume,
   })
+
+  add_kept_jumps(edit found, signal.kept)
+  if found.size > jumps.max_jumps { fail jumps.TooManyJumps {} }
+  found.sort_by(it => -it.steepness)
+  found.map(it => {
+    Milliliters.from_float(it.volume, :half_even) else panic("it's between two readings")
+  })
+}
+
+// Its jump goes `from` one volume `to` another.
+data Inflection { volume: F64, steepness: F64, from: F64, to: F64 }
+
+// The search can miss or misplace a kept jump, if another is very close or a glitch took the
+// readings beside it. Its inflection is then halfway through its step, as a lone step's is.
+fn add_kept_jumps(edit found: List<Inflection>, kept: [KeptJump]) {
+  for jump in kept {
+    if found.any(it => jump.has(it.volume)) { continue }
+    KeptJump { middle, steepness, from, to, .. } = jump
+    found.retain(it => not (it.from < middle < it.to) or kept.any(other => other.has(it.volume)))
+    found.push(Inflection { volume: middle, steepness, from, to })
+  }
 }
 
 // Smoothing shifts the inflection of a lopsided jump, so this smooths only until noise no longer

@@ -408,3 +408,49 @@ test "a long sinking doesn't make the electrode's wander look like an endpoint" 
 
   expect_endpoints(measured, [20.05], 0.05)
 }
+
+test "a jump isn't lost to a long, steady sinking that begins a few readings later" {
+  var phs: List<F64> = [2.0, 2.04, 2.08, 2.12, 2.16, 4.22, 4.62, 4.82, 4.953]
+  add_line(edit phs, 12, 4.614)
+  expect_endpoints(curve_of(phs + [4.614, 4.614]), [2.25], 0.25)
+}
+
+test "a late dip whose climb back takes two readings is no endpoint" {
+  var phs: List<F64> = [2.0, 2.04, 2.08, 2.12, 2.16, 7.46]
+  for i in 1..=17 { phs.push(phs[phs.size - 1] + 0.4 / F64(i)) }
+  phs += [8.082, 8.082, 8.082, 8.082, 8.459, 8.836, 8.936, 8.986, 9.019, 9.044, 9.064, 9.081, 9.095]
+  expect_endpoints(curve_of(phs), [2.25], 0.25)
+}
+
+test "a climb back that's as large as a jump is no endpoint" {
+  var phs: List<F64> = [2.0, 2.1, 2.2, 2.3, 2.4, 12.0, 12.4, 12.6, 12.7]
+  add_line(edit phs, 1, 10.0)
+  add_line(edit phs, each(4, 20), 10.0)
+  expect_endpoints(curve_of(phs + [12.7, 12.75, 12.8, 12.8]), [2.25], 0.25)
+}
+
+test "a climb back is no endpoint if it goes on to where the curve would have been" {
+  (length, depth) = (each(2, 4, 8), each(0.1, 0.8))
+  var phs = even_steps(0.5, 20.5).map(v => acetic.ph_at(v))
+  add_line(edit phs, length, acetic.ph_at(20.5) - depth)
+  add_line(edit phs, length, acetic.ph_at(20.5 + F64(length)))
+  while phs.size < 70 { phs.push(acetic.ph_at(F64(phs.size) / 2.0)) }
+  expect_endpoints(curve_of(phs), [20.25], 0.25)
+}
+
+test "a spike after one jump doesn't hide a smaller jump under it" {
+  sample = Sample { weak_mmol: 0.7, pkas: [2.0, 7.5, 9.3] }
+  (at, offset) = (each(8.65, 10.15, 11.15), each(0.5, 1.5, 5.0))
+  measured = Meter {}.measure(
+    even_steps(0.5, 30.0).map(v => v + 0.15),
+    v => sample.ph_at(v) + if at - 0.1 < v < at + 0.6 { offset } else { 0.0 },
+  )
+
+  expect_endpoints(measured, [7.0, 14.0, 21.0], 0.5)
+}
+
+test "readings that drop to 0 as a run ends don't make its curve a falling one" {
+  measured =
+    Meter {}.measure(even_steps(0.5, 30.0), v => if v > 28.0 { 0.0 } else { acetic.ph_at(v) })
+  expect_endpoints(measured, [20.13], 0.25)
+}

@@ -6,6 +6,7 @@
 // jump in noisy readings needs a lot. So the curve is smoothed more and more, and each jump is
 // taken from the first pass that shows it.
 import math { pi }
+import ./kept_jumps { least_jump, sunk_from }
 import ./signal { Point, Signal, slope_after, width_after }
 
 // A step goes from one of the signal's points to the next, and has the first one's index. A jump
@@ -44,8 +45,7 @@ pub fn find(signal: Signal) -> List<Jump> {
     valleys = find_valleys(slopes)
     for i in 1..valleys.size {
       (left, right) = (valleys[i - 1], valleys[i])
-      jump =
-        jump_between(slopes, left, right, max(least_rise, 1.5 * signal.resolution)) else continue
+      jump = jump_between(signal, slopes, left, right, stride) else continue
       if found.any(known => left <= known.steepest <= right) { continue }
       if found.size == max_jumps { fail TooManyJumps {} }
       found.push(jump)
@@ -122,8 +122,8 @@ fn find_valleys(slopes: [Slope]) -> List<Int> {
 
 // Returns the steps around the steepest that are steeper than both valleys, if they gain enough pH.
 // Only the top half of the peak counts toward that. A valley may be low by chance, and a long run
-// of ordinary steps would then add up to a jump.
-fn jump_between(slopes: [Slope], left: Int, right: Int, needed_rise: F64) -> Jump? {
+// of ordinary steps would then add up to a jump. The climb back from a sinking isn't one either.
+fn jump_between(signal: Signal, slopes: [Slope], left: Int, right: Int, stride: Int) -> Jump? {
   var steepest = left
   for i in left..right {
     if slopes[i].value > slopes[steepest].value { steepest = i }
@@ -133,12 +133,31 @@ fn jump_between(slopes: [Slope], left: Int, right: Int, needed_rise: F64) -> Jum
   base = max(max(slopes[left].value, slopes[right].value), 0.0)
   halfway = (base + steepness) / 2.0
   (from, to) = steps_above(slopes, halfway, steepest)
+  needed_rise = max(least_rise, 1.5 * signal.resolution)
   if slopes[from..to + 1].sum(slope => (slope.value - halfway) * slope.width) < needed_rise {
     return none
   }
 
+  // Smoothing blurs where the rise begins, by about its stride.
+  if is_climb_back(signal, left, max(from - stride, 0), to) { return none }
   (first, last) = steps_above(slopes, base, steepest)
   Jump { first, steepest, last, steepness }
+}
+
+// A rise that gets steep within this much pH of a sinking has no buffer region before it.
+const shortest_buffer = 0.15
+
+// Whether the steep steps `from..=to` only climb back from a sinking at the step `valley`. They may
+// pass the pH that had been reached, since the true curve rose meanwhile, but not by a whole jump.
+fn is_climb_back(signal: Signal, valley: Int, from: Int, to: Int) -> Bool {
+  // The sinking may have been removed as a glitch, so it can be anywhere on the valley's floor.
+  points = signal.points
+  rim = points[valley + 1].ph + shortest_buffer
+  var past_floor = valley + 1
+  while past_floor <= to and points[past_floor].ph < rim { past_floor += 1 }
+
+  level = sunk_from(signal.kept, points[past_floor].volume) else return false
+  points[from].ph < level + shortest_buffer and points[to + 1].ph < level + F64(least_jump)
 }
 
 // The first and last of the unbroken steps around `middle` whose slopes are above `level`.

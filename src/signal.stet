@@ -1,31 +1,32 @@
 // A curve made ready for finding jumps: in floats, always rising, without glitches, and with an
 // estimate of its noise. Nothing here is reported as a measurement.
 import ./curve { Curve, Reading }
-import ./units { PhUnits }
+import ./kept_jumps { has_jump_from_start, KeptJump }
+import ./units { Ph, PhUnits }
 
 // `burst` is the standard deviation of the pH where the curve is far noisier than usual, and is
-// otherwise 0.
-pub data Point { volume: F64, ph: F64, burst: F64 = 0.0 }
+// otherwise 0. `lift` is how far the pH was raised, if it sank after a kept jump.
+pub data Point { volume: F64, ph: F64, burst: F64 = 0.0, lift: F64 = 0.0 }
 
 // `noise` is the standard deviation of one pH reading, and `resolution` is the meter's least step.
-pub data Signal { points: List<Point>, noise: F64, resolution: F64 }
+pub data Signal { points: List<Point>, noise: F64, resolution: F64, kept: List<KeptJump> }
 
 // A base that's titrated with an acid has a falling curve, which is turned upside down.
 pub fn Signal.new(measured: Curve) -> Signal {
-  sign = if is_falling(measured.readings) { -1.0 } else { 1.0 }
-  var points = measured.readings.map(reading => Point {
-    volume: F64(reading.volume),
-    ph: sign * F64(reading.ph),
+  falls = is_falling(measured.readings)
+  phs: List<Ph> = measured.readings.map(reading => if falls { -reading.ph } else { reading.ph })
+  var points = List.filled_by(phs.size, i => Point {
+    volume: F64(measured.readings[i].volume),
+    ph: F64(phs[i]),
   })
 
   resolution = resolution_of(measured.readings)
   noise = max(scatter(points), resolution / 2.0)
   mark_bursts(edit points, noise)
-  for _ in 0..longest_glitch {
-    points = without_setbacks(points, setback_in_deviations * noise)
-  }
-
-  Signal { points, noise, resolution }
+  setback = setback_in_deviations * noise
+  kept = kept_jumps.hold(edit points, kept_jumps.rises_in(phs), setback)
+  for _ in 0..longest_glitch { points = without_setbacks(points, setback) }
+  Signal { points, noise, resolution, kept }
 }
 
 // With fewer averages than this, the curve's own shape would be taken for noise.
@@ -42,9 +43,13 @@ pub fn Signal.noise_over(self, count: Int) -> F64? {
   scatter(averages) * F64(count).sqrt()
 }
 
-fn mean(points: [Point]) -> Point {
+// This is of the pH as it was measured, since a stretch that's held level has no noise.
+pub fn mean(points: [Point]) -> Point {
   count = F64(points.size)
-  Point { volume: points.sum(it => it.volume) / count, ph: points.sum(it => it.ph) / count }
+  Point {
+    volume: points.sum(it => it.volume) / count,
+    ph: points.sum(it => it.ph - it.lift) / count,
+  }
 }
 
 // The slope from one point to the next, in pH per mL.
@@ -54,8 +59,11 @@ pub fn slope_after(points: [Point], at: Int) -> F64 {
 
 pub fn width_after(points: [Point], at: Int) -> F64 { points[at + 1].volume - points[at].volume }
 
-// This compares the two halves, since the first or the last reading alone may be a glitch.
+// A jump that the curve keeps shows which way it goes, however long the pH then sinks. Otherwise
+// this compares the two halves, since the first or the last reading alone may be a glitch.
 fn is_falling(readings: [Reading]) -> Bool {
+  jumps_down = has_jump_from_start(readings.map(it => -it.ph))
+  if jumps_down != has_jump_from_start(readings.map(it => it.ph)) { return jumps_down }
   half = readings.size / 2
   readings.last_items(half).sum(it => it.ph.units)
     < readings.first_items(half).sum(it => it.ph.units)
@@ -128,7 +136,7 @@ fn mark_bursts(edit points: [Point], noise: F64) {
   }
 }
 
-fn deepest_fall(points: [Point]) -> F64 {
+pub fn deepest_fall(points: [Point]) -> F64 {
   var deepest = 0.0
   for i in 1..points.size { deepest = max(deepest, points[i - 1].ph - points[i].ph) }
   deepest
@@ -152,10 +160,10 @@ fn misfit(five: [Point]) -> F64 {
 }
 
 const setback_in_deviations = 6.0
-const longest_glitch = 4  // readings
+pub const longest_glitch = 4  // readings
 
-// A titration never goes backward, so a real fall in pH is a glitch, such as a bubble on the
-// electrode. Either of its two points may be the bad one, so both go.
+// A real fall in pH that's left is a glitch, such as a bubble on the electrode. Either of its two
+// points may be the bad one, so both go.
 fn without_setbacks(points: [Point], tolerance: F64) -> List<Point> {
   var kept = List<Point>()
   for i, point in points {
