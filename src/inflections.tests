@@ -454,3 +454,13 @@ test "readings that drop to 0 as a run ends don't make its curve a falling one" 
     Meter {}.measure(even_steps(0.5, 30.0), v => if v > 28.0 { 0.0 } else { acetic.ph_at(v) })
   expect_endpoints(measured, [20.13], 0.25)
 }
+
+test "a spike or a dip of six readings is no endpoint" {
+  offset = each(-3.0, 3.0)
+  measured = Meter {}.measure(
+    even_steps(0.5, 30.0),
+    v => acetic.ph_at(v) + if 10.0 <= v <= 12.5 { offset } else { 0.0 },
+  )
+
+  expect_endpoints(measured, [20.13], 0.25)
+}
