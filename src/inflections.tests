@@ -464,3 +464,16 @@ test "a spike or a dip of six readings is no endpoint" {
 
   expect_endpoints(measured, [20.13], 0.25)
 }
+
+test "a spike or a dip adds no endpoint and hides none, whatever its length" {
+  set_time_limit(2m)
+  (sample, expected) = each((acetic, [20.13][..]), (phosphoric, [10.13, 20.26][..]))
+  (from, length, offset) = (each(4.0, 14.0, 24.0), each(1..=12), each(-4.0, -1.0, 1.0, 4.0))
+  sign = each(-1.0, 1.0)
+  measured = Meter { noise: 0.003 }.measure(even_steps(0.2, 32.0), v => {
+    is_off = from - 0.1 < v < from + 0.2 * F64(length) - 0.1
+    sign * (sample.ph_at(v) + if is_off { offset } else { 0.0 })
+  })
+
+  expect_endpoints(measured, expected, 0.1)
+}
