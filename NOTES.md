@@ -4,6 +4,10 @@
 - **Is one long dose across a buffer region a jump?** If it gains 2 pH, it meets README.md's rule for
   a kept jump, but rule 5 gives a buffer region no endpoint. Rule 5 wins where the curve is steeper on
   both sides of that dose. The alternative is an endpoint in mid-buffer, and about half the amount.
+- **Is the return from a long dip a jump?** After five readings that are 2 pH too low, it meets that
+  rule too, but rule 9 gives a dip no endpoint. Rule 9 wins if the pH had come within 1 of the
+  return's, after staying above the middle of that rise for longer than the dip lasted. Otherwise the
+  return is a jump.
 
 ## What must always hold
 1. Every endpoint lies strictly between my first and last measured volumes.
@@ -47,6 +51,8 @@
   for endpoints, but a half-equivalence pH always uses the readings as they were sent.
 - A kept jump's steep steps are the unbroken ones around it that are at least a quarter as steep. Two
   kept jumps that are joined by such steps may share an endpoint.
+- If a fall could end a spike or begin a dip, each of five readings or more, the shorter is the glitch.
+  It has to return to the curve, and to gain half of that fall in its first or last four steps.
 - A climb back may go past the pH that had been reached, by less than 2, and still add no endpoint.
   If it meets the rule for a kept jump, it has to go past by less than 0.5.
 - A curve that moves only in stairs of up to 0.5 pH, with flat stretches between them, is taken to

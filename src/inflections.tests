@@ -477,3 +477,21 @@ test "a spike or a dip adds no endpoint and hides none, whatever its length" {
 
   expect_endpoints(measured, expected, 0.1)
 }
+
+test "a dip that fades away is no endpoint" {
+  fading_ml = each(0.2, 0.4, 0.8)
+  measured = lab_meter().measure(even_steps(0.2, 30.0), v => {
+    acetic.ph_at(v) - if v > 9.9 { 2.0 * ((10.0 - v) / fading_ml).exp() } else { 0.0 }
+  })
+
+  expect_endpoints(measured, [20.13], 0.1)
+}
+
+test "a whole titration is no spike, though another follows it" {
+  measured = Meter {}.measure(
+    even_steps(0.5, 70.0),
+    v => acetic.ph_at(if v < 30.0 { v + 1.0 } else { v - 29.0 }),
+  )
+
+  expect_endpoints(measured, [19.13, 49.13], 0.25)
+}

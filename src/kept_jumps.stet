@@ -64,7 +64,9 @@ pub fn KeptJump.has(self, volume: F64) -> Bool { @from < volume < @to }
 pub fn hold(edit points: [Point], rises: [Int], setback: F64) -> List<KeptJump> {
   var kept = List<KeptJump>()
   for at in rises {
-    if regains_level(kept, points[at]) or is_buffer_region(points, at) { continue }
+    if regains_level(kept, points[at]) or ends_dip(points, at) or is_buffer_region(points, at) {
+      continue
+    }
 
     // A short curve's noise is overestimated, so if it never fell before the jump, any fall counts.
     tolerance = if deepest_fall(points[..at]) > 0.0 { setback } else { 0.0 }
@@ -91,6 +93,15 @@ const steep_rise = 0.5
 // A climb back from a deep sinking can be as large as a jump.
 fn regains_level(kept: [KeptJump], point: Point) -> Bool {
   sunk_from(kept, point.volume) is some(level) and point.ph - level < steep_rise
+}
+
+// A dip's return meets the rule too, if the dip is long and deep. But the pH had then been about as
+// high already, and had stayed above the middle of the rise for longer than the dip lasted.
+fn ends_dip(points: [Point], at: Int) -> Bool {
+  (foot, ph) = (points[at - 1].ph, points[at].ph)
+  rim = points[..at].find_last_where(it => ph - it.ph < F64(least_jump) / 2.0) else return false
+  length = at - 1 - rim
+  length <= rim and points[rim - length..rim].all(it => it.ph > (foot + ph) / 2.0)
 }
 
 // One long dose can cross a whole buffer region. The curve is then steeper on both sides of it.

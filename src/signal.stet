@@ -25,6 +25,7 @@ pub fn Signal.new(measured: Curve) -> Signal {
   mark_bursts(edit points, noise)
   setback = setback_in_deviations * noise
   kept = kept_jumps.hold(edit points, kept_jumps.rises_in(phs), setback)
+  points = without_long_glitches(points, setback)
   for _ in 0..longest_glitch { points = without_setbacks(points, setback) }
   Signal { points, noise, resolution, kept }
 }
@@ -173,4 +174,48 @@ fn without_setbacks(points: [Point], tolerance: F64) -> List<Point> {
   }
 
   kept
+}
+
+// `without_setbacks` wears a glitch down by one reading at a time, so it leaves part of a long one.
+fn without_long_glitches(points: [Point], tolerance: F64) -> List<Point> {
+  var kept = List<Point>(), at = 0
+  while at < points.size {
+    match long_glitch_between(kept, points[at..], tolerance) {
+      :spike(length) => kept.truncate(kept.size - length)
+      :dip(length) => at += length
+      :neither(passed) => {
+        kept.extend(points[at..at + passed])
+        at += passed
+      }
+    }
+  }
+
+  kept
+}
+
+// `passed` is how many points to move on by, so that no long stretch is searched again and again.
+type LongGlitch = spike(length: Int) | dip(length: Int) | neither(passed: Int)
+
+// A fall may end a spike or begin a dip, and this tries whichever has fewer points.
+fn long_glitch_between(before: [Point], after: [Point], tolerance: F64) -> LongGlitch {
+  (last, longest) = (before.size - 1, min(before.size, after.size))
+  for length in 0..longest {
+    spike_began = before[last - length].ph - after[0].ph <= tolerance
+    dip_ended = before[last].ph - after[length].ph <= tolerance
+    if not spike_began and not dip_ended { continue }
+    if length <= longest_glitch { return :neither(1) }
+
+    span = if spike_began { before[last - length..] } else { after[..length + 1] }
+    if not has_sudden_edge(span, before[last].ph - after[0].ph) { return :neither(length) }
+    return if spike_began { :spike(length) } else { :dip(length) }
+  }
+
+  :neither(max(longest, 1))
+}
+
+// A glitch makes up much of its fall at one end. A second titration in the same file doesn't.
+fn has_sudden_edge(span: [Point], fall: F64) -> Bool {
+  [span.first_items(longest_glitch + 1), span.last_items(longest_glitch + 1)].any(edge => {
+    edge[longest_glitch].ph - edge[0].ph >= fall / 2.0
+  })
 }
