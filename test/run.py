@@ -58,6 +58,12 @@ def noisy_row(i):
     return f"{volume:.4f},{ph + random.gauss(0, 0.01):.3f}"
 
 
+def sinking_row(i):
+    """Fifteen jumps, and then the pH sinks and climbs back every eight readings."""
+    sag = 0.5 if i > 200 and i % 8 > 3 else 0
+    return f"{i}e-3,{2.4 * min(i // 8, 15) - 18 - sag:.1f}"
+
+
 random.seed(1)
 server = start()
 try:
@@ -71,6 +77,10 @@ try:
 
     status, reply = upload(token, "most readings", largest(lambda i: f"{i}e-3,7"))
     assert status == 201 and reply["endpoints"] == [], reply
+
+    status, reply = upload(token, "most sinkings", largest(sinking_row))
+    steps = [int(endpoint["volume_ml"] * 1000) for endpoint in reply["endpoints"]]
+    assert status == 201 and steps == list(range(7, 120, 8)), reply
 
     status, reply = upload(token, "most jumps", largest(lambda i: f"{i}e-3,{i // 20 % 20}"))
     assert status == 422 and reply["error"] == "too_many_jumps", reply
