@@ -125,6 +125,11 @@ and the readers of forms and CSV.
   headings and units, and turning a row's cells into a volume in mL and a pH. Those are only tested,
   as is which exports are refused as unreadable.
 
+**Which rises meet the rule for kept jumps** (src/kept_jumps.stet)
+- On a rising curve, the readings that are picked are exactly those that meet its three conditions.
+- Telling which way the curve goes, leaving out a climb back, a dip's return or a buffer region, and
+  giving each of the rest its endpoint are only tested.
+
 **From the readings to the results** (src/upload.stet, src/analysis.stet and src/curve.stet),
 whatever volumes the search proposes
 - The results are for those readings, and for the form's own spacing and concentration.
@@ -171,8 +176,9 @@ The file store enforces the limit of 1 GiB a member, which no test here reaches.
 ### Only tested
 Besides what's named above:
 - Finding the jumps, placing their endpoints and proposing the steepest first. The tests use curves
-  worked out from charge balance, with noise, bursts, wander, glitches, coarse meters and uneven
-  steps. They repeat some of the measurements in "Its limits", and fail if those get worse.
+  worked out from charge balance, with noise, bursts, wander, glitches, overshoots, coarse meters and
+  uneven steps, and generated curves that jump, sink and climb back. They repeat some of the
+  measurements in "Its limits", and fail if those get worse.
 - That a valid form is accepted, and that a wrong one is refused with the field's name.
 - That runs and their files survive crashes and disk faults, byte for byte, until they're deleted.
 - That deleting a run or an account erases its files, and that a rejected upload isn't written.
