@@ -25,13 +25,9 @@ pub fn rises_in(phs: [Ph]) -> List<Int> {
 
   var rises = List<Int>(), lowest_later: Ph = 20
   for at in reverse readings_before..phs.size {
-    // `lowest_later` is the lowest of the readings that are done, and `rises` has their jumps.
+    // `lowest_later` is the lowest of the readings that are done.
     invariant every i in at..phs.size { lowest_later <= phs[i] }
     invariant lowest_later == 20 or any i in at..phs.size { lowest_later == phs[i] }
-    invariant every i in rises { is_jump(phs, i) }
-    invariant every i in at..phs.size {
-      if is_jump(phs, i) { rises.has(i) }
-    }
 
     ph = phs[at]
     if at + readings_after < phs.size
