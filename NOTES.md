@@ -51,10 +51,8 @@
   for endpoints, but a half-equivalence pH always uses the readings as they were sent.
 - A kept jump's steep steps are the unbroken ones around it that are at least a quarter as steep. Two
   kept jumps that are joined by such steps may share an endpoint.
-- If a fall could end a spike or begin a dip, each of five readings or more, the shorter is the glitch.
-  It has to return to the curve, and to gain half of that fall in its first or last four steps.
-- A climb back may go past the pH that had been reached, by less than 2, and still add no endpoint.
-  If it meets the rule for a kept jump, it has to go past by less than 0.5.
+- If a fall could end a spike or begin a dip, each of five readings or more, the shorter is the
+  glitch. It has to return to the curve, and to gain half of that fall in its first or last four steps.
 - A curve that moves only in stairs of up to 0.5 pH, with flat stretches between them, is taken to
   be from a coarse meter. Those stairs aren't jumps.
 - Finding a weak endpoint is favored over avoiding a false one, so rule 5 gives way when an electrode

@@ -61,9 +61,9 @@ rise to a reading is a jump that the curve *keeps* if:
 
 Such a jump gets one endpoint, if the spacing allows: between that reading and the one before, or
 within the jump's steep steps if it takes several. Neither a sinking after it nor the climb back adds
-one (src/sinkings.stet). The same goes, upside down, for a curve that falls. Two rises meet the rule but
-aren't jumps: a long dip's return to the curve, and one long dose across a buffer region, if the curve
-is steeper on both sides of it.
+one (src/sinkings.stet). The same goes, upside down, for a curve that falls. Two other rises can
+meet the rule without being jumps: a long dip's return to the curve, and one long dose across a
+buffer region, if the curve is steeper on both sides of it.
 
 ### Its limits
 
@@ -107,6 +107,9 @@ endpoint can come late or be missed, and the climb back can add one. Nothing mar
 - A spike or a dip can still add, move or hide an endpoint if it's on or beside a jump, or smaller
   than what the curve gains while it lasts. So can one of five readings or more that comes or goes
   slowly, or is longer than the curve on one side of it.
+- A climb back counts as a new jump if it goes 2 or more past the pH that had been reached. So does
+  one that goes 0.5 past it, in a step that meets the rule for kept jumps. A sinking that's within
+  the noise isn't seen, so the climb from it can add an endpoint too.
 - An overshoot can hide the next endpoint, if that's a weak one and less than about 1 pH above it.
 - If the pH is in whole numbers, its steps are taken for endpoints.
 
