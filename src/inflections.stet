@@ -30,13 +30,15 @@ pub fn find(measured: Curve) -> List<Volume> {
 // Its jump goes `from` one volume `to` another.
 data Inflection { volume: F64, steepness: F64, from: F64, to: F64 }
 
-// The search can miss or misplace a kept jump, if another is very close or a glitch took the
-// readings beside it. Its inflection is then halfway through its step, as a lone step's is.
+// The search can miss or misplace a kept jump, if another is very close or there's a gap in the
+// points beside it. Its inflection is then halfway through its step, as a lone step's is.
 fn add_kept_jumps(edit found: List<Inflection>, kept: [KeptJump]) {
   for jump in kept {
     if found.any(it => jump.has(it.volume)) { continue }
     KeptJump { middle, steepness, from, to, .. } = jump
-    found.retain(it => not (it.from < middle < it.to) or kept.any(other => other.has(it.volume)))
+
+    // One that was found for the same steps, or right beside them, is this jump misplaced.
+    found.retain(it => it.to < from or to < it.from or kept.any(other => other.has(it.volume)))
     found.push(Inflection { volume: middle, steepness, from, to })
   }
 }

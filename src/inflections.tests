@@ -415,6 +415,23 @@ test "a jump isn't lost to a long, steady sinking that begins a few readings lat
   expect_endpoints(curve_of(phs + [4.614, 4.614]), [2.25], 0.25)
 }
 
+test "a jump has just one endpoint, though a long gap in the readings comes right after it" {
+  volumes = even_steps(0.5, 60.0).filter(v => v <= 2.5 or v >= 53.0)
+  measured = Meter {}.measure(volumes, v => if v < 2.25 { 2.0 + 0.08 * v } else { 4.2 + v / 100.0 })
+  expect_endpoints(measured, [2.25], 0.25)
+}
+
+test "a long sinking that's removed as a glitch leaves the jump just one endpoint" {
+  var phs: List<F64> = [2.0, 2.04, 2.08, 2.12, 2.16, 4.22, 4.62]
+  for (depth, down, flat, up) in [(0.00513, 19, 11, 2), (0.05643, 20, 20, 7), (0.36423, 21, 6, 6)] {
+    add_line(edit phs, down, 4.62 - depth)
+    add_line(edit phs, flat, 4.62 - depth)
+    add_line(edit phs, up, 4.62)
+  }
+
+  expect_endpoints(curve_of(phs + [4.72, 4.77]), [2.25], 0.25)
+}
+
 test "a late dip whose climb back takes two readings is no endpoint" {
   var phs: List<F64> = [2.0, 2.04, 2.08, 2.12, 2.16, 7.46]
   for i in 1..=17 { phs.push(phs[phs.size - 1] + 0.4 / F64(i)) }
