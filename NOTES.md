@@ -1,13 +1,7 @@
 # Notes
 
 ## Open questions
-- **Is one long dose across a buffer region a jump?** If it gains 2 pH, it meets README.md's rule for
-  a kept jump, but rule 5 gives a buffer region no endpoint. Rule 5 wins where the curve is steeper on
-  both sides of that dose. The alternative is an endpoint in mid-buffer, and about half the amount.
-- **Is the return from a long dip a jump?** After five readings that are 2 pH too low, it meets that
-  rule too, but rule 9 gives a dip no endpoint. Rule 9 wins if the pH had come within 1 of the
-  return's, after staying above the middle of that rise for longer than the dip lasted. Otherwise the
-  return is a jump.
+None.
 
 ## What must always hold
 1. Every endpoint lies strictly between my first and last measured volumes.
@@ -16,12 +10,18 @@
    readings are never reordered.
 4. Each half-equivalence pH comes only from the two readings that bracket its volume.
 5. I get an endpoint for each clear jump in pH that the spacing allows, and none for noise or for a
-   buffer region.
+   buffer region. If I said how many to expect, only that many of the steepest are reported.
 6. A run that I was told is saved is kept, with my file byte for byte, until I delete it.
 7. Nobody else can see or change my runs, not even staff.
 8. A jump that my curve keeps, by README.md's rule, has its endpoint where the pH jumped, even if the
-   pH sinks back a little afterward. Neither the sinking nor the climb back adds one.
+   pH sinks back a little afterward. Neither the sinking nor the climb back adds one. The spacing
+   and the number that I expect may still leave it out.
 9. A spike or a dip that returns to the curve gives me no endpoint.
+10. A long dose across a buffer region is no jump, and nor is a long dip's return, even if it meets
+    README.md's rule for a kept jump.
+11. My amount, concentration, mass and purity come from the endpoint that I chose, by README.md's
+    formulas, to the last place. If they can't, I get none and am told why, never another endpoint's.
+12. Analyzing a run again gives what uploading its file would, and never changes or loses the old run.
 
 ## Other rules
 - A row number is a line of the file, counted from 1, with its remarks, headings and blank lines.
@@ -41,6 +41,9 @@
   headings is a remark. A second table rejects the upload, as a footer does.
 - A form that has the same field or file twice is refused. A form that's sent twice makes two runs,
   even with the same idempotency key.
+- An unknown field is refused even if it's empty, and is named before any other that's wrong. So is a
+  file under any name but `file`, or a `file` that's sent as text.
+- `expected` and `endpoint` are written without a decimal point, and `last` is in lower case.
 - If several headings fit, the first is used. Increments and derivatives, such as `dV`, don't fit,
   and nor do volts, as in `E (V)`.
 - An export may be in UTF-8, Latin-1, or little-endian UTF-16 with a byte-order mark.
@@ -51,6 +54,9 @@
   for endpoints, but a half-equivalence pH always uses the readings as they were sent.
 - A kept jump's steep steps are the unbroken ones around it that are at least a quarter as steep. Two
   kept jumps that are joined by such steps may share an endpoint.
+- A dose is across a buffer region if the curve is steeper on both sides of it.
+- A rise is a long dip's return if the pH had come within 1 of the return's, after staying above the
+  middle of that rise for longer than the dip lasted. Otherwise it's a jump.
 - If a fall could end a spike or begin a dip, each of five readings or more, the shorter is the
   glitch. It has to return to the curve, and to gain half of that fall in its first or last four steps.
 - A curve that moves only in stairs of up to 0.5 pH, with flat stretches between them, is taken to
@@ -58,10 +64,15 @@
 - Finding a weak endpoint is favored over avoiding a false one, so rule 5 gives way when an electrode
   wanders. Citric acid's weak endpoints needn't be found with coarse or dynamic dosing.
 - Endpoints that are exactly the spacing apart count as separate. Of two that are closer, the steeper
-  stays.
-- The first half-equivalence point is halfway from 0 mL, and a later one is halfway from the endpoint
-  before it. If no two readings bracket it, it has no pH.
-- A curve with no jump is saved, with no endpoints and no analyte amount. One with fewer than two
-  readings, or more than 100 jumps, is rejected. A rejected upload isn't stored.
-- Results are worked out once, at the upload, so a later version of the search doesn't change them.
-- A member may keep 10,000 runs and 1 GiB of files. Deleting the account deletes them.
+  stays. For that and for `expected`, steepness is a jump's greatest smoothed slope, in pH per mL.
+- The first half-equivalence point is halfway from 0 mL, and a later one is halfway from the reported
+  endpoint before it. If no two readings bracket it, it has no pH.
+- A curve with no jump is saved, with no endpoints and `too_few_endpoints`. One with fewer than two
+  readings, or more than 100 jumps, is rejected, whatever is expected. A rejected upload isn't stored.
+- A run's endpoints are found once, when it's made, so a later version of the search doesn't change
+  them. Analyzing it again uses today's search.
+- A run from before there were methods shows the default one, and `too_few_endpoints` if it has none.
+- A run that's made by analyzing again has the time of that as `uploaded`. Its `reanalysis_of` stays
+  after the old run is deleted.
+- A member may keep 10,000 runs and 1 GiB of files. Each run has its own copy of its file, so analyzing
+  again counts toward both. Deleting the account deletes them.
