@@ -252,9 +252,31 @@ test "each part of the form has to be sent exactly once" {
 
     expect post_form(ann, parts).status() == 201
     for i, name in ["file", "sample", "concentration", "spacing"] {
-      expect post_form(ann, parts + [parts[i]]).status() == 400
+      expect refuses_field(post_form(ann, parts + [parts[i]]), name)
       expect refuses_field(post_form(ann, parts[..i] + parts[i + 1..]), name)
     }
+  })
+}
+
+test "a field or a file that the form doesn't have is named, and nothing is stored" {
+  with_server(() => {
+    ann = sign_up("ann")
+    parts: List<multipart.Part> = [
+      :file("file", "run.csv", "text/csv", two_jumps),
+      :field("sample", "a"),
+      :field("concentration", "0.1"),
+      :field("spacing", "0.5"),
+    ]
+
+    for (name, value) in [("ratoi", "2"), ("ratoi", ""), ("Spacing", "1"), ("file", "run.csv")] {
+      expect refuses_field(post_form(ann, parts + [:field(name, value)]), name)
+    }
+
+    for name in ["notes", "spacing"] {
+      expect refuses_field(post_form(ann, parts + [:file(name, "a.txt", "text/plain", "2")]), name)
+    }
+
+    expect ann.get("/runs").int_at("runs.size") == 0
   })
 }
 

@@ -4,6 +4,7 @@ import multipart
 import unicode
 import ./analysis { Analysis }
 import ./curve { are_offending_rows, Curve, fails_to_increase }
+import ./fields
 import ./inflections
 import ./instrument
 import ./jumps
@@ -19,7 +20,9 @@ pub data Upload {
   content: [u8],
 }
 
-// Fails with a 400 that names the first field that's missing or wrong.
+const field_names: List<Text> = ["sample", "concentration", "spacing"]
+
+// Fails with a 400 that names the first field that's unknown, missing or wrong.
 pub fn read(form: multipart.Form) -> Upload {
   claim if succeeds {
     result.sample == field(form, "sample")
@@ -30,6 +33,7 @@ pub fn read(form: multipart.Form) -> Upload {
       and result.content == file.content
   }
 
+  fields.refuse_unknown(form, field_names, ["file"])
   sample = error.check_field(
     "sample",
     SampleName.of(field(form, "sample")),
