@@ -3,6 +3,7 @@
 // proposed.
 import server/store
 import ./curve { Curve, is_interpolated, Reading }
+import ./method { EndpointCount, Method }
 import ./units { Concentration, Milliliters, Millimoles, Ph, Spacing, Volume }
 
 pub data Endpoint {
@@ -18,6 +19,8 @@ pub type Analysis {
   pub readonly first_volume: Volume,
   pub readonly last_volume: Volume,
   pub readonly endpoints: List<Endpoint>,
+  pub readonly method: Method = Method {},
+  pub readonly unreported: Size = 0,  // How many more were found than the method expects.
 }
   claim every endpoint in @endpoints { @first_volume < endpoint.volume < @last_volume }
   // A spacing is positive, so this also puts them in increasing order.
@@ -35,6 +38,10 @@ spec fn is_inside(volume: Volume, measured: Curve) -> Bool {
 
 spec fn are_close(a: Volume, b: Volume, spacing: Spacing) -> Bool { -spacing < a - b < spacing }
 
+spec fn is_proposed_before(a: Volume, b: Volume, candidates: [Volume]) -> Bool {
+  any at in 0..candidates.size { candidates[at] == a and not candidates[..at + 1].has(b) }
+}
+
 // Whether the endpoint has the half-equivalence volume and the amount for the stretch from `start`,
 // each to its last decimal place.
 spec fn follows(endpoint: Endpoint, start: Volume, concentration: Concentration) -> Bool {
@@ -49,9 +56,11 @@ pub spec fn Analysis.describes(
   readings: [Reading],
   concentration: Concentration,
   spacing: Spacing,
+  method: Method,
 ) -> Bool {
   @concentration == concentration
     and @spacing == spacing
+    and @method == method
     and readings.first()?.volume == @first_volume
     and readings.last()?.volume == @last_volume
     and every i, endpoint in @endpoints {
@@ -63,17 +72,21 @@ pub spec fn Analysis.describes(
     }
 }
 
-// Where `candidates` are too close together, those that come first are kept.
+// Where `candidates` are too close together, or more than expected, those that come first are kept.
 pub fn Analysis.new(
   measured: Curve,
   candidates: [Volume],
   concentration: Concentration,
   spacing: Spacing,
+  method: Method = Method {},
 ) -> Analysis {
   claim result.concentration == concentration and result.spacing == spacing
+  claim result.method == method
   claim result.first_volume == measured.readings[0].volume
   claim result.last_volume == measured.readings[measured.readings.size - 1].volume
-  claim result.endpoints.map(endpoint => endpoint.volume) == choose(measured, candidates, spacing)
+  claim result.endpoints_found() == spaced(measured, candidates, spacing).size
+  claim result.endpoints.map(endpoint => endpoint.volume)
+    == reported(spaced(measured, candidates, spacing), method.expected)
   claim every endpoint in result.endpoints {
     is_interpolated(endpoint.half_ph, endpoint.half_volume, measured.readings)
   }
@@ -82,7 +95,8 @@ pub fn Analysis.new(
     follows(endpoint, if i == 0 { 0 } else { result.endpoints[i - 1].volume }, concentration)
   }
 
-  volumes = choose(measured, candidates, spacing)
+  found = spaced(measured, candidates, spacing)
+  volumes = reported(found, method.expected)
   endpoints = List.filled_by(volumes.size, i => {
     endpoint_after(if i == 0 { 0 } else { volumes[i - 1] }, volumes[i], measured, concentration)
   })
@@ -93,8 +107,13 @@ pub fn Analysis.new(
     first_volume: measured.first_volume(),
     last_volume: measured.last_volume(),
     endpoints,
+    method,
+    unreported: found.size - volumes.size,
   }
 }
+
+// How many endpoints the spacing leaves, whether or not they're reported.
+pub fn Analysis.endpoints_found(self) -> Int { @endpoints.size + @unreported }
 
 // The first endpoint is taken to use one mole of titrant for each mole of analyte.
 pub fn Analysis.analyte_amount(self) -> Millimoles? {
@@ -110,8 +129,9 @@ pub proof fn amount_is_titrant_used(
   readings: [Reading],
   concentration: Concentration,
   spacing: Spacing,
+  method: Method,
 ) {
-  require analysis.describes(readings, concentration, spacing)
+  require analysis.describes(readings, concentration, spacing, method)
   claim if analysis.analyte_amount() is some(amount) {
     amount >= 0
       and -500
@@ -120,13 +140,18 @@ pub proof fn amount_is_titrant_used(
   }
 }
 
-fn choose(measured: Curve, candidates: [Volume], spacing: Spacing) -> List<Volume> {
+// The candidates that the spacing leaves, in the order that they were proposed.
+fn spaced(measured: Curve, candidates: [Volume], spacing: Spacing) -> List<Volume> {
   claim every volume in result { candidates.has(volume) and is_inside(volume, measured) }
   claim every j in 0..result.size {
-    every i in 0..j { result[j] - result[i] >= spacing }
+    every i in 0..j { not are_close(result[i], result[j], spacing) }
   }
 
-  // No endpoint is lost, except to an earlier candidate that's reported close by.
+  claim every j in 0..result.size {
+    every i in 0..j { is_proposed_before(result[i], result[j], candidates) }
+  }
+
+  // No endpoint is lost, except to an earlier candidate that's kept close by.
   claim every i, candidate in candidates {
     if is_inside(candidate, measured) {
       any kept in result {
@@ -139,10 +164,18 @@ fn choose(measured: Curve, candidates: [Volume], spacing: Spacing) -> List<Volum
   for candidate in candidates {
     if not (measured.first_volume() < candidate < measured.last_volume()) { continue }
     if chosen.any(kept => (kept - candidate).abs() < spacing) { continue }
-    chosen.insert(chosen.find_where(kept => kept > candidate) else chosen.size, candidate)
+    chosen.push(candidate)
   }
 
   chosen
+}
+
+// The first of `found`, up to as many as are expected, in increasing volume.
+fn reported(found: [Volume], expected: EndpointCount?) -> List<Volume> {
+  claim result.size == min(found.size, expected else found.size)
+  claim is_permutation(result, found[..result.size]) and result.is_sorted()
+
+  found.first_items(expected else found.size).sorted()
 }
 
 fn endpoint_after(

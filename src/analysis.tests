@@ -25,6 +25,12 @@ test "a candidate that's dropped doesn't crowd out another" {
   expect chosen([10, 10.6, 11.2], 1) == [10, 11.2]
 }
 
+test "the spacing applies first, and the first of what it leaves are reported, in order" {
+  analysis = Analysis(ramp(), [31, 20, 20.5, 10, 5, 25], 0.1, 1, Method { expected: 2 })
+  expect analysis.endpoints_found() == 4
+  expect analysis.endpoints == Analysis(ramp(), [10, 20], 0.1, 1).endpoints
+}
+
 test "each endpoint is measured from the one before it" {
   analysis = Analysis(ramp(), [25, 10], 0.1025, 1)
   expect analysis.endpoints == [

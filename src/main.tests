@@ -56,13 +56,27 @@ fn post_run(
   sample: Str = "maleic acid",
   concentration: Str = "0.1",
   spacing: Str = "0.5",
+  method: Str = "",
 ) -> Reply {
-  post_form(client, [
+  parts: List<multipart.Part> = [
     :file("file", "run.csv", "text/csv", export),
     :field("sample", sample),
     :field("concentration", concentration),
     :field("spacing", spacing),
-  ])
+  ]
+
+  post_form(client, parts + fields_in(method))
+}
+
+// The fields of a text such as "ratio=2 blank=".
+fn fields_in(text: Str) -> List<multipart.Part> {
+  var parts = List<multipart.Part>()
+  for word in text.words() {
+    (name, value) = word.cut('=')
+    parts.push(:field(name, value else panic("a field has an equals sign")))
+  }
+
+  parts
 }
 
 test "an upload is answered with its run" {
@@ -99,10 +113,14 @@ test "of two endpoints that are closer than the spacing, the steeper is reported
 }
 
 // The pH is read every 0.5 mL from `first_volume`.
-fn post_readings(first_volume: F64, phs: Str) -> Reply {
+fn export_from(first_volume: F64, phs: Str) -> Text {
   rows = phs.words().list()
   lines = List.filled_by(rows.size, i => "{first_volume + F64(i) / 2.0},{rows[i]}")
-  post_run(sign_up("ann"), "Volume (mL),pH\n{lines.join("\n")}")
+  "Volume (mL),pH\n{lines.join("\n")}"
+}
+
+fn post_readings(first_volume: F64, phs: Str) -> Reply {
+  post_run(sign_up("ann"), export_from(first_volume, phs))
 }
 
 fn is_between(run: Reply, path: Str, low: F64, high: F64) -> Bool {
@@ -166,6 +184,48 @@ test "a curve that never sinks has the same endpoint with a spike, a dip or neit
   with_server(() => {
     run = post_readings(10.0, phs)
     expect run.int_at("endpoints.size") == 1 and run.json_at("endpoints.0.volume_ml") == "20.237490"
+  })
+}
+
+fn volumes_of(run: Reply) -> List<Text> {
+  List.filled_by(run.int_at("endpoints.size"), i => run.json_at("endpoints.{i}.volume_ml"))
+}
+
+test "a false early endpoint is left out if only one is expected" {
+  export = export_from(10.0, """
+    4.16 4.20 4.24 4.29 4.33 4.37 4.42 4.47 5.12 5.17 5.23 5.29 5.35 5.42
+    5.50 5.58 5.69 5.82 5.99 6.25 6.95 10.72 11.09 11.28 11.41 11.51 11.59
+    """)
+
+  with_server(() => {
+    ann = sign_up("ann")
+    both = post_run(ann, export)
+    expect volumes_of(both) == ["13.750038", "20.237490"] and both.int_at("endpoints_found") == 2
+    expect both.json_at("analyte_mmol") == "1.375003800"
+
+    run = post_run(ann, export, method: "expected=1")
+    expect run.int_at("endpoints_found") == 2 and run.int_at("method.expected") == 1
+    expect run.json_at("endpoints")
+      == `[{"volume_ml":20.237490,"half_volume_ml":10.118745,"half_ph":4.1695,"titrant_mmol":2.023749000}]`
+    expect run.json_at("analyte_mmol") == "2.023749000"
+  })
+}
+
+test "the steepest endpoints are reported, and not the first or the tallest" {
+  // The jump at 5.5 mL gains 4 pH in a step, the one at 11.5 mL gains 2.5, and the last, which is
+  // dosed ten times as finely, gains 1.
+  export = """
+    V,pH
+    0,1.0\n1,1.1\n2,1.2\n3,1.3\n4,1.4\n5,1.5\n6,5.5\n7,5.6\n8,5.7\n9,5.8\n10,5.9\n11,6.0
+    12,8.5\n13,8.6\n14,8.7\n15,8.8\n16,8.9\n17,9.0\n17.1,9.01\n17.2,9.02\n17.3,9.03\n17.4,9.04
+    17.5,10.04\n17.6,10.05\n17.7,10.06\n17.8,10.07\n17.9,10.08
+    """
+
+  with_server(() => {
+    ann = sign_up("ann")
+    expect volumes_of(post_run(ann, export)) == ["5.500000", "11.500000", "17.450000"]
+    expect volumes_of(post_run(ann, export, method: "expected=2")) == ["5.500000", "17.450000"]
+    expect volumes_of(post_run(ann, export, method: "expected=1")) == ["17.450000"]
   })
 }
 
@@ -292,6 +352,49 @@ test "fields at the ends of their ranges are accepted" {
 
     expect refuses_field(post_run(ann, concentration: "100.000001"), "concentration")
     expect refuses_field(post_run(ann, spacing: "10000.000001"), "spacing")
+  })
+}
+
+// Each of the method's fields, with the ends of its range and some values that it can't have.
+const method_ranges: List<(Text, List<Text>, List<Text>)> = [
+  ("expected", ["1", "100"], ["0", "101", "1.5", "last"]),
+]
+
+test "a field of the method is accepted at the ends of its range, and shown as it's used" {
+  with_server(() => {
+    ann = sign_up("ann")
+    for (name, ends, _) in method_ranges {
+      for value in ends {
+        run = post_run(ann, method: "{name}={value}")
+        expect run.status() == 201 and run.json_at("method.{name}") == value
+      }
+    }
+  })
+}
+
+test "a field of the method that's wrong or sent twice is named, and nothing is stored" {
+  with_server(() => {
+    ann = sign_up("ann")
+    for (name, ends, wrong) in method_ranges {
+      for value in wrong + ["-1", "NaN", "1,5", "1.0000001", "99999999999999999999"] {
+        expect refuses_field(post_run(ann, method: "{name}={value}"), name)
+      }
+
+      expect refuses_field(post_run(ann, method: "{name}={ends[0]} {name}="), name)
+    }
+
+    expect ann.get("/runs").int_at("runs.size") == 0
+  })
+}
+
+const default_method = `{"expected":null}`
+
+test "a field of the method that's empty counts as left out" {
+  with_server(() => {
+    ann = sign_up("ann")
+    all_empty = method_ranges.map(((name, _, _)) => "{name}=").join(" ")
+    expect post_run(ann).json_at("method") == default_method
+    expect post_run(ann, method: all_empty).json_at("method") == default_method
   })
 }
 

@@ -1,6 +1,7 @@
 // A run as its owner is shown it. Responses have their own types, so that a field that's added to
 // the stored Run isn't sent by accident.
 import json { Json }
+import ./method { EndpointCount }
 import ./state { Run }
 import ./units { Concentration, Millimoles, Ph, Spacing, Volume }
 
@@ -11,13 +12,20 @@ pub data RunView {
   file_name: Text,
   concentration_mol_per_l: Concentration,
   spacing_ml: Spacing,
+  method: MethodView,
   first_volume_ml: Volume,
   last_volume_ml: Volume,
   analyte_mmol: Millimoles?,
+  endpoints_found: Int,
   endpoints: List<EndpointView>,
 }
 
 pub RunView is Json { writes_null = true }
+
+// These have the names of the form's fields.
+pub data MethodView { expected: EndpointCount? }
+
+pub MethodView is Json { writes_null = true }
 
 pub data EndpointView {
   volume_ml: Volume,
@@ -37,9 +45,11 @@ pub spec fn RunView.shows(self, id: Str, run: Run) -> Bool {
     and @file_name == run.file_name
     and @concentration_mol_per_l == stored.concentration
     and @spacing_ml == stored.spacing
+    and @method.expected == stored.method.expected
     and @first_volume_ml == stored.first_volume
     and @last_volume_ml == stored.last_volume
     and @analyte_mmol == stored.endpoints.first()?.amount
+    and @endpoints_found == stored.endpoints_found()
     and @endpoints.size == stored.endpoints.size
     and every i, shown in @endpoints {
       shown.volume_ml == stored.endpoints[i].volume
@@ -66,9 +76,11 @@ pub fn view(id: Str, run: Run) -> RunView {
     file_name: run.file_name,
     concentration_mol_per_l: results.concentration,
     spacing_ml: results.spacing,
+    method: MethodView { expected: results.method.expected },
     first_volume_ml: results.first_volume,
     last_volume_ml: results.last_volume,
     analyte_mmol: results.analyte_amount(),
+    endpoints_found: results.endpoints_found(),
     endpoints: results.endpoints.map(endpoint => EndpointView {
       volume_ml: endpoint.volume,
       half_volume_ml: endpoint.half_volume,

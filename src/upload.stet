@@ -1,13 +1,13 @@
 // Reads and checks the form that a run is uploaded with, and analyzes its export.
 import error
 import multipart
-import unicode
 import ./analysis { Analysis }
 import ./curve { are_offending_rows, Curve, fails_to_increase }
 import ./fields
 import ./inflections
 import ./instrument
 import ./jumps
+import ./method { Method }
 import ./rejection { Rejection }
 import ./state { FileName, SampleName }
 import ./units { Concentration, Milliliters, MolesPerLiter, Spacing }
@@ -16,18 +16,20 @@ pub data Upload {
   sample: SampleName,
   concentration: Concentration,
   spacing: Spacing,
+  method: Method,
   file_name: FileName,
   content: [u8],
 }
 
-const field_names: List<Text> = ["sample", "concentration", "spacing"]
+const field_names: List<Text> = ["sample", "concentration", "spacing"] + method.field_names
 
 // Fails with a 400 that names the first field that's unknown, missing or wrong.
 pub fn read(form: multipart.Form) -> Upload {
   claim if succeeds {
-    result.sample == field(form, "sample")
-      and MolesPerLiter.read(field(form, "concentration")) == result.concentration
-      and Milliliters.read(field(form, "spacing")) == result.spacing
+    result.sample == fields.text(form, "sample")
+      and MolesPerLiter.read(fields.text(form, "concentration")) == result.concentration
+      and Milliliters.read(fields.text(form, "spacing")) == result.spacing
+      and result.method == method.read(form)
       and form.file("file") is some(file)
       and result.file_name == file.header.client_file_name
       and result.content == file.content
@@ -36,19 +38,19 @@ pub fn read(form: multipart.Form) -> Upload {
   fields.refuse_unknown(form, field_names, ["file"])
   sample = error.check_field(
     "sample",
-    SampleName.of(field(form, "sample")),
+    SampleName.of(fields.text(form, "sample")),
     "must have 1 to 200 characters",
   )
 
   concentration = error.check_field(
     "concentration",
-    read_concentration(field(form, "concentration")),
+    read_concentration(fields.text(form, "concentration")),
     "must be in mol/L, above 0 and at most 100, with up to 6 decimal places",
   )
 
   spacing = error.check_field(
     "spacing",
-    read_spacing(field(form, "spacing")),
+    read_spacing(fields.text(form, "spacing")),
     "must be in mL, above 0 and at most 10000, with up to 6 decimal places",
   )
 
@@ -59,16 +61,23 @@ pub fn read(form: multipart.Form) -> Upload {
     "must have a name of at most 255 bytes",
   )
 
-  Upload { sample, concentration, spacing, file_name, content: file.content }
+  Upload {
+    sample,
+    concentration,
+    spacing,
+    method: method.read(form),
+    file_name,
+    content: file.content,
+  }
 }
 
 pub type Outcome = accepted(Analysis) | rejected(Rejection)
 
 pub fn Upload.examine(self) -> Outcome {
-  // Results are for the file's own readings, and the form's own concentration and spacing.
+  // Results are for the file's own readings, and the form's own concentration, spacing and method.
   claim if result is :accepted(analysis) {
     instrument.readings_in(@content) returns readings
-      and analysis.describes(readings, @concentration, @spacing)
+      and analysis.describes(readings, @concentration, @spacing, @method)
   }
 
   // Volumes that ever fail to increase are rejected, with each such row once, from the top down.
@@ -86,7 +95,7 @@ pub fn Upload.examine(self) -> Outcome {
     if Curve(readings) returns measured {
       if inflections.find(measured) returns candidates {
         result is :accepted(analysis)
-          and analysis == Analysis(measured, candidates, @concentration, @spacing)
+          and analysis == Analysis(measured, candidates, @concentration, @spacing, @method)
       }
     }
   }
@@ -97,11 +106,8 @@ pub fn Upload.examine(self) -> Outcome {
     return :rejected(rejection.too_many_jumps())
   }
 
-  :accepted(Analysis(measured, candidates, @concentration, @spacing))
+  :accepted(Analysis(measured, candidates, @concentration, @spacing, @method))
 }
-
-// A field that's left out is refused in the same words as a blank one.
-fn field(form: multipart.Form, name: Str) -> Str { unicode.trim(form.fields.get(name) else "") }
 
 fn read_concentration(text: Str) -> Concentration? {
   Concentration.of(try MolesPerLiter.read(text))
