@@ -47,7 +47,7 @@ spec fn is_proposed_before(a: Volume, b: Volume, candidates: [Volume]) -> Bool {
 spec fn follows(endpoint: Endpoint, start: Volume, concentration: Concentration) -> Bool {
   exact_amount = (endpoint.volume.units - start.units) * concentration.units
   0 <= start.units + endpoint.volume.units - 2 * endpoint.half_volume.units <= 1
-    and -500 <= 1000 * endpoint.amount.units - exact_amount <= 500
+    and -500 < 1000 * endpoint.amount.units - exact_amount <= 500
 }
 
 // Whether these are results for `readings`, by each rule in SPEC.md.
@@ -114,31 +114,6 @@ pub fn Analysis.new(
 
 // How many endpoints the spacing leaves, whether or not they're reported.
 pub fn Analysis.endpoints_found(self) -> Int { @endpoints.size + @unreported }
-
-// The first endpoint is taken to use one mole of titrant for each mole of analyte.
-pub fn Analysis.analyte_amount(self) -> Millimoles? {
-  claim (result is none) == @endpoints.is_empty()
-  claim if result is some(amount) { amount == @endpoints[0].amount }
-
-  @endpoints.first()?.amount
-}
-
-// The analyte amount is the first endpoint's volume times the concentration, to its last place.
-pub proof fn amount_is_titrant_used(
-  analysis: Analysis,
-  readings: [Reading],
-  concentration: Concentration,
-  spacing: Spacing,
-  method: Method,
-) {
-  require analysis.describes(readings, concentration, spacing, method)
-  claim if analysis.analyte_amount() is some(amount) {
-    amount >= 0
-      and -500
-        <= 1000 * amount.units - analysis.endpoints[0].volume.units * concentration.units
-        <= 500
-  }
-}
 
 // The candidates that the spacing leaves, in the order that they were proposed.
 fn spaced(measured: Curve, candidates: [Volume], spacing: Spacing) -> List<Volume> {

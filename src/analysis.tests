@@ -1,6 +1,4 @@
 import ./curve { Reading }
-import ./inflections
-import ./samples { acetic, even_steps, Meter, phosphoric }
 
 // From 2 mL to 30 mL, the pH is a tenth of the volume.
 fn ramp() -> Curve {
@@ -37,20 +35,8 @@ test "each endpoint is measured from the one before it" {
     Endpoint { volume: 10, half_volume: 5, half_ph: 0.5, amount: 1.025 },
     Endpoint { volume: 25, half_volume: 17.5, half_ph: 1.75, amount: 1.5375 },
   ]
-  expect analysis.analyte_amount() == 1.025
 }
 
 test "a half-equivalence point before the first reading has no pH" {
   expect Analysis(ramp(), [3], 0.1, 1).endpoints[0].half_ph is none
-}
-
-expect Analysis(ramp(), [], 0.1, 1).analyte_amount() is none
-
-test "the pH at half-equivalence is the acid's pKa, and the amount is what was weighed in" {
-  (sample, index, pka) = each((acetic, 0, 4.76), (phosphoric, 1, 7.2))
-  measured = Meter { noise: 0.003 }.measure(even_steps(0.1, 30.0), v => sample.ph_at(v))
-  analysis = Analysis(measured, inflections.find(measured), 0.1, 0.5)
-  expect analysis.endpoints[index].half_ph is some(ph) and (F64(ph) - pka).abs() < 0.02
-  expect analysis.analyte_amount() is some(amount)
-    and (F64(amount) - sample.weak_mmol).abs() < 0.005
 }

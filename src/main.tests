@@ -187,6 +187,12 @@ test "a curve that never sinks has the same endpoint with a spike, a dip or neit
   })
 }
 
+// Its endpoint is at 20.237490 mL.
+const acetic = export_from(10.0, "{before_jump} 10.72 11.09 11.28 11.41 11.51 11.59")
+
+// Its endpoints are at 10.131535 mL and 20.260068 mL.
+const phosphoric: [u8] = embed "../examples/phosphoric.csv"
+
 fn volumes_of(run: Reply) -> List<Text> {
   List.filled_by(run.int_at("endpoints.size"), i => run.json_at("endpoints.{i}.volume_ml"))
 }
@@ -229,13 +235,60 @@ test "the steepest endpoints are reported, and not the first or the tallest" {
   })
 }
 
+test "the amount comes from the chosen endpoint and the ratio, which leave the endpoints alone" {
+  with_server(() => {
+    ann = sign_up("ann")
+    plain = post_run(ann, phosphoric)
+    expect plain.json_at("analyte_mmol") == "1.013153500"
+
+    run = post_run(ann, phosphoric, method: "endpoint=last ratio=2")
+    expect run.json_at("analyte_mmol") == "1.013003400" and run.json_at("no_amount") == "null"
+    expect volumes_of(run) == ["10.131535", "20.260068"]
+    expect run.json_at("endpoints") == plain.json_at("endpoints")
+  })
+}
+
+fn has_no_amount(run: Reply, reason: Str) -> Bool {
+  run.status() == 201
+    and run.text_at("no_amount") == reason
+    and run.json_at("analyte_mmol") == "null"
+}
+
+test "a run with too few endpoints is saved with those that it has, and no amount" {
+  with_server(() => {
+    ann = sign_up("ann")
+    for method in ["expected=3", "endpoint=3"] {
+      run = post_run(ann, phosphoric, method: method)
+      expect has_no_amount(run, "too_few_endpoints")
+      expect volumes_of(run) == ["10.131535", "20.260068"]
+      expect_saved(ann, run, phosphoric)
+    }
+
+    // This blank is too large as well.
+    run = post_run(ann, phosphoric, spacing: "15", method: "expected=2 endpoint=last blank=30")
+    expect has_no_amount(run, "too_few_endpoints")
+    expect volumes_of(run) == ["10.131535"] and run.int_at("endpoints_found") == 1
+  })
+}
+
+test "a blank that takes all of the endpoint's volume leaves no amount" {
+  with_server(() => {
+    ann = sign_up("ann")
+    run = post_run(ann, acetic, method: "blank=20.23749")
+    expect has_no_amount(run, "blank_too_large") and volumes_of(run) == ["20.237490"]
+
+    least = post_run(ann, acetic, method: "blank=20.237489 ratio=40")
+    expect least.json_at("analyte_mmol") == "0.000000003"
+  })
+}
+
 const no_jump = "V,pH\n0,7\n1,7.1\n"
 
 test "a curve with no jump is saved, with no endpoints and no amount" {
   with_server(() => {
     run = post_run(sign_up("ann"), no_jump)
     expect run.status() == 201
-    expect run.json_at("endpoints") == "[]" and run.json_at("analyte_mmol") == "null"
+    expect run.json_at("endpoints") == "[]" and has_no_amount(run, "too_few_endpoints")
   })
 }
 
@@ -358,6 +411,9 @@ test "fields at the ends of their ranges are accepted" {
 // Each of the method's fields, with the ends of its range and some values that it can't have.
 const method_ranges: List<(Text, List<Text>, List<Text>)> = [
   ("expected", ["1", "100"], ["0", "101", "1.5", "last"]),
+  ("endpoint", ["1", "100"], ["0", "101", "1.5", "first"]),
+  ("ratio", ["0.100000", "100.000000"], ["0", "0.099999", "100.000001", "1:2"]),
+  ("blank", ["0.000000", "10000.000000"], ["-0.000001", "10000.000001"]),
 ]
 
 test "a field of the method is accepted at the ends of its range, and shown as it's used" {
@@ -369,6 +425,9 @@ test "a field of the method is accepted at the ends of its range, and shown as i
         expect run.status() == 201 and run.json_at("method.{name}") == value
       }
     }
+
+    expect post_run(ann, method: "expected=2 endpoint=2").int_at("method.endpoint") == 2
+    expect post_run(ann, method: "endpoint=last").json_at("method.endpoint") == `"last"`
   })
 }
 
@@ -383,11 +442,12 @@ test "a field of the method that's wrong or sent twice is named, and nothing is 
       expect refuses_field(post_run(ann, method: "{name}={ends[0]} {name}="), name)
     }
 
+    expect refuses_field(post_run(ann, method: "expected=2 endpoint=3"), "endpoint")
     expect ann.get("/runs").int_at("runs.size") == 0
   })
 }
 
-const default_method = `{"expected":null}`
+const default_method = `{"expected":null,"endpoint":1,"ratio":1.000000,"blank":0.000000}`
 
 test "a field of the method that's empty counts as left out" {
   with_server(() => {
@@ -551,9 +611,9 @@ test "whatever fails, a deletion takes all of its run or none, and nothing of an
   })
 }
 
-fn expect_saved(client: TestClient, run: Reply, export: Str) {
+fn expect_saved(client: TestClient, run: Reply, export: [u8]) {
   path = "/runs/{run.text_at("id")}"
-  expect client.get(path).body == run.body and client.get("{path}/original").body == export
+  expect client.get(path).body == run.body and client.get("{path}/original").bytes() == export
 }
 
 fn expect_missing(client: TestClient, run: Reply) {

@@ -1,19 +1,59 @@
 // A person's method: which of a curve's endpoints count, and how the assay follows from them.
+import error
 import multipart
 import ./fields
+import ./units { Milliliters, MolesPerMole, Ratio, Volume }
 
 pub type EndpointCount = Int where 1 <= it <= 100
 
+// One of the reported endpoints, which are numbered from 1 by volume.
+pub type Choice = number(EndpointCount) | last
+
+// Runs that were saved with no method are read with these defaults, so they mustn't change.
 pub data Method {
   expected: EndpointCount? = none,  // Only this many endpoints are reported.
+  endpoint: Choice = :number(1),    // This one gives the amount.
+  ratio: Ratio = 1,                 // Moles of titrant for each of analyte, up to that endpoint.
+  blank: Volume = 0,
 }
 
-pub const field_names: List<Text> = ["expected"]
+pub const field_names: List<Text> = ["expected", "endpoint", "ratio", "blank"]
 
 // Fails with a 400 that names the first field that's wrong.
 pub fn read(form: multipart.Form) -> Method {
   expected = fields.optional(form, "expected", read_count, "must be a whole number from 1 to 100")
-  Method { expected }
+  endpoint =
+    fields.optional(form, "endpoint", read_choice, "must be a whole number from 1 to 100, or last")
+
+  if endpoint is some(:number(number)) and expected is some(count) and number > count {
+    fail error.with_field(error.bad_request("can't be more than expected"), "endpoint")
+  }
+
+  ratio = fields.optional(
+    form,
+    "ratio",
+    text => Ratio.of(try MolesPerMole.read(text)),
+    "must be from 0.1 to 100, with up to 6 decimal places",
+  )
+
+  blank = fields.optional(
+    form,
+    "blank",
+    text => Volume.of(try Milliliters.read(text)),
+    "must be in mL, from 0 to 10000, with up to 6 decimal places",
+  )
+
+  defaults = Method {}
+  Method {
+    expected,
+    endpoint: endpoint else defaults.endpoint,
+    ratio: ratio else defaults.ratio,
+    blank: blank else defaults.blank,
+  }
 }
 
 fn read_count(text: Str) -> EndpointCount? { EndpointCount.of(try text.to_int()) }
+
+fn read_choice(text: Str) -> Choice? {
+  if text == "last" { :last } else { :number(try read_count(text)) }
+}

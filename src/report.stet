@@ -1,9 +1,10 @@
 // A run as its owner is shown it. Responses have their own types, so that a field that's added to
 // the stored Run isn't sent by accident.
 import json { Json }
-import ./method { EndpointCount }
+import ./assay { Assay, NoAmount }
+import ./method { EndpointCount, Method }
 import ./state { Run }
-import ./units { Concentration, Millimoles, Ph, Spacing, Volume }
+import ./units { Concentration, Millimoles, Ph, Ratio, Spacing, Volume }
 
 pub data RunView {
   id: Text,
@@ -16,6 +17,7 @@ pub data RunView {
   first_volume_ml: Volume,
   last_volume_ml: Volume,
   analyte_mmol: Millimoles?,
+  no_amount: NoAmount?,
   endpoints_found: Int,
   endpoints: List<EndpointView>,
 }
@@ -23,9 +25,14 @@ pub data RunView {
 pub RunView is Json { writes_null = true }
 
 // These have the names of the form's fields.
-pub data MethodView { expected: EndpointCount? }
+pub data MethodView { expected: EndpointCount?, endpoint: ChoiceView, ratio: Ratio, blank: Volume }
 
 pub MethodView is Json { writes_null = true }
+
+// In JSON, this is a bare number or "last".
+pub type ChoiceView = number(EndpointCount) | word(Text)
+
+pub ChoiceView is Json { tag = :untagged }
 
 pub data EndpointView {
   volume_ml: Volume,
@@ -45,10 +52,10 @@ pub spec fn RunView.shows(self, id: Str, run: Run) -> Bool {
     and @file_name == run.file_name
     and @concentration_mol_per_l == stored.concentration
     and @spacing_ml == stored.spacing
-    and @method.expected == stored.method.expected
+    and @method.shows(stored.method)
     and @first_volume_ml == stored.first_volume
     and @last_volume_ml == stored.last_volume
-    and @analyte_mmol == stored.endpoints.first()?.amount
+    and Assay { amount: @analyte_mmol, no_amount: @no_amount }.is_of(stored)
     and @endpoints_found == stored.endpoints_found()
     and @endpoints.size == stored.endpoints.size
     and every i, shown in @endpoints {
@@ -57,6 +64,16 @@ pub spec fn RunView.shows(self, id: Str, run: Run) -> Bool {
         and shown.half_ph == stored.endpoints[i].half_ph
         and shown.titrant_mmol == stored.endpoints[i].amount
     }
+}
+
+spec fn MethodView.shows(self, method: Method) -> Bool {
+  @expected == method.expected
+    and (match method.endpoint {
+      :number(number) => @endpoint == :number(number)
+      :last => @endpoint == :word("last")
+    })
+    and @ratio == method.ratio
+    and @blank == method.blank
 }
 
 pub fn view(id: Str, run: Run) -> RunView {
@@ -69,6 +86,7 @@ pub fn view(id: Str, run: Run) -> RunView {
   }
 
   results = run.analysis
+  analyte = assay.of(results)
   RunView {
     id,
     sample: run.sample,
@@ -76,10 +94,11 @@ pub fn view(id: Str, run: Run) -> RunView {
     file_name: run.file_name,
     concentration_mol_per_l: results.concentration,
     spacing_ml: results.spacing,
-    method: MethodView { expected: results.method.expected },
+    method: method_view(results.method),
     first_volume_ml: results.first_volume,
     last_volume_ml: results.last_volume,
-    analyte_mmol: results.analyte_amount(),
+    analyte_mmol: analyte.amount,
+    no_amount: analyte.no_amount,
     endpoints_found: results.endpoints_found(),
     endpoints: results.endpoints.map(endpoint => EndpointView {
       volume_ml: endpoint.volume,
@@ -87,6 +106,18 @@ pub fn view(id: Str, run: Run) -> RunView {
       half_ph: endpoint.half_ph,
       titrant_mmol: endpoint.amount,
     }),
+  }
+}
+
+fn method_view(method: Method) -> MethodView {
+  MethodView {
+    expected: method.expected,
+    endpoint: match method.endpoint {
+      :number(number) => :number(number)
+      :last => :word("last")
+    },
+    ratio: method.ratio,
+    blank: method.blank,
   }
 }
 

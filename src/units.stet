@@ -12,3 +12,6 @@ pub type MolesPerLiter = Decimal(6)
 pub type Concentration = MolesPerLiter where 0 < it <= 100
 
 pub type Millimoles = Decimal(9)
+
+pub type MolesPerMole = Decimal(6)
+pub type Ratio = MolesPerMole where 0.1 <= it <= 100
