@@ -3,11 +3,17 @@
 import ./analysis { Analysis }
 import ./curve { Reading }
 import ./method { Method }
-import ./units { Millimoles, Volume }
+import ./units { Milligrams, Millimoles, Molarity, Percent, Volume }
 
 pub type NoAmount = too_few_endpoints | blank_too_large
 
-pub data Assay { amount: Millimoles? = none, no_amount: NoAmount? = none }
+pub data Assay {
+  amount: Millimoles? = none,
+  concentration: Molarity? = none,
+  mass: Milligrams? = none,
+  purity: Percent? = none,
+  no_amount: NoAmount? = none,
+}
 
 // Whether `units` is the whole number that's nearest the fraction, with a half going up.
 spec fn is_rounded(units: Int, numerator: Int, denominator: Int) -> Bool {
@@ -32,16 +38,38 @@ pub spec fn Assay.is_of(self, analysis: Analysis) -> Bool {
   volume = analysis.endpoints[number - 1].volume
   if method.blank >= volume { return self == Assay { no_amount: :blank_too_large } }
 
-  // In mmol, the amount is `top / bottom`. Each factor is in millionths.
+  // In mmol, the amount is `top / bottom`. The `units` of each factor are millionths.
+  million = 1_000_000
   top = (volume.units - method.blank.units) * analysis.concentration.units
-  bottom = method.ratio.units * 1_000_000
+  bottom = method.ratio.units * million
   @no_amount is none
-    and @amount is some(amount)
-    and is_rounded(amount.units, top * 1_000_000_000, bottom)
+    and (@amount is some(mmol) and is_rounded(mmol.units, 1_000_000_000 * top, bottom))
+    and (if method.sample_volume is some(ml) {
+      @concentration is some(molarity)
+        and is_rounded(molarity.units, 1_000_000_000 * top * million, bottom * ml.units)
+    } else {
+      @concentration is none
+    })
+    and (if method.molar_mass is some(per_mole) {
+      @mass is some(mg) and is_rounded(mg.units, million * top * per_mole.units, bottom * million)
+    } else {
+      @mass is none
+    })
+    and (if method.molar_mass is some(per_mole) and method.sample_mass is some(grams) {
+      @purity is some(percent)
+        and is_rounded(
+          percent.units,
+          10_000 * 100 * top * per_mole.units,
+          bottom * 1_000 * grams.units,
+        )
+    } else {
+      @purity is none
+    })
 }
 
 pub fn of(analysis: Analysis) -> Assay {
   claim result.is_of(analysis)
+  claim never panics
 
   // A person is given an amount or a reason, and never both or a negative amount.
   claim (result.amount is none) != (result.no_amount is none)
@@ -54,7 +82,19 @@ pub fn of(analysis: Analysis) -> Assay {
   // This is in trillionths of a mmol, since every number of a method has 6 decimal places.
   titrant = i128((volume - method.blank).units) * analysis.concentration.units
   ratio = i128(method.ratio.units)
-  Assay { amount: Millimoles.units(rounded(titrant * 1_000, ratio)) }
+  var assay = Assay { amount: Millimoles.units(rounded(titrant * 1_000, ratio)) }
+  if method.sample_volume is some(ml) {
+    assay.concentration = Molarity.units(rounded(titrant * 1_000_000_000, ratio * ml.units))
+  }
+
+  if method.molar_mass is some(per_mole) {
+    assay.mass = Milligrams.units(rounded(titrant * per_mole.units, ratio * 1_000_000))
+    if method.sample_mass is some(grams) {
+      assay.purity = Percent.units(rounded(titrant * per_mole.units, ratio * grams.units * 1_000))
+    }
+  }
+
+  assay
 }
 
 // With the default method, the amount is the titrant up to the first endpoint. So runs that were

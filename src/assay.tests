@@ -31,6 +31,26 @@ test "the blank is measured against the chosen endpoint's whole volume" {
   expect assay_of([10, 20], Method { blank: 15, endpoint: :last }) == Assay { amount: 0.5 }
 }
 
+test "each result is rounded once, from exact values, and a half goes up" {
+  // The amount is 0.0000000025 mmol, and the mass 0.0000025 mg.
+  method = Method { ratio: 40, sample_volume: 0.2, molar_mass: 1_000, sample_mass: 0.001 }
+  expect assay_of([0.000001], method)
+    == Assay { amount: 0.000000003, concentration: 0.000000013, mass: 0.000003, purity: 0.0003 }
+
+  expect assay_of([0.000001], Method { ..method, ratio: 40.000001 })
+    == Assay { amount: 0.000000002, concentration: 0.000000012, mass: 0.000002, purity: 0.0002 }
+}
+
+test "the largest results lose no digit" {
+  method = Method { ratio: 0.1, sample_volume: 0.01, molar_mass: 10_000, sample_mass: 0.0001 }
+  expect assay_of([9_999.999999], method, 100) == Assay {
+    amount: 9_999_999.999,
+    concentration: 999_999_999.9,
+    mass: 99_999_999_990,
+    purity: 99_999_999_990_000,
+  }
+}
+
 test "the pH at half-equivalence is the acid's pKa, and the amount is what was weighed in" {
   (sample, index, pka) = each((acetic, 0, 4.76), (phosphoric, 1, 7.2))
   measured = Meter { noise: 0.003 }.measure(even_steps(0.1, 30.0), v => sample.ph_at(v))

@@ -235,29 +235,47 @@ test "the steepest endpoints are reported, and not the first or the tallest" {
   })
 }
 
+const acetic_method = "blank=0.05 sample_volume=25 molar_mass=60.052 sample_mass=0.12"
+const phosphoric_method = "endpoint=last ratio=2 molar_mass=97.994 sample_mass=0.1168"
+
+fn results_of(run: Reply) -> Text {
+  names = ["analyte_mmol", "analyte_mol_per_l", "analyte_mg", "purity_percent", "no_amount"]
+  names.map(name => run.json_at(name)).join(" ")
+}
+
+test "a method gives the amount, concentration, mass and purity, and its blank moves no endpoint" {
+  with_server(() => {
+    run = post_run(sign_up("ann"), acetic, method: acetic_method)
+    expect results_of(run) == "2.018749000 0.080749960 121.229915 101.0249 null"
+    expect run.json_at("endpoints")
+      == `[{"volume_ml":20.237490,"half_volume_ml":10.118745,"half_ph":4.7695,"titrant_mmol":2.023749000}]`
+    expect run.json_at("method")
+      == `{"expected":null,"endpoint":1,"ratio":1.000000,"blank":0.050000,"sample_volume":25.000000,"molar_mass":60.052000,"sample_mass":0.120000}`
+  })
+}
+
 test "the amount comes from the chosen endpoint and the ratio, which leave the endpoints alone" {
   with_server(() => {
     ann = sign_up("ann")
     plain = post_run(ann, phosphoric)
-    expect plain.json_at("analyte_mmol") == "1.013153500"
+    expect results_of(plain) == "1.013153500 null null null null"
 
-    run = post_run(ann, phosphoric, method: "endpoint=last ratio=2")
-    expect run.json_at("analyte_mmol") == "1.013003400" and run.json_at("no_amount") == "null"
+    run = post_run(ann, phosphoric, method: phosphoric_method)
+    expect results_of(run) == "1.013003400 null 99.268255 84.9899 null"
+    expect run.text_at("method.endpoint") == "last"
     expect volumes_of(run) == ["10.131535", "20.260068"]
     expect run.json_at("endpoints") == plain.json_at("endpoints")
   })
 }
 
 fn has_no_amount(run: Reply, reason: Str) -> Bool {
-  run.status() == 201
-    and run.text_at("no_amount") == reason
-    and run.json_at("analyte_mmol") == "null"
+  run.status() == 201 and results_of(run) == "null null null null \"{reason}\""
 }
 
 test "a run with too few endpoints is saved with those that it has, and no amount" {
   with_server(() => {
     ann = sign_up("ann")
-    for method in ["expected=3", "endpoint=3"] {
+    for method in ["expected=3", "endpoint=3", "expected=3 {acetic_method}"] {
       run = post_run(ann, phosphoric, method: method)
       expect has_no_amount(run, "too_few_endpoints")
       expect volumes_of(run) == ["10.131535", "20.260068"]
@@ -274,11 +292,13 @@ test "a run with too few endpoints is saved with those that it has, and no amoun
 test "a blank that takes all of the endpoint's volume leaves no amount" {
   with_server(() => {
     ann = sign_up("ann")
-    run = post_run(ann, acetic, method: "blank=20.23749")
-    expect has_no_amount(run, "blank_too_large") and volumes_of(run) == ["20.237490"]
+    for method in ["blank=20.23749", acetic_method.replace("0.05 ", "30 ")] {
+      run = post_run(ann, acetic, method: method)
+      expect has_no_amount(run, "blank_too_large") and volumes_of(run) == ["20.237490"]
+    }
 
-    least = post_run(ann, acetic, method: "blank=20.237489 ratio=40")
-    expect least.json_at("analyte_mmol") == "0.000000003"
+    least = post_run(ann, acetic, method: "blank=20.237489 ratio=40 molar_mass=10000")
+    expect results_of(least) == "0.000000003 null 0.000025 null null"
   })
 }
 
@@ -414,6 +434,9 @@ const method_ranges: List<(Text, List<Text>, List<Text>)> = [
   ("endpoint", ["1", "100"], ["0", "101", "1.5", "first"]),
   ("ratio", ["0.100000", "100.000000"], ["0", "0.099999", "100.000001", "1:2"]),
   ("blank", ["0.000000", "10000.000000"], ["-0.000001", "10000.000001"]),
+  ("sample_volume", ["0.010000", "10000.000000"], ["0.009999", "10000.000001", "25mL"]),
+  ("molar_mass", ["1.000000", "10000.000000"], ["0.999999", "10000.000001"]),
+  ("sample_mass", ["0.000100", "10000.000000"], ["0.000099", "10000.000001"]),
 ]
 
 test "a field of the method is accepted at the ends of its range, and shown as it's used" {
@@ -421,13 +444,13 @@ test "a field of the method is accepted at the ends of its range, and shown as i
     ann = sign_up("ann")
     for (name, ends, _) in method_ranges {
       for value in ends {
-        run = post_run(ann, method: "{name}={value}")
+        needed = if name == "sample_mass" { "molar_mass=60" } else { "" }
+        run = post_run(ann, method: "{name}={value} {needed}")
         expect run.status() == 201 and run.json_at("method.{name}") == value
       }
     }
 
     expect post_run(ann, method: "expected=2 endpoint=2").int_at("method.endpoint") == 2
-    expect post_run(ann, method: "endpoint=last").json_at("method.endpoint") == `"last"`
   })
 }
 
@@ -443,11 +466,12 @@ test "a field of the method that's wrong or sent twice is named, and nothing is 
     }
 
     expect refuses_field(post_run(ann, method: "expected=2 endpoint=3"), "endpoint")
+    expect refuses_field(post_run(ann, method: "sample_mass=0.12"), "molar_mass")
     expect ann.get("/runs").int_at("runs.size") == 0
   })
 }
 
-const default_method = `{"expected":null,"endpoint":1,"ratio":1.000000,"blank":0.000000}`
+const default_method = `{"expected":null,"endpoint":1,"ratio":1.000000,"blank":0.000000,"sample_volume":null,"molar_mass":null,"sample_mass":null}`
 
 test "a field of the method that's empty counts as left out" {
   with_server(() => {

@@ -2,7 +2,10 @@
 import error
 import multipart
 import ./fields
-import ./units { Milliliters, MolesPerMole, Ratio, Volume }
+import ./units {
+  Grams, GramsPerMole, Milliliters, MolarMass, MolesPerMole, Ratio, SampleMass, SampleVolume,
+  Volume,
+}
 
 pub type EndpointCount = Int where 1 <= it <= 100
 
@@ -15,9 +18,14 @@ pub data Method {
   endpoint: Choice = :number(1),    // This one gives the amount.
   ratio: Ratio = 1,                 // Moles of titrant for each of analyte, up to that endpoint.
   blank: Volume = 0,
+  sample_volume: SampleVolume? = none,
+  molar_mass: MolarMass? = none,
+  sample_mass: SampleMass? = none,
 }
 
-pub const field_names: List<Text> = ["expected", "endpoint", "ratio", "blank"]
+pub const field_names: List<Text> = [
+  "expected", "endpoint", "ratio", "blank", "sample_volume", "molar_mass", "sample_mass",
+]
 
 // Fails with a 400 that names the first field that's wrong.
 pub fn read(form: multipart.Form) -> Method {
@@ -43,12 +51,40 @@ pub fn read(form: multipart.Form) -> Method {
     "must be in mL, from 0 to 10000, with up to 6 decimal places",
   )
 
+  sample_volume = fields.optional(
+    form,
+    "sample_volume",
+    text => SampleVolume.of(try Milliliters.read(text)),
+    "must be in mL, from 0.01 to 10000, with up to 6 decimal places",
+  )
+
+  molar_mass = fields.optional(
+    form,
+    "molar_mass",
+    text => MolarMass.of(try GramsPerMole.read(text)),
+    "must be in g/mol, from 1 to 10000, with up to 6 decimal places",
+  )
+
+  sample_mass = fields.optional(
+    form,
+    "sample_mass",
+    text => SampleMass.of(try Grams.read(text)),
+    "must be in g, from 0.0001 to 10000, with up to 6 decimal places",
+  )
+
+  if sample_mass is not none and molar_mass is none {
+    fail error.with_field(error.bad_request("is needed with a sample mass"), "molar_mass")
+  }
+
   defaults = Method {}
   Method {
     expected,
     endpoint: endpoint else defaults.endpoint,
     ratio: ratio else defaults.ratio,
     blank: blank else defaults.blank,
+    sample_volume,
+    molar_mass,
+    sample_mass,
   }
 }
 

@@ -4,7 +4,10 @@ import json { Json }
 import ./assay { Assay, NoAmount }
 import ./method { EndpointCount, Method }
 import ./state { Run }
-import ./units { Concentration, Millimoles, Ph, Ratio, Spacing, Volume }
+import ./units {
+  Concentration, Milligrams, Millimoles, Molarity, MolarMass, Percent, Ph, Ratio, SampleMass,
+  SampleVolume, Spacing, Volume,
+}
 
 pub data RunView {
   id: Text,
@@ -17,6 +20,9 @@ pub data RunView {
   first_volume_ml: Volume,
   last_volume_ml: Volume,
   analyte_mmol: Millimoles?,
+  analyte_mol_per_l: Molarity?,
+  analyte_mg: Milligrams?,
+  purity_percent: Percent?,
   no_amount: NoAmount?,
   endpoints_found: Int,
   endpoints: List<EndpointView>,
@@ -25,7 +31,15 @@ pub data RunView {
 pub RunView is Json { writes_null = true }
 
 // These have the names of the form's fields.
-pub data MethodView { expected: EndpointCount?, endpoint: ChoiceView, ratio: Ratio, blank: Volume }
+pub data MethodView {
+  expected: EndpointCount?,
+  endpoint: ChoiceView,
+  ratio: Ratio,
+  blank: Volume,
+  sample_volume: SampleVolume?,
+  molar_mass: MolarMass?,
+  sample_mass: SampleMass?,
+}
 
 pub MethodView is Json { writes_null = true }
 
@@ -43,9 +57,17 @@ pub data EndpointView {
 
 pub EndpointView is Json { writes_null = true }
 
-// Whether this has the run's details and each of its endpoints, in order and unchanged.
+// Whether this has the run's details, its assay and each of its endpoints, in order and unchanged.
 pub spec fn RunView.shows(self, id: Str, run: Run) -> Bool {
   stored = run.analysis
+  analyte = Assay {
+    amount: @analyte_mmol,
+    concentration: @analyte_mol_per_l,
+    mass: @analyte_mg,
+    purity: @purity_percent,
+    no_amount: @no_amount,
+  }
+
   @id == id
     and @sample == run.sample
     and @uploaded == run.uploaded
@@ -55,7 +77,7 @@ pub spec fn RunView.shows(self, id: Str, run: Run) -> Bool {
     and @method.shows(stored.method)
     and @first_volume_ml == stored.first_volume
     and @last_volume_ml == stored.last_volume
-    and Assay { amount: @analyte_mmol, no_amount: @no_amount }.is_of(stored)
+    and analyte.is_of(stored)
     and @endpoints_found == stored.endpoints_found()
     and @endpoints.size == stored.endpoints.size
     and every i, shown in @endpoints {
@@ -74,6 +96,9 @@ spec fn MethodView.shows(self, method: Method) -> Bool {
     })
     and @ratio == method.ratio
     and @blank == method.blank
+    and @sample_volume == method.sample_volume
+    and @molar_mass == method.molar_mass
+    and @sample_mass == method.sample_mass
 }
 
 pub fn view(id: Str, run: Run) -> RunView {
@@ -98,6 +123,9 @@ pub fn view(id: Str, run: Run) -> RunView {
     first_volume_ml: results.first_volume,
     last_volume_ml: results.last_volume,
     analyte_mmol: analyte.amount,
+    analyte_mol_per_l: analyte.concentration,
+    analyte_mg: analyte.mass,
+    purity_percent: analyte.purity,
     no_amount: analyte.no_amount,
     endpoints_found: results.endpoints_found(),
     endpoints: results.endpoints.map(endpoint => EndpointView {
@@ -118,6 +146,9 @@ fn method_view(method: Method) -> MethodView {
     },
     ratio: method.ratio,
     blank: method.blank,
+    sample_volume: method.sample_volume,
+    molar_mass: method.molar_mass,
+    sample_mass: method.sample_mass,
   }
 }
 
