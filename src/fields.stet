@@ -3,11 +3,12 @@ import error
 import multipart
 import unicode
 
-// Fails with a 400 that names the first field or file that isn't one of these.
-pub fn refuse_unknown(form: multipart.Form, field_names: [Text], file_names: [Text]) {
+// Fails with a 400 that names the first field that isn't one of these, or the first file that isn't
+// the one that the form may take, whose name is "file".
+pub fn refuse_unknown(form: multipart.Form, field_names: [Text], takes_file: Bool) {
   claim succeeds
     == (form.fields.all.all(((name, _)) => field_names.has(name))
-      and form.files.all(file => file_names.has(file.header.field_name)))
+      and form.files.all(file => takes_file and file.header.field_name == "file"))
 
   for (name, _) in form.fields.all {
     if not field_names.has(name) {
@@ -17,18 +18,33 @@ pub fn refuse_unknown(form: multipart.Form, field_names: [Text], file_names: [Te
 
   for file in form.files {
     name = file.header.field_name
-    if not file_names.has(name) {
+    if not (takes_file and name == "file") {
       fail error.with_field(error.bad_request("isn't a file that this form takes"), name)
     }
   }
 }
 
-// A field that's left out is the same as a blank one.
-pub fn text(form: multipart.Form, name: Str) -> Str { unicode.trim(form.fields.get(name) else "") }
+// Returns `kept` for a field that's left out, and none for a blank one. Fails with a 400 that names
+// one that `read` can't make sense of.
+pub fn optional<T>(
+  form: multipart.Form,
+  name: Str,
+  take kept: T?,
+  read: fn(Str) -> T?,
+  message: Literal,
+) -> T? {
+  text = unicode.trim(form.fields.get(name) else return kept)
+  if text.is_empty() { return none }
+  some(error.check_field(name, read(text), message))
+}
 
-// Returns none for a blank field. Fails with a 400 that names one that `read` can't make sense of.
-pub fn optional<T>(form: multipart.Form, name: Str, read: fn(Str) -> T?, message: Literal) -> T? {
-  sent = text(form, name)
-  if sent.is_empty() { return none }
-  some(error.check_field(name, read(sent), message))
+// A field that ends up with no value is refused in the same words as a wrong one.
+pub fn required<T>(
+  form: multipart.Form,
+  name: Str,
+  take kept: T?,
+  read: fn(Str) -> T?,
+  message: Literal,
+) -> T {
+  error.check_field(name, optional(form, name, kept, read, message), message)
 }

@@ -45,9 +45,9 @@ const two_jumps = """
   15,11.4
   """
 
-fn post_form(client: TestClient, parts: [multipart.Part]) -> Reply {
+fn post_form(client: TestClient, parts: [multipart.Part], path: Str = "/runs") -> Reply {
   form = multipart.encode(parts)
-  client.with_header("content-type", form.content_type).call_with_bytes("POST", "/runs", form.body)
+  client.with_header("content-type", form.content_type).call_with_bytes("POST", path, form.body)
 }
 
 fn post_run(
@@ -507,6 +507,79 @@ test "an export that can't be read is rejected with the reason" {
   })
 }
 
+fn reanalyze(client: TestClient, run: Reply, changes: Str = "") -> Reply {
+  post_form(client, fields_in(changes), "/runs/{run.text_at("id")}/reanalyze")
+}
+
+test "analyzing again makes a new run, which keeps the fields that are left out" {
+  with_server(() => {
+    ann = sign_up("ann")
+    first = post_run(ann, acetic, "vinegar", method: acetic_method)
+    expect first.json_at("reanalysis_of") == "null"
+
+    again = reanalyze(ann, first, "ratio=2 sample_mass= sample_volume=")
+    expect again.status() == 201 and again.text_at("id") != first.text_at("id")
+    expect again.text_at("reanalysis_of") == first.text_at("id")
+    expect again.text_at("sample") == "vinegar" and again.text_at("file_name") == "run.csv"
+    expect again.json_at("method.blank") == "0.050000"
+    expect again.json_at("method.molar_mass") == "60.052000"
+    expect results_of(again) == "1.009374500 null 60.614957 null null"
+    expect_saved(ann, first, acetic)
+
+    expect ann.delete("/runs/{first.text_at("id")}").status() == 204
+    wait(day)  // By now, the deleted run's file is erased.
+    start([])
+    expect_saved(ann, again, acetic)
+  })
+}
+
+test "a new run has its own file, and deleting it leaves the old run whole" {
+  with_server(() => {
+    ann = sign_up("ann")
+    first = post_run(ann, export_of("twice"))
+    second = reanalyze(ann, first)
+    third = reanalyze(ann, second)
+    expect third.text_at("reanalysis_of") == second.text_at("id")
+    expect count_files_containing("Sample twice") == 3
+
+    expect ann.delete("/runs/{second.text_at("id")}").status() == 204
+    expect becomes_true(day, () => count_files_containing("Sample twice") == 2)
+    for run in [first, third] { expect_saved(ann, run, export_of("twice")) }
+    expect reanalyze(ann, second).status() == 404
+  })
+}
+
+test "analyzing again is refused a wrong field or a file, and nothing is stored" {
+  with_server(() => {
+    ann = sign_up("ann")
+    run = post_run(ann, phosphoric, method: phosphoric_method)
+    for name in ["molar_mass", "spacing", "concentration", "sample", "file", "ratoi"] {
+      expect refuses_field(reanalyze(ann, run, "{name}="), name)
+    }
+
+    path = "/runs/{run.text_at("id")}/reanalyze"
+    for export in [two_jumps, two_jumps.repeat(1_000)] {
+      expect refuses_field(
+        post_form(ann, [:file("file", "b.csv", "text/csv", export)], path),
+        "file",
+      )
+    }
+
+    expect ann.get("/runs").json_at("runs") == "[{run.body}]"
+  })
+}
+
+test "nobody else can analyze a run again, whatever they send" {
+  with_server(() => {
+    (ann, bo) = (sign_up("ann"), sign_up("bo"))
+    run = post_run(ann, phosphoric, method: phosphoric_method)
+    for changes in ["ratio=1", "ratio=0"] { expect reanalyze(bo, run, changes).status() == 404 }
+    expect bo.post("/runs/{run.text_at("id")}/reanalyze", `{}`).status() == 404
+    expect reanalyze(anonymous(), run, "ratio=1").status() == 401
+    expect stored_rows("runs").size == 1
+  })
+}
+
 test "a run and its file survive a crash, until the run is deleted" {
   with_server(() => {
     ann = sign_up("ann")
@@ -710,7 +783,7 @@ test "the server agrees with a plain list of runs" (actions: Actions) {
 // The access test and the search find each route by themselves, but can't make up an upload.
 fn set_up_customer(name: Str) -> Customer {
   (owner, spare) = (sign_up(name), log_in(name))
-  expect post_run(owner, export_of(name), name).status() == 201
+  expect reanalyze(owner, post_run(owner, export_of(name), name), "ratio=2").status() == 201
   Customer { people: [owner], leavers: [(spare, spare.new_request("POST", "/logout", ""))] }
 }
 

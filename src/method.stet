@@ -27,11 +27,23 @@ pub const field_names: List<Text> = [
   "expected", "endpoint", "ratio", "blank", "sample_volume", "molar_mass", "sample_mass",
 ]
 
-// Fails with a 400 that names the first field that's wrong.
-pub fn read(form: multipart.Form) -> Method {
-  expected = fields.optional(form, "expected", read_count, "must be a whole number from 1 to 100")
-  endpoint =
-    fields.optional(form, "endpoint", read_choice, "must be a whole number from 1 to 100, or last")
+// A field that's left out keeps its value in `kept`, and a blank one gets its default. Fails with a
+// 400 that names the first that's wrong.
+pub fn read(form: multipart.Form, kept: Method) -> Method {
+  expected = fields.optional(
+    form,
+    "expected",
+    kept.expected,
+    read_count,
+    "must be a whole number from 1 to 100",
+  )
+  endpoint = fields.optional(
+    form,
+    "endpoint",
+    kept.endpoint,
+    read_choice,
+    "must be a whole number from 1 to 100, or last",
+  )
 
   if endpoint is some(:number(number)) and expected is some(count) and number > count {
     fail error.with_field(error.bad_request("can't be more than expected"), "endpoint")
@@ -40,6 +52,7 @@ pub fn read(form: multipart.Form) -> Method {
   ratio = fields.optional(
     form,
     "ratio",
+    kept.ratio,
     text => Ratio.of(try MolesPerMole.read(text)),
     "must be from 0.1 to 100, with up to 6 decimal places",
   )
@@ -47,6 +60,7 @@ pub fn read(form: multipart.Form) -> Method {
   blank = fields.optional(
     form,
     "blank",
+    kept.blank,
     text => Volume.of(try Milliliters.read(text)),
     "must be in mL, from 0 to 10000, with up to 6 decimal places",
   )
@@ -54,6 +68,7 @@ pub fn read(form: multipart.Form) -> Method {
   sample_volume = fields.optional(
     form,
     "sample_volume",
+    kept.sample_volume,
     text => SampleVolume.of(try Milliliters.read(text)),
     "must be in mL, from 0.01 to 10000, with up to 6 decimal places",
   )
@@ -61,6 +76,7 @@ pub fn read(form: multipart.Form) -> Method {
   molar_mass = fields.optional(
     form,
     "molar_mass",
+    kept.molar_mass,
     text => MolarMass.of(try GramsPerMole.read(text)),
     "must be in g/mol, from 1 to 10000, with up to 6 decimal places",
   )
@@ -68,6 +84,7 @@ pub fn read(form: multipart.Form) -> Method {
   sample_mass = fields.optional(
     form,
     "sample_mass",
+    kept.sample_mass,
     text => SampleMass.of(try Grams.read(text)),
     "must be in g, from 0.0001 to 10000, with up to 6 decimal places",
   )

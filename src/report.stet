@@ -14,6 +14,7 @@ pub data RunView {
   sample: Text,
   uploaded: Moment,
   file_name: Text,
+  reanalysis_of: Text?,
   concentration_mol_per_l: Concentration,
   spacing_ml: Spacing,
   method: MethodView,
@@ -72,6 +73,7 @@ pub spec fn RunView.shows(self, id: Str, run: Run) -> Bool {
     and @sample == run.sample
     and @uploaded == run.uploaded
     and @file_name == run.file_name
+    and @reanalysis_of == run.reanalysis_of
     and @concentration_mol_per_l == stored.concentration
     and @spacing_ml == stored.spacing
     and @method.shows(stored.method)
@@ -117,6 +119,7 @@ pub fn view(id: Str, run: Run) -> RunView {
     sample: run.sample,
     uploaded: run.uploaded,
     file_name: run.file_name,
+    reanalysis_of: run.reanalysis_of,
     concentration_mol_per_l: results.concentration,
     spacing_ml: results.spacing,
     method: method_view(results.method),

@@ -2,6 +2,7 @@
 import json { Json }
 import multipart
 import server/attachments
+import server/blobs
 import server/http { Created, Reply, Request, Response, SignedIn }
 import server/private_rows { Private }
 import server/rules
@@ -18,7 +19,11 @@ import ./upload
 const max_form_bytes = 4 << 20
 
 pub fn add_routes(edit router: http.Router<Text>) {
-  router.with(http.Options { max_body: max_form_bytes }, group => group.write("POST /runs", create))
+  router.with(http.Options { max_body: max_form_bytes }, group => {
+    group.write("POST /runs", create)
+    group.write("POST /runs/:id/reanalyze", reanalyze)
+  })
+
   router.read("GET /runs", list)
   router.read("GET /runs/:id", show)
   router.read("GET /runs/:id/results.csv", download_sheet)
@@ -27,24 +32,64 @@ pub fn add_routes(edit router: http.Router<Text>) {
 }
 
 fn create(caller: SignedIn<Text>, request: Request, form: multipart.Form) -> Response {
-  // Only this form is saved, and only with the results that were accepted for it.
-  claim before save(_, saved, results) {
-    saved == upload.read(form) and saved.examine() == :accepted(results)
+  claim before analyze(_, _, sent, source) { sent == upload.read(form) and source is none }
+
+  analyze(caller, request, upload.read(form), none)
+}
+
+// The new run gets its own copy of the file, so that it counts toward the quota as an upload does.
+fn reanalyze(
+  caller: SignedIn<Text>,
+  request: Request,
+  id: Str,
+  body: http.Later<multipart.Form>,
+) -> Response {
+  run = own_run(caller, request, id)
+  form = body.read()
+  content = content_of(run.file) catch failure {
+    _ = own_run(caller, request, id)  // If the run has just been deleted, this gives the 404.
+    fail failure
   }
 
-  sent = upload.read(form)
+  analyze(caller, request, upload.read(form, upload.of_run(run, content)), id)
+}
+
+fn content_of(file: attachments.File) -> List<u8> {
+  var content = List<u8>()
+  blobs.read(database.upload_folder(), file.blob, 0, file.blob.size, chunk => content.extend(chunk))
+  content
+}
+
+fn analyze(
+  caller: SignedIn<Text>,
+  request: Request,
+  sent: upload.Upload,
+  reanalysis_of: Text?,
+) -> Response {
+  // Only this upload is saved, and only with the results that were accepted for it.
+  claim before save(_, saved, results, source) {
+    saved == sent and saved.examine() == :accepted(results) and source == reanalysis_of
+  }
+
   match request.compute(() => sent.examine()) {
-    :accepted(analysis) => save(caller, sent, analysis)
+    :accepted(analysis) => save(caller, sent, analysis, reanalysis_of)
     :rejected(rejection) => http.json(422, json.encode(rejection))
   }
 }
 
-fn save(caller: SignedIn<Text>, sent: upload.Upload, analysis: Analysis) -> Response {
+fn save(
+  caller: SignedIn<Text>,
+  sent: upload.Upload,
+  analysis: Analysis,
+  reanalysis_of: Text?,
+) -> Response {
   claim before attachments.create_many(_, owner, _, contents, _, _) {
     owner == caller.id and contents.size == 1 and contents[0] == sent.content
   }
 
-  claim before add_run(_, _, added, _, results) { added == sent and results == analysis }
+  claim before add_run(_, _, added, _, results, source) {
+    added == sent and results == analysis and source == reanalysis_of
+  }
 
   attachments.create_many(
     rules.caller(caller),
@@ -52,7 +97,9 @@ fn save(caller: SignedIn<Text>, sent: upload.Upload, analysis: Analysis) -> Resp
     database.upload_folder(),
     [sent.content],
     database,
-    (state, tx, files) => Created(add_run(edit state, edit tx, sent, files[0], analysis)).respond(),
+    (state, tx, files) => {
+      Created(add_run(edit state, edit tx, sent, files[0], analysis, reanalysis_of)).respond()
+    },
   )
 }
 
@@ -62,6 +109,7 @@ fn add_run(
   sent: upload.Upload,
   file: attachments.File,
   analysis: Analysis,
+  reanalysis_of: Text?,
 ) -> RunView {
   // The reply shows the run that's stored, and no other row changes.
   spec expected = Run {
@@ -70,6 +118,7 @@ fn add_run(
     file_name: sent.file_name,
     file,
     analysis,
+    reanalysis_of,
   }
 
   claim if succeeds {
@@ -80,7 +129,15 @@ fn add_run(
   }
 
   id = tx.new_id()
-  run = Run { sample: sent.sample, uploaded: tx.now, file_name: sent.file_name, file, analysis }
+  run = Run {
+    sample: sent.sample,
+    uploaded: tx.now,
+    file_name: sent.file_name,
+    file,
+    analysis,
+    reanalysis_of,
+  }
+
   state.runs.insert(access.writer_for(tx).key(id), Private(tx.user_id, run))
   view(id, run)
 }

@@ -15,6 +15,7 @@ pub data Run {
   file_name: FileName,     // The client chose this, so it's only for display.
   file: attachments.File,  // The instrument's export, as it was uploaded.
   analysis: Analysis,
+  reanalysis_of: Text? = none,  // The id of the run that the file came from, which may be gone.
 }
 
 // A run's key is its owner and its id.

@@ -9,7 +9,7 @@ import ./instrument
 import ./jumps
 import ./method { Method }
 import ./rejection { Rejection }
-import ./state { FileName, SampleName }
+import ./state { FileName, Run, SampleName }
 import ./units { Concentration, Milliliters, MolesPerLiter, Spacing }
 
 pub data Upload {
@@ -23,36 +23,50 @@ pub data Upload {
 
 const field_names: List<Text> = ["sample", "concentration", "spacing"] + method.field_names
 
-// Fails with a 400 that names the first field that's unknown, missing or wrong.
-pub fn read(form: multipart.Form) -> Upload {
-  claim if succeeds {
-    result.sample == fields.text(form, "sample")
-      and MolesPerLiter.read(fields.text(form, "concentration")) == result.concentration
-      and Milliliters.read(fields.text(form, "spacing")) == result.spacing
-      and result.method == method.read(form)
-      and form.file("file") is some(file)
-      and result.file_name == file.header.client_file_name
-      and result.content == file.content
+// The upload that `run` was made from, whose file has these bytes.
+pub fn of_run(run: Run, content: [u8]) -> Upload {
+  Upload {
+    sample: run.sample,
+    concentration: run.analysis.concentration,
+    spacing: run.analysis.spacing,
+    method: run.analysis.method,
+    file_name: run.file_name,
+    content,
   }
+}
 
-  fields.refuse_unknown(form, field_names, ["file"])
-  sample = error.check_field(
+// If the form is to change an `earlier` upload, that has the file, and the fields that are left
+// out. Fails with a 400 that names the first field that's unknown, missing or wrong.
+pub fn read(form: multipart.Form, earlier: Upload? = none) -> Upload {
+  fields.refuse_unknown(form, field_names, takes_file: earlier is none)
+  sample = fields.required(
+    form,
     "sample",
-    SampleName.of(fields.text(form, "sample")),
+    earlier?.sample,
+    text => SampleName.of(text),
     "must have 1 to 200 characters",
   )
 
-  concentration = error.check_field(
+  concentration = fields.required(
+    form,
     "concentration",
-    read_concentration(fields.text(form, "concentration")),
+    earlier?.concentration,
+    read_concentration,
     "must be in mol/L, above 0 and at most 100, with up to 6 decimal places",
   )
 
-  spacing = error.check_field(
+  spacing = fields.required(
+    form,
     "spacing",
-    read_spacing(fields.text(form, "spacing")),
+    earlier?.spacing,
+    read_spacing,
     "must be in mL, above 0 and at most 10000, with up to 6 decimal places",
   )
+
+  used = method.read(form, earlier?.method else Method {})
+  if earlier is some(kept) {
+    return Upload { ..kept, sample, concentration, spacing, method: used }
+  }
 
   file = error.check_field("file", form.file("file"), "must be the instrument's export")
   file_name = error.check_field(
@@ -61,14 +75,7 @@ pub fn read(form: multipart.Form) -> Upload {
     "must have a name of at most 255 bytes",
   )
 
-  Upload {
-    sample,
-    concentration,
-    spacing,
-    method: method.read(form),
-    file_name,
-    content: file.content,
-  }
+  Upload { sample, concentration, spacing, method: used, file_name, content: file.content }
 }
 
 pub type Outcome = accepted(Analysis) | rejected(Rejection)
