@@ -332,11 +332,31 @@ test "the sheet has a row for each endpoint" {
     ann = sign_up("ann")
     run = post_run(ann, sample: "maleic acid, old")
     details = "maleic acid, old|{run.text_at("uploaded")}|0.100000|0.500000|0.450000000"
-    expect sheet_of(ann, run).map(row => row.join("|")) == [
+    expect sheet_of(ann, run).map(row => row[..10].join("|")) == [
       "Sample|Uploaded|Titrant (mol/L)|Spacing (mL)|Analyte (mmol)|Endpoint|Equivalence volume (mL)|Half-equivalence volume (mL)|Half-equivalence pH|Titrant since previous endpoint (mmol)",
       "{details}|1|4.500000|2.250000|2.2250|0.450000000",
       "{details}|2|10.500000|7.500000|6.2500|0.600000000",
     ]
+  })
+}
+
+test "the sheet's later columns have the assay and its method, in every row" {
+  with_server(() => {
+    ann = sign_up("ann")
+    first = post_run(ann, acetic, method: acetic_method)
+    rows = sheet_of(ann, first)
+    expect rows[1][4..10].join("|") == "2.018749000|1|20.237490|10.118745|4.7695|2.023749000"
+    expect rows.map(row => row[10..].join("|")) == [
+      "Analyte (mol/L)|Analyte (mg)|Purity (%)|No amount|Endpoints found|Endpoints expected|Chosen endpoint|Ratio (mol titrant/mol analyte)|Blank (mL)|Sample volume (mL)|Molar mass (g/mol)|Sample mass (g)|Reanalysis of",
+      "0.080749960|121.229915|101.0249||1||1|1.000000|0.050000|25.000000|60.052000|0.120000|",
+    ]
+
+    second = post_run(ann, phosphoric, method: phosphoric_method)
+    again = reanalyze(ann, second, "expected=3")
+    cells =
+      "|||too_few_endpoints|2|3|last|2.000000|0.000000||97.994000|0.116800|{second.text_at("id")}"
+    expect sheet_of(ann, again)[1..].map(row => row[10..].join("|")) == [cells, cells]
+    expect sheet_of(ann, reanalyze(ann, second, "expected=1"))[1][14..16] == ["2", "1"]
   })
 }
 
@@ -345,7 +365,8 @@ test "the sheet leaves blank what wasn't measured, and a sample's name can't run
     ann = sign_up("ann")
     rows = sheet_of(ann, post_run(ann, no_jump, "=1+1"))
     expect rows.size == 2 and rows[1][0] == "'=1+1"
-    expect rows[1][4..] == ["", "", "", "", "", ""]
+    expect rows[1][4..10] == ["", "", "", "", "", ""]
+    expect rows[1][10..].join("|") == "|||too_few_endpoints|0||1|1.000000|0.000000||||"
 
     late_start = two_jumps.replace("0,2.0\n1,2.1\n2,2.2\n", "2.5,2.25\n")
     first = sheet_of(ann, post_run(ann, late_start))[1]
