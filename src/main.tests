@@ -601,6 +601,107 @@ test "nobody else can analyze a run again, whatever they send" {
   })
 }
 
+// Each field, with some values to send for it.
+const choices: List<(Text, List<Text>)> = [
+  ("sample", ["cola", "0"]),
+  ("concentration", ["0.2", "1e-3", "0"]),
+  ("spacing", ["1", "15"]),
+  ("expected", ["1", "2", "3"]),
+  ("endpoint", ["1", "2", "last"]),
+  ("ratio", ["2", "0.333333"]),
+  ("blank", ["0.05", "12"]),
+  ("sample_volume", ["25", "0"]),
+  ("molar_mass", ["97.994", "1"]),
+  ("sample_mass", ["0.1168"]),
+]
+
+data Change { field: u8, value: u8 }
+type Changes = List<Change> where it.size <= 4
+type Rounds = List<Changes> where it.size <= 6
+
+fn form_text(form: Map<Text, Text>) -> Text {
+  form.map((name, value) => "{name}={value}").join(" ")
+}
+
+// A reply, without what tells one run from another.
+fn outcome_of(reply: Reply) -> Text {
+  if reply.status() != 201 { return "{reply.status()} {reply.body}" }
+  var body = copy reply.body
+  for name in ["id", "uploaded", "reanalysis_of"] {
+    body = body.replace("\"{name}\":{reply.json_at(name)}", "")
+  }
+
+  body
+}
+
+test "analyzing again answers as an upload of the resulting fields does" (rounds: Rounds) {
+  set_time_limit(5m)
+  with_server(() => {
+    ann = sign_up("ann")
+    file: List<multipart.Part> = [:file("file", "cola.csv", "text/csv", phosphoric)]
+    var kept = Map<Text, Text>()
+    for (name, values) in choices { kept[name] = values[0] }
+    var run = post_form(ann, file + fields_in(form_text(kept)))
+    for changes in rounds {
+      var sent = Map<Text, Text>(), resulting = copy kept
+      for change in changes {
+        (name, values) = choices[Int(change.field) % choices.size]
+        sent[name] = values.get(Int(change.value) % (values.size + 1)) else ""
+      }
+
+      for name, value in sent { resulting[name] = value }
+      resulting.retain((_, value) => not value.is_empty())
+      again = reanalyze(ann, run, form_text(sent))
+      expect outcome_of(again) == outcome_of(post_form(ann, file + fields_in(form_text(resulting))))
+      expect_saved(ann, run, phosphoric)
+      if again.status() == 201 {
+        run = again
+        kept = resulting
+      }
+    }
+  })
+}
+
+test "analyzing a run while it's deleted gives a whole new run or 404" {
+  with_server(() => {
+    ann = sign_up("ann")
+    run = post_run(ann)
+    replies = simulate(only: [], () => tasks.map_index(3, i => {
+      if i == 0 {
+        ann.delete("/runs/{run.text_at("id")}")
+      } else {
+        reanalyze(ann, run, "ratio={i}")
+      }
+    }))
+
+    expect replies[0].status() == 204
+    wait(day)
+    for reply in replies[1..] {
+      if reply.status() != 404 { expect_saved(ann, reply, two_jumps) }
+    }
+
+    expect stored_rows("runs").size == replies.count(reply => reply.status() == 201)
+  })
+}
+
+test "whatever fails, analyzing again leaves the old run whole, and saves a whole new one or none" {
+  set_time_limit(5m)
+  with_server(() => {
+    ann = sign_up("ann")
+    run = post_run(ann)
+    again = simulate(() => reanalyze(ann, run, "endpoint=last"))
+
+    expect_saved(ann, run, two_jumps)
+    saved = ann.get("/runs")
+    if again.end is :status(201) { expect saved.json_at("runs.0") == again.body }
+    expect again.end is not :status(400 | 404 | 422)
+    if saved.int_at("runs.size") > 1 {
+      expect saved.json_at("runs.0.analyte_mmol") == "1.050000000"
+      expect ann.get("/runs/{saved.text_at("runs.0.id")}/original").body == two_jumps
+    }
+  })
+}
+
 test "a run and its file survive a crash, until the run is deleted" {
   with_server(() => {
     ann = sign_up("ann")
