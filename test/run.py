@@ -32,15 +32,25 @@ def call(path, body=None, content_type="application/json", token=None):
     return reply.status, reply.read()
 
 
-def upload(token, name, export):
-    fields = {"sample": name, "concentration": "0.1", "spacing": "0.000001"}
+def post_form(token, path, name, fields, export=None):
     part = '--edge\r\nContent-Disposition: form-data; name="{}"{}\r\n\r\n{}\r\n'
     form = "".join(part.format(key, "", value) for key, value in fields.items())
-    form += part.format("file", '; filename="run.csv"', export) + "--edge--\r\n"
+    if export is not None:
+        form += part.format("file", '; filename="run.csv"', export)
+    form += "--edge--\r\n"
     began = time.monotonic()
-    status, body = call("/runs", form.encode(), "multipart/form-data; boundary=edge", token)
+    status, body = call(path, form.encode(), "multipart/form-data; boundary=edge", token)
     print(f"{name}: {status} in {time.monotonic() - began:.2f} s")
     return status, json.loads(body)
+
+
+def upload(token, name, export):
+    fields = {"sample": name, "concentration": "0.1", "spacing": "0.000001"}
+    return post_form(token, "/runs", name, fields, export)
+
+
+def reanalyze(token, run, **fields):
+    return post_form(token, f"/runs/{run['id']}/reanalyze", f"{run['sample']}, again", fields)
 
 
 def largest(row):
@@ -77,6 +87,8 @@ try:
 
     status, reply = upload(token, "most readings", largest(lambda i: f"{i}e-3,7"))
     assert status == 201 and reply["endpoints"] == [], reply
+    status, reply = reanalyze(token, reply)
+    assert status == 201 and reply["no_amount"] == "too_few_endpoints", reply
 
     status, reply = upload(token, "most sinkings", largest(sinking_row))
     steps = [int(endpoint["volume_ml"] * 1000) for endpoint in reply["endpoints"]]
@@ -95,13 +107,18 @@ try:
         status, reply = upload(token, "no table", filler * (MAX_FILE_BYTES // len(filler)))
         assert status == 422 and reply["error"] == "no_table", reply
 
+    status, again = reanalyze(token, run, expected=2, endpoint="last", ratio=2)
+    assert status == 201 and again["endpoints"] == run["endpoints"], again
+    assert round(again["analyte_mmol"], 2) == 0.55, again
+
     server.kill()
     server.wait()
     server = start()
-    path = f"/runs/{run['id']}"
-    assert json.loads(call(path, token=token)[1]) == run
-    assert call(f"{path}/original", token=token) == (200, dense.encode())
-    assert len(call(f"{path}/results.csv", token=token)[1].splitlines()) == 3
+    for saved in [run, again]:
+        path = f"/runs/{saved['id']}"
+        assert json.loads(call(path, token=token)[1]) == saved
+        assert call(f"{path}/original", token=token) == (200, dense.encode())
+        assert len(call(f"{path}/results.csv", token=token)[1].splitlines()) == 3
 
     server.terminate()
     assert server.wait(20) == 0
