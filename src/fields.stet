@@ -24,6 +24,16 @@ pub fn refuse_unknown(form: multipart.Form, field_names: [Text], takes_file: Boo
   }
 }
 
+// What was sent for a field, if anything was.
+pub fn sent(form: multipart.Form, name: Str) -> Str? { unicode.trim(try form.fields.get(name)) }
+
+// Whether `value` is what a field comes to, if it's a decimal: `kept` if it's left out, `default`
+// if it's blank, and otherwise the number that was sent.
+pub spec fn is_decimal<D: Decimal>(value: D?, text: Str?, kept: D?, default: D?) -> Bool {
+  number = text else return value == kept
+  if number.is_empty() { value == default } else { value is not none and value == D.read(number) }
+}
+
 // Returns `kept` for a field that's left out, and none for a blank one. Fails with a 400 that names
 // one that `read` can't make sense of.
 pub fn optional<T>(
@@ -33,7 +43,7 @@ pub fn optional<T>(
   read: fn(Str) -> T?,
   message: Literal,
 ) -> T? {
-  text = unicode.trim(form.fields.get(name) else return kept)
+  text = sent(form, name) else return kept
   if text.is_empty() { return none }
   some(error.check_field(name, read(text), message))
 }

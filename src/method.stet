@@ -1,7 +1,7 @@
 // A person's method: which of a curve's endpoints count, and how the assay follows from them.
 import error
 import multipart
-import ./fields
+import ./fields { is_decimal, sent }
 import ./units {
   Grams, GramsPerMole, Milliliters, MolarMass, MolesPerMole, Ratio, SampleMass, SampleVolume,
   Volume,
@@ -30,6 +30,49 @@ pub const field_names: List<Text> = [
 // A field that's left out keeps its value in `kept`, and a blank one gets its default. Fails with a
 // 400 that names the first that's wrong.
 pub fn read(form: multipart.Form, kept: Method) -> Method {
+  claim if succeeds {
+    match sent(form, "expected") {
+      none => result.expected == kept.expected
+      some(text) => if text.is_empty() {
+        result.expected is none
+      } else {
+        result.expected is some(count) and text.to_int() == count
+      }
+    }
+  }
+
+  claim if succeeds {
+    match sent(form, "endpoint") {
+      none => result.endpoint == kept.endpoint
+      some(text) => match result.endpoint {
+        :number(number) => if text.is_empty() { number == 1 } else { text.to_int() == number }
+        :last => text == "last"
+      }
+    }
+  }
+
+  claim if succeeds {
+    is_decimal<MolesPerMole>(result.ratio, sent(form, "ratio"), kept.ratio, 1)
+      and is_decimal<Milliliters>(result.blank, sent(form, "blank"), kept.blank, 0)
+      and is_decimal<Milliliters>(
+        result.sample_volume,
+        sent(form, "sample_volume"),
+        kept.sample_volume,
+        none,
+      )
+      and is_decimal<GramsPerMole>(
+        result.molar_mass,
+        sent(form, "molar_mass"),
+        kept.molar_mass,
+        none,
+      )
+      and is_decimal<Grams>(result.sample_mass, sent(form, "sample_mass"), kept.sample_mass, none)
+  }
+
+  // No method is accepted that could never give what it asks for.
+  claim if succeeds and result.endpoint is :number(number) { number <= (result.expected else 100) }
+  claim if succeeds and result.sample_mass is not none { result.molar_mass is not none }
+
   expected = fields.optional(
     form,
     "expected",

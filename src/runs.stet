@@ -44,6 +44,15 @@ fn reanalyze(
   id: Str,
   body: http.Later<multipart.Form>,
 ) -> Response {
+  // It's the caller's own run that's analyzed, with the bytes that were read from its file.
+  claim before analyze(_, _, sent, source) {
+    source == id
+      and last own_run(_, _, id) returned stored
+      and last content_of(stored.file) returned bytes
+      and last upload.read(_, upload.of_run(stored, bytes)) returned changed
+      and sent == changed
+  }
+
   run = own_run(caller, request, id)
   form = body.read()
   content = content_of(run.file) catch failure {

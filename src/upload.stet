@@ -3,7 +3,7 @@ import error
 import multipart
 import ./analysis { Analysis }
 import ./curve { are_offending_rows, Curve, fails_to_increase }
-import ./fields
+import ./fields { is_decimal, sent }
 import ./inflections
 import ./instrument
 import ./jumps
@@ -25,6 +25,11 @@ const field_names: List<Text> = ["sample", "concentration", "spacing"] + method.
 
 // The upload that `run` was made from, whose file has these bytes.
 pub fn of_run(run: Run, content: [u8]) -> Upload {
+  claim result.sample == run.sample and result.file_name == run.file_name
+  claim result.concentration == run.analysis.concentration
+    and result.spacing == run.analysis.spacing
+  claim result.method == run.analysis.method and result.content == content
+
   Upload {
     sample: run.sample,
     concentration: run.analysis.concentration,
@@ -38,6 +43,35 @@ pub fn of_run(run: Run, content: [u8]) -> Upload {
 // If the form is to change an `earlier` upload, that has the file, and the fields that are left
 // out. Fails with a 400 that names the first field that's unknown, missing or wrong.
 pub fn read(form: multipart.Form, earlier: Upload? = none) -> Upload {
+  claim if succeeds {
+    result.sample == (sent(form, "sample") else earlier?.sample else "")
+      and is_decimal<MolesPerLiter>(
+        result.concentration,
+        sent(form, "concentration"),
+        earlier?.concentration,
+        none,
+      )
+      and is_decimal<Milliliters>(result.spacing, sent(form, "spacing"), earlier?.spacing, none)
+      and result.method == method.read(form, earlier?.method else Method {})
+  }
+
+  claim if succeeds {
+    if earlier is some(kept) {
+      form.files.is_empty()
+        and result.file_name == kept.file_name
+        and result.content == kept.content
+    } else {
+      form.file("file") is some(file)
+        and result.file_name == file.header.client_file_name
+        and result.content == file.content
+    }
+  }
+
+  // No field is ignored.
+  claim if succeeds {
+    every (name, _) in form.fields.all { field_names.has(name) }
+  }
+
   fields.refuse_unknown(form, field_names, takes_file: earlier is none)
   sample = fields.required(
     form,
