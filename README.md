@@ -2,7 +2,7 @@
 
 An HTTP service that finds the equivalence points on pH titration curves. Upload a titrator's
 export, and it stores the run and reports each endpoint, the pH at each half-equivalence point and
-the amount of analyte.
+the analyte's amount, concentration, mass and purity.
 
 ## Running it
 
@@ -25,13 +25,10 @@ Sign up, and send the token that comes back with each request:
 endpoints, in mL. The reply has the run's `id`, `analyte_mmol` and `endpoints`, each with its
 `volume_ml`, `half_volume_ml`, `half_ph` and `titrant_mmol`.
 
-**The analyte amount is the titrant up to the first endpoint, one for one,** since the form gives no
-stoichiometry. That doubles it for sulfuric acid, or where the spacing drops a diprotic acid's first
-endpoint, and nothing marks such a run.
-
 | Route | What it does |
 |-|-|
 | `POST /runs` | Analyzes and stores an upload of up to 4 MiB |
+| `POST /runs/:id/reanalyze` | Analyzes a run's file again, as a new run |
 | `GET /runs` | Lists your runs, newest first. It takes `limit`, and the last page's `next` as `from` |
 | `GET /runs/:id` | Shows a run |
 | `GET /runs/:id/results.csv` | Downloads a sheet with a row for each endpoint |
@@ -46,12 +43,61 @@ export that can't be used gets 422, with the lines of the file that are at fault
 
     {"error":"volumes_not_increasing","message":"In these rows, the volume isn't greater than in the reading before.","rows":[5,8]}
 
+## Your method
+
+**By default, the analyte amount is the titrant up to the first endpoint, one for one.** That doubles
+it for sulfuric acid, or where the spacing drops a diprotic acid's first endpoint, and nothing marks
+such a run. These optional fields of the form say otherwise. An empty one counts as left out, and
+decimals have up to 6 places. A wrong or unknown field gets 400, with its name as `field`.
+
+| Field | Meaning | Allowed | Default |
+|-|-|-|-|
+| `expected` | How many endpoints to report | Whole, 1 to 100 | none |
+| `endpoint` | Which reported endpoint gives the amount | Whole, 1 to `expected` (or 100), or `last` | 1 |
+| `ratio` | Moles of titrant per mole of analyte, up to that endpoint | 0.1 to 100 | 1 |
+| `blank` | Titrant that a blank uses, in mL | 0 to 10000 | 0 |
+| `sample_volume` | In mL | 0.01 to 10000 | none |
+| `molar_mass` | In g/mol | 1 to 10000 | none |
+| `sample_mass` | In g; needs `molar_mass` | 0.0001 to 10000 | none |
+
+The spacing applies first, and `endpoints_found` counts what it leaves. Of those, only the `expected`
+steepest are reported, however clear the others are. Half-equivalence points and `titrant_mmol` follow
+the reported endpoints, and ignore the blank and ratio.
+
+A run shows the seven fields as `method`, and has these results. Each is rounded once, from exact
+values, with halves going up, and is null if a field that it needs is missing.
+
+| Result | Formula | Places |
+|-|-|-|
+| `analyte_mmol` | (the chosen endpoint's volume − blank) × concentration ÷ ratio | 9 |
+| `analyte_mol_per_l` | The amount ÷ sample volume | 9 |
+| `analyte_mg` | The amount × molar mass | 6 |
+| `purity_percent` | That mass as a percentage of the sample mass. It may exceed 100 | 4 |
+
+`no_amount` is normally null. It's `too_few_endpoints` if there are fewer than expected, or the chosen
+one doesn't exist. Otherwise it's `blank_too_large` if the blank is at least that endpoint's volume.
+Either way all four results are null, and the run is still saved with its endpoints.
+
+The sheet has the amount in its fifth column. After each endpoint's own columns come the other three
+results, `no_amount`, `endpoints_found`, the seven fields and `reanalysis_of`.
+
+### Analyzing a run again
+
+    curl 127.0.0.1:8080/runs/$ID/reanalyze -H "Authorization: Bearer $TOKEN" \
+      -F endpoint=last -F ratio=2 -F molar_mass=97.994 -F sample_mass=0.1168
+
+This takes the same multipart form, but no `file`. A field that's left out keeps that run's value, and
+an empty one is cleared, as if it had never been given. The answer is what uploading that run's file
+with the resulting fields would give: a new run, or the same refusal. The new run's `reanalysis_of` is
+the old id, which is null for an upload. The old run never changes, and deleting either leaves the
+other whole.
+
 ## How endpoints are found
 
 The curve is smoothed more and more, and a jump is taken from the first pass in which its slope
 stands out from the noise (src/jumps.stet). So close jumps stay apart, and weak ones still show. Its
 endpoint is where the smoothed second derivative changes sign (src/inflections.stet). The spacing
-then decides which are reported (src/analysis.stet).
+and `expected` then decide which are reported (src/analysis.stet).
 
 Readings can't always tell a jump from a glitch, so a simple rule decides (src/kept_jumps.stet). The
 rise to a reading is a jump that the curve *keeps* if:
@@ -59,11 +105,11 @@ rise to a reading is a jump that the curve *keeps* if:
 - Its pH is 2 or more above each of the five just before it.
 - No later reading gives back more than a quarter of its rise from the one before.
 
-Such a jump gets one endpoint, if the spacing allows: between that reading and the one before, or
-within the jump's steep steps if it takes several. Neither a sinking after it nor the climb back adds
-one (src/sinkings.stet). The same goes, upside down, for a curve that falls. Two other rises can
-meet the rule without being jumps: a long dip's return to the curve, and one long dose across a
-buffer region, if the curve is steeper on both sides of it.
+Such a jump gets one endpoint, if the spacing and `expected` allow: between that reading and the one
+before, or within the jump's steep steps if it takes several. Neither a sinking after it nor the
+climb back adds one (src/sinkings.stet). The same goes, upside down, for a curve that falls. Two
+other rises can meet the rule, and are no jumps: a long dip's return to the curve, and one long dose
+across a buffer region, if the curve is steeper on both sides of it.
 
 ### Its limits
 
@@ -74,7 +120,8 @@ half a dosing step of the true one. A weak one can be several steps off.
 
 **An electrode that wanders can add a false endpoint, from about 0.003 pH.** Nothing marks such an
 endpoint. It often comes first, and then the analyte amount is far too low, and the next endpoint's
-half-equivalence pH is wrong too. These are the worst shares of runs that had one:
+half-equivalence pH is wrong too. `expected` leaves it out if the true ones are all steeper. Without
+that, these are the worst shares of runs that had one:
 
 | Wander (standard deviation) | Acetic | Phosphoric | Phthalic | Citric |
 |-|-|-|-|-|
@@ -84,11 +131,12 @@ half-equivalence pH is wrong too. These are the worst shares of runs that had on
 | 0.01 pH | 7.4% | 2.4% | 4.0% | 14% |
 | 0.02 pH | 64% | 35% | 44% | 63% |
 
-Each is the worst of 150 kinds of curve, with 1,000 runs of each: 99 to 1,599 evenly spaced readings over 25 to
-42 mL, a pH with two or three places, and a wander that keeps 0.5 to 0.98 of itself from one reading
-to the next. Another curve could do worse, and most do better. Acetic acid over 30 mL, in steps of
-0.05 or 0.1 mL, with a wander of 0.01 pH that keeps 0.9, gets a false endpoint in about 1% of runs.
-Noise that's the same throughout and doesn't wander added none up to 0.01 pH, and under 0.1% at 0.02.
+Each is the worst of 150 kinds of curve, with 1,000 runs of each: 99 to 1,599 evenly spaced readings
+over 25 to 42 mL, a pH with two or three places, and a wander that keeps 0.5 to 0.98 of itself from
+one reading to the next. Another curve could do worse, and most do better. Acetic acid over 30 mL,
+in steps of 0.05 or 0.1 mL, with a wander of 0.01 pH that keeps 0.9, gets a false endpoint in about
+1% of runs. Noise that's the same throughout and doesn't wander added none up to 0.01 pH, and under
+0.1% at 0.02.
 
 **A weak endpoint can be missed,** and if it's the first, the analyte amount is too high. On 799
 readings of citric acid, a wander of 0.002 pH hid one in 2% of runs, 0.005 pH in 11% and 0.01 pH in
@@ -133,30 +181,45 @@ and the readers of forms and CSV.
 - Telling which way the curve goes, leaving out a climb back, a dip's return or a buffer region, and
   giving each of the rest its endpoint are only tested.
 
-**From the readings to the results** (src/upload.stet, src/analysis.stet and src/curve.stet),
-whatever volumes the search proposes
-- The results are for those readings, and for the form's own spacing and concentration.
+**From the form to its values** (src/fields.stet, src/method.stet and src/upload.stet)
+- If a form is accepted, it has no unknown field, and each value is the one that was sent, within its
+  range. An empty field has its default. So does one that's left out, unless a run is being analyzed
+  again, when it has that run's value.
+- `endpoint` is then at most `expected`, and a sample mass has a molar mass.
+- Trimming a field's spaces is only tested.
+
+**From the readings to the results** (src/upload.stet, src/analysis.stet, src/curve.stet and
+src/assay.stet), whatever volumes the search proposes
+- The results are for those readings, and for the form's own spacing, concentration and method.
 - Two or more readings are rejected if a volume ever fails to increase, with each such row once, in
   increasing order, and no other. Otherwise they're accepted as they came, unless the search finds
   too many jumps.
 - Every endpoint is strictly between the first and last measured volumes.
 - Endpoints are in increasing volume, and no two are closer than the spacing.
-- Every endpoint is a proposed volume. A proposed volume inside the curve is left out only if one
-  that was proposed before it is reported, less than the spacing away.
+- Every endpoint is a proposed volume. The spacing drops a proposed volume inside the curve only if it
+  leaves one that was proposed before it, less than the spacing away.
+- `endpoints_found` counts what the spacing leaves. All of those are reported, or if they're more than
+  expected, that many of the first to be proposed.
 - Each half-equivalence pH is on the line between the two neighboring readings that bracket its
   volume, to its last decimal place. It's left out only if no two readings do.
 - Each half-equivalence volume and each endpoint's amount of titrant is right to its last place.
-- The analyte amount is the first endpoint's volume times the concentration, to its last place, and
-  is left out only if there's no endpoint.
+- The amount, concentration, mass and purity come from the chosen endpoint by the formulas above, to
+  the last place, and working them out can't overflow. Each is null exactly when "Your method" says,
+  and a run with no amount has the reason that it gives.
+- With the default method, the amount is the first endpoint's `titrant_mmol`.
 - None of this says that an endpoint is a true equivalence point. See "Its limits" above.
 
 **From the results to the reply** (src/runs.stet, src/report.stet and src/sheet.stet)
 - An upload stores the form's own sample name and file name, with the results that were accepted for
   it, and changes no other run. The bytes that it hands to the file store are the form's file.
-- A run that's shown, listed or returned by an upload has the stored details and endpoints, in order
-  and unchanged, and its JSON reads back with no digit lost.
-- The sheet is given a row for each endpoint, whose volumes, pH, amounts and concentration read back
-  as those same numbers.
+- Analyzing again takes the member's own run with that id, and the bytes that were read from its file.
+  It then goes through the same code as an upload, so it changes no other run, and the new one has
+  that id as `reanalysis_of`. Reading the file back is only tested.
+- A run that's shown, listed or returned by an upload has the stored details, method and endpoints,
+  in order and unchanged, and their assay. Its JSON reads back with no digit lost.
+- The sheet is given a row for each endpoint, whose volumes, pH, amounts, concentrations, masses,
+  purity, ratio and molar mass read back as those same numbers. Its counts, chosen endpoint,
+  `no_amount` and `reanalysis_of` are only tested.
 - Deleting a run removes that run, and no other.
 - These are about the functions that the routes call, and stop where a value is handed to a library.
   That each route goes on to save, delete or send it is only tested. So are the status, the JSON's
@@ -165,8 +228,8 @@ whatever volumes the search proposes
 **Who can reach a run** (src/access.stet and src/state.stet)
 - No route edits a saved run, changes another member's runs, or stores a run under another's name.
 - A run can be read only for its owner, and a list has only the member's own.
-- Looking a run up by its id, as showing, downloading and deleting do, finds it exactly when it's
-  the member's. Other members' runs make no difference to that answer or its refusal.
+- Looking a run up by its id, as showing, downloading, analyzing again and deleting do, finds it
+  exactly when it's the member's. Other members' runs make no difference to that answer or its refusal.
 - That they make no difference to a list's pages or to an upload is only tested. Nothing checks how
   long a reply takes.
 
@@ -183,6 +246,7 @@ Besides what's named above:
   uneven steps, and generated curves that jump, sink and climb back. They repeat some of the
   measurements in "Its limits", and fail if those get worse.
 - That a valid form is accepted, and that a wrong one is refused with the field's name.
+- That analyzing again answers as an upload of the resulting fields does, over generated changes.
 - That runs and their files survive crashes and disk faults, byte for byte, until they're deleted.
 - That deleting a run or an account erases its files, and that a rejected upload isn't written.
-- The largest uploads, through the built server (test/run.py).
+- The largest uploads, and analyzing them again, through the built server (test/run.py).

@@ -80,6 +80,7 @@ pub fn read(form: multipart.Form, kept: Method) -> Method {
     read_count,
     "must be a whole number from 1 to 100",
   )
+
   endpoint = fields.optional(
     form,
     "endpoint",
