@@ -71,7 +71,8 @@ None.
   readings, or more than 100 jumps, is rejected, whatever is expected. A rejected upload isn't stored.
 - A run's endpoints are found once, when it's made, so a later version of the search doesn't change
   them. Analyzing it again uses today's search.
-- A run from before there were methods shows the default one, and `too_few_endpoints` if it has none.
+- A run that was stored before there were methods shows the default one. If it has no endpoints, its
+  `no_amount` is `too_few_endpoints`.
 - A run that's made by analyzing again has the time of that as `uploaded`. Its `reanalysis_of` stays
   after the old run is deleted.
 - A member may keep 10,000 runs and 1 GiB of files. Each run has its own copy of its file, so analyzing
