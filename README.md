@@ -166,6 +166,9 @@ endpoint can come late or be missed, and the climb back can add one. Nothing mar
 The proofs are about calls that return. They trust Stet's libraries, including sign-in, the store
 and the readers of forms and CSV.
 
+Analyzing again reads the stored file with server/blobs, the module under server/attachments. This
+kit of Stet compiles it but doesn't document it, and `grade notes` says that it isn't part of the kit.
+
 ### Proved
 
 **From the file to its readings** (src/instrument.stet)

@@ -63,6 +63,8 @@ fn reanalyze(
   analyze(caller, request, upload.read(form, upload.of_run(run, content)), id)
 }
 
+// server/attachments can only send a file to a client, so this uses the module that it stores files
+// with. It's the only use of server/blobs, which has no documentation in this kit.
 fn content_of(file: attachments.File) -> List<u8> {
   var content = List<u8>()
   blobs.read(database.upload_folder(), file.blob, 0, file.blob.size, chunk => content.extend(chunk))
