@@ -1,7 +1,10 @@
 # Notes
 
 ## Open questions
-None.
+- What should happen if rounding to `decimals` would put an endpoint at or beyond the first or last
+  reading, or two closer than the spacing? That breaks rule 1 or 2. Dropping an endpoint would break
+  rule 5, and could give me another endpoint's amount. So for now, such a run keeps all its endpoints,
+  and they get the fewest further places that keep those rules.
 
 ## What must always hold
 1. Every endpoint lies strictly between my first and last measured volumes.
@@ -21,7 +24,11 @@ None.
     README.md's rule for a kept jump.
 11. My amount, concentration, mass and purity come from the endpoint that I chose, by README.md's
     formulas, to the last place. If they can't, I get none and am told why, never another endpoint's.
+    I can work them out by hand from the volumes that I'm shown.
 12. Analyzing a run again gives what uploading its file would, and never changes or loses the old run.
+    If the service has no copy of the file that it can read, I'm told to upload it again, and nothing
+    is stored.
+13. With `decimals` left out, an upload gives the same numbers as before there was such a field.
 
 ## Other rules
 - A row number is a line of the file, counted from 1, with its remarks, headings and blank lines.
@@ -43,7 +50,8 @@ None.
   even with the same idempotency key.
 - An unknown field is refused even if it's empty, and is named before any other that's wrong. So is a
   file under any name but `file`, or a `file` that's sent as text.
-- `expected` and `endpoint` are written without a decimal point, and `last` is in lower case.
+- `expected`, `endpoint` and `decimals` are written without a decimal point, and `last` is in lower
+  case.
 - If several headings fit, the first is used. Increments and derivatives, such as `dV`, don't fit,
   and nor do volts, as in `E (V)`.
 - An export may be in UTF-8, Latin-1, or little-endian UTF-16 with a byte-order mark.
@@ -65,6 +73,9 @@ None.
   wanders. Citric acid's weak endpoints needn't be found with coarse or dynamic dosing.
 - Endpoints that are exactly the spacing apart count as separate. Of two that are closer, the steeper
   stays. For that and for `expected`, steepness is a jump's greatest smoothed slope, in pH per mL.
+- An endpoint is found to 6 places, and that volume is rounded to `decimals`, with halves going up.
+  The spacing and `expected` apply before that, so `decimals` never changes which are reported. Rule 8
+  is about where an endpoint is found, and rounding may move it out of a short step.
 - The first half-equivalence point is halfway from 0 mL, and a later one is halfway from the reported
   endpoint before it. If no two readings bracket it, it has no pH.
 - A curve with no jump is saved, with no endpoints and `too_few_endpoints`. One with fewer than two
@@ -72,8 +83,9 @@ None.
 - A run's endpoints are found once, when it's made, so a later version of the search doesn't change
   them. Analyzing it again uses today's search.
 - A run that was stored before there were methods shows the default one. If it has no endpoints, its
-  `no_amount` is `too_few_endpoints`.
+  `no_amount` is `too_few_endpoints`. One from before there was `decimals` shows 6 for that.
+- Analyzing again answers `upload_again` before it names a field that's wrong.
 - A run that's made by analyzing again has the time of that as `uploaded`. Its `reanalysis_of` stays
   after the old run is deleted.
-- A member may keep 10,000 runs and 1 GiB of files. Each run has its own copy of its file, so analyzing
-  again counts toward both. Deleting the account deletes them.
+- A member may keep 10,000 runs and 1 GiB of files. Each run's file counts once, even if the run was
+  made by analyzing again. Deleting the account deletes them.
