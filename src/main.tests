@@ -6,7 +6,8 @@ import server/access_test { Customer }
 import server/request_search
 import server/scenarios {
   Reply, TestClient, anonymous, as_user, becomes_true, count_files_containing,
-  count_writes_containing, day, kill, power_loss, start, stored_rows, wait,
+  count_writes_containing, day, kill, main_host, power_loss, set_disk_fault, start, stored_rows,
+  wait, write_file,
 }
 import server/two_worlds
 import ./units { Millimoles }
@@ -554,6 +555,8 @@ test "analyzing again makes a new run, which keeps the fields that are left out"
   })
 }
 
+const files_per_run = 2  // These are the original, and the copy for analyzing it again.
+
 test "a new run has its own file, and deleting it leaves the old run whole" {
   with_server(() => {
     ann = sign_up("ann")
@@ -561,10 +564,10 @@ test "a new run has its own file, and deleting it leaves the old run whole" {
     second = reanalyze(ann, first)
     third = reanalyze(ann, second)
     expect third.text_at("reanalysis_of") == second.text_at("id")
-    expect count_files_containing("Sample twice") == 3
+    expect count_files_containing("Sample twice") == 3 * files_per_run
 
     expect ann.delete("/runs/{second.text_at("id")}").status() == 204
-    expect becomes_true(day, () => count_files_containing("Sample twice") == 2)
+    expect becomes_true(day, () => count_files_containing("Sample twice") == 2 * files_per_run)
     for run in [first, third] { expect_saved(ann, run, export_of("twice")) }
     expect reanalyze(ann, second).status() == 404
   })
@@ -742,14 +745,16 @@ test "a file is erased with its run or its account, and a rejected one is never 
     deleted = post_run(ann, export_of("deleted"))
     for sample in ["left", "shared"] { expect post_run(ann, export_of(sample)).status() == 201 }
     kept = post_run(bo, export_of("shared"))
-    for text in ["Sample deleted", "Sample left"] { expect count_files_containing(text) == 1 }
+    for text in ["Sample deleted", "Sample left"] {
+      expect count_files_containing(text) == files_per_run
+    }
 
     expect ann.delete("/runs/{deleted.text_at("id")}").status() == 204
-    expect becomes_true(day, () => count_files_containing("Sample deleted") == 0)
-    expect count_files_containing("Sample left") == 1
+    expect becomes_true(5s, () => count_files_containing("Sample deleted") == 0)
+    expect count_files_containing("Sample left") == files_per_run
 
     expect ann.call("DELETE", "/me", `{"password":"ann password"}`).status() == 204
-    expect becomes_true(day, () => count_files_containing("Sample left") == 0)
+    expect becomes_true(5s, () => count_files_containing("Sample left") == 0)
     expect stored_rows("runs").size == 1
     expect bo.get("/runs/{kept.text_at("id")}/original").body == export_of("shared")
     expect sign_up("ann").get("/runs").int_at("runs.size") == 0
@@ -766,6 +771,37 @@ test "an upload that races with its account's deletion leaves nothing behind" {
     expect statuses[0] == 204 and statuses[1..].all(status => status is 201 | 401)
     expect becomes_true(day, () => count_files_containing("Sample late") == 0)
     expect stored_rows("runs").is_empty()
+  })
+}
+
+test "a full disk refuses an upload and keeps none of it" {
+  with_server(() => {
+    ann = sign_up("ann")
+    set_disk_fault(:full)
+    expect post_run(ann, export_of("late")).status() == 507
+    expect count_files_containing("Sample late") == 0
+  })
+}
+
+test "a deleted run's files are erased, though the power fails right after the reply" {
+  with_server(() => {
+    ann = sign_up("ann")
+    run = post_run(ann, export_of("deleted"))
+    expect ann.delete("/runs/{run.text_at("id")}").status() == 204
+    power_loss()
+    start([])
+    expect becomes_true(5s, () => count_files_containing("Sample deleted") == 0)
+  })
+}
+
+test "a start erases a copy that no run has, and no other" {
+  with_server(() => {
+    expect post_run(sign_up("ann"), export_of("saved")).status() == 201
+    kill()
+    write_file("data/copies/stray", export_of("stray"))
+    start([])
+    expect becomes_true(5s, () => count_files_containing("Sample stray") == 0)
+    expect count_files_containing("Sample saved") == files_per_run
   })
 }
 
@@ -790,6 +826,11 @@ test "when two requests delete the same run, only one succeeds" {
   })
 }
 
+fn copy_paths() -> List<Text> {
+  paths = main_host().edit_disk(disk => disk.files.keys())
+  paths.filter(path => path.starts_with("data/copies/"))
+}
+
 fn export_of(sample: Str) -> Text { "Sample {sample}\n{two_jumps}" }
 
 // Each run of this has a different fault: a crash, a power loss, a full disk or a failed sync.
@@ -808,6 +849,10 @@ test "whatever fails, an acknowledged run is kept, and every saved run has its o
       original = ann.get("/runs/{saved.text_at("runs.{i}.id")}/original")
       expect original.body == export_of(saved.text_at("runs.{i}.sample"))
     }
+
+    // This leaves out the originals. server/attachments keeps one whose run's sync had failed.
+    start([])
+    expect copy_paths().size == saved.int_at("runs.size")
   })
 }
 
@@ -824,6 +869,7 @@ test "whatever fails, a deletion takes all of its run or none, and nothing of an
     expect_saved(ann, kept, two_jumps)
     if deletion.end is :status(204) or ann.get(path).status() == 404 {
       expect_missing(ann, doomed)
+      expect becomes_true(1m, () => copy_paths().size == 1)
     } else {
       expect_saved(ann, doomed, two_jumps)
     }

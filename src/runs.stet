@@ -11,6 +11,7 @@ import server/sheets
 import server/verbs { Verbs }
 import ./access { Viewer }
 import ./analysis { Analysis }
+import ./copies
 import ./report { RunView, view }
 import ./sheet
 import ./state { database, Run, State }
@@ -98,19 +99,23 @@ fn save(
     owner == caller.id and contents.size == 1 and contents[0] == sent.content
   }
 
-  claim before add_run(_, _, added, _, results, source) {
+  claim before add_run(_, _, added, _, _, results, source) {
     added == sent and results == analysis and source == reanalysis_of
   }
 
-  attachments.create_many(
-    rules.caller(caller),
-    caller.id,
-    database.upload_folder(),
-    [sent.content],
-    database,
-    (state, tx, files) => {
-      Created(add_run(edit state, edit tx, sent, files[0], analysis, reanalysis_of)).respond()
-    },
+  copies.keep(
+    sent.content,
+    copy_name => attachments.create_many(
+      rules.caller(caller),
+      caller.id,
+      database.upload_folder(),
+      [sent.content],
+      database,
+      (state, tx, files) => {
+        shown = add_run(edit state, edit tx, sent, files[0], copy_name, analysis, reanalysis_of)
+        Created(shown).respond()
+      },
+    ),
   )
 }
 
@@ -119,6 +124,7 @@ fn add_run(
   edit tx: Tx,
   sent: upload.Upload,
   file: attachments.File,
+  copy_name: Str,
   analysis: Analysis,
   reanalysis_of: Text?,
 ) -> RunView {
@@ -130,6 +136,7 @@ fn add_run(
     file,
     analysis,
     reanalysis_of,
+    copy_name,
   }
 
   claim if succeeds {
@@ -147,6 +154,7 @@ fn add_run(
     file,
     analysis,
     reanalysis_of,
+    copy_name,
   }
 
   state.runs.insert(access.writer_for(tx).key(id), Private(tx.user_id, run))
@@ -209,16 +217,19 @@ fn delete(caller: SignedIn<Text>, request: Request, id: Str) -> Response {
   claim before remove_run(_, _, removed) { removed == id }
 
   database.write(request, caller, (state, tx) => {
-    remove_run(edit state, access.writer_for(tx), id)
+    run = remove_run(edit state, access.writer_for(tx), id)
+    if run.copy_name is some(name) { copies.erase_later(edit tx, name) }
     http.empty(204)
   })
 }
 
-fn remove_run(edit state: State, viewer: Viewer, id: Str) {
+fn remove_run(edit state: State, viewer: Viewer, id: Str) -> Run {
   claim succeeds == (viewer.own_run(old state, id) is not none)
+  claim if succeeds { viewer.own_run(old state, id) == result }
   claim if succeeds { state.runs.row((viewer.owner(), id)) is none }
   claim state.runs.differs_only_at(old state.runs, (viewer.owner(), id))
 
-  _ = access.run(state, viewer, id)  // This fails unless the viewer has such a run.
+  run = access.run(state, viewer, id)  // This fails unless the viewer has such a run.
   state.runs.remove(viewer.key(id))
+  run
 }

@@ -4,7 +4,9 @@ import server/attachments
 import server/private_rows { Private }
 import server/saved_state { Tx }
 import server/store
+import ./access
 import ./analysis { Analysis }
+import ./copies
 
 pub type SampleName = Text where 1 <= it.char_count() <= 200
 pub type FileName = Text where it.size <= 255
@@ -16,10 +18,22 @@ pub data Run {
   file: attachments.File,  // The instrument's export, as it was uploaded.
   analysis: Analysis,
   reanalysis_of: Text? = none,  // The id of the run that the file came from, which may be gone.
+  copy_name: Text? = none,      // Its file's name in copies.stet. Older runs have no copy.
+}
+
+pub data RunIndexes { copy_name: store.Index<Text> }
+
+pub RunIndexes is store.Indexes<(Text, Text), Private<Run>> {
+  fn add_keys(edit self, _key: (Text, Text), stored: Private<Run>) {
+    if stored.read_for_index(@copy_name).copy_name is some(name) { @copy_name.add_unique(name) }
+  }
 }
 
 // A run's key is its owner and its id.
-pub type State { pub runs: store.Table<(Text, Text), Private<Run>> = store.Table() }
+pub type State {
+  pub runs: store.Table<(Text, Text), Private<Run>, store.InMemory, RunIndexes> = store.Table(),
+}
+
 pub State is store.Tables
 
 pub const database = saved_state.Database<State>.new()
@@ -27,12 +41,17 @@ pub const database = saved_state.Database<State>.new()
 // Deletes a removed member's runs, and so their files. The library calls it as that member.
 pub fn State.remove_member(edit self, edit tx: Tx, _member_id: Str) {
   State { runs: _ } = self  // A new table won't compile until it's listed here.
-  _ = @runs.remove_range(:under(tx.user_id))
+  viewer = access.writer_for(tx)
+  for (_, stored) in @runs.remove_range(:under(tx.user_id)) {
+    run = access.read_run(viewer, stored) else panic("a run is stored under its owner's name")
+    if run.copy_name is some(name) { copies.erase_later(edit tx, name) }
+  }
 }
 
 pub State is saved_state.Stored {
   keeps_members = true
   keeps_files = true
+  keeps_jobs = true
 
   // This runs after every change, whichever route made it. If a rule is broken, nothing is saved.
   fn rules(before: State, after: State, edit tx: Tx) {
