@@ -1,13 +1,15 @@
 // A second copy of each run's file, for analyzing it again, since server/attachments can only send
 // a file to a client. A copy is on disk before its run is saved, and is erased once no run has it.
+import codec
 import error
 import io
 import settings
+import sha256 { sha256 }
 import uuid
 import server/http
 import server/jobs
 import server/saved_state { Tx }
-import ./state { database }
+import ./state { database, Run }
 
 // Where the copies are. Handlers and jobs get this from `settings.Given`.
 pub type Folder { path: Path }
@@ -49,6 +51,30 @@ fn discard(name: Str) {
   as_cleanup(() => io.remove(path_of(name))) catch e {
     Log.line("couldn't erase a copy, so the next start will: {e}")
   }
+}
+
+// Returns the bytes of the run's file. Fails with a 409 if the run has no sound copy of it, since
+// trying again wouldn't help.
+pub fn read(run: Run) -> List<u8> {
+  name = run.copy_name else fail upload_again()
+  content = io.read(path_of(name)) catch e {
+    Log.line("couldn't read a copy: {e}")
+    fail if e.reason is :missing { upload_again() } else { error.new(503, "a copy can't be read") }
+  }
+
+  if codec.hex(sha256(content)) != run.file.sha256 {
+    Log.line("the copy {name} is damaged")
+    fail upload_again()
+  }
+
+  content
+}
+
+fn upload_again() -> error.Error {
+  error.conflict(
+    "This run can't be analyzed again. Download its original, and upload that.",
+    code: "upload_again",
+  )
 }
 
 data Erasures {}

@@ -6,8 +6,8 @@ import server/access_test { Customer }
 import server/request_search
 import server/scenarios {
   Reply, TestClient, anonymous, as_user, becomes_true, count_files_containing,
-  count_writes_containing, day, kill, main_host, power_loss, set_disk_fault, start, stored_rows,
-  wait, write_file,
+  count_writes_containing, day, kill, main_host, power_loss, remove_file, set_disk_fault, start,
+  stored_rows, wait, write_file,
 }
 import server/two_worlds
 import ./units { Millimoles }
@@ -593,6 +593,23 @@ test "analyzing again is refused a wrong field or a file, and nothing is stored"
   })
 }
 
+test "a run whose copy is lost or damaged has to be uploaded again, and nothing is stored" {
+  is_lost = each(true, false)
+  with_server(() => {
+    ann = sign_up("ann")
+    run = post_run(ann)
+    path = copy_paths()[0]
+    if is_lost { remove_file(path) } else { write_file(path, two_jumps.replace("6.0", "2.5")) }
+
+    again = reanalyze(ann, run, "ratio=2")
+    expect again.status() == 409 and again.text_at("error") == "upload_again"
+    expect reanalyze(sign_up("bo"), run).status() == 404
+    expect stored_rows("runs").size == 1
+    expect_saved(ann, run, two_jumps)
+    expect ann.delete("/runs/{run.text_at("id")}").status() == 204
+  })
+}
+
 test "nobody else can analyze a run again, whatever they send" {
   with_server(() => {
     (ann, bo) = (sign_up("ann"), sign_up("bo"))
@@ -697,10 +714,11 @@ test "whatever fails, analyzing again leaves the old run whole, and saves a whol
     expect_saved(ann, run, two_jumps)
     saved = ann.get("/runs")
     if again.end is :status(201) { expect saved.json_at("runs.0") == again.body }
-    expect again.end is not :status(400 | 404 | 422)
+    expect again.end is not :status(400 | 404 | 409 | 422)
     if saved.int_at("runs.size") > 1 {
       expect saved.json_at("runs.0.analyte_mmol") == "1.050000000"
       expect ann.get("/runs/{saved.text_at("runs.0.id")}/original").body == two_jumps
+      expect post_form(ann, [], "/runs/{saved.text_at("runs.0.id")}/reanalyze").status() == 201
     }
   })
 }

@@ -2,7 +2,6 @@
 import json { Json }
 import multipart
 import server/attachments
-import server/blobs
 import server/http { Created, Reply, Request, Response, SignedIn }
 import server/private_rows { Private }
 import server/rules
@@ -45,31 +44,23 @@ fn reanalyze(
   id: Str,
   body: http.Later<multipart.Form>,
 ) -> Response {
-  // It's the caller's own run that's analyzed, with the bytes that were read from its file.
+  // It's the caller's own run that's analyzed, with the bytes that were read from its copy.
   claim before analyze(_, _, sent, source) {
     source == id
       and last own_run(_, _, id) returned stored
-      and last content_of(stored.file) returned bytes
+      and last copies.read(stored) returned bytes
       and last upload.read(_, upload.of_run(stored, bytes)) returned changed
       and sent == changed
   }
 
   run = own_run(caller, request, id)
   form = body.read()
-  content = content_of(run.file) catch failure {
+  content = copies.read(run) catch failure {
     _ = own_run(caller, request, id)  // If the run has just been deleted, this gives the 404.
     fail failure
   }
 
   analyze(caller, request, upload.read(form, upload.of_run(run, content)), id)
-}
-
-// server/attachments can only send a file to a client, so this uses the module that it stores files
-// with. It's the only use of server/blobs, which has no documentation in this kit.
-fn content_of(file: attachments.File) -> List<u8> {
-  var content = List<u8>()
-  blobs.read(database.upload_folder(), file.blob, 0, file.blob.size, chunk => content.extend(chunk))
-  content
 }
 
 fn analyze(
@@ -98,6 +89,8 @@ fn save(
   claim before attachments.create_many(_, owner, _, contents, _, _) {
     owner == caller.id and contents.size == 1 and contents[0] == sent.content
   }
+
+  claim before copies.keep(copied, _) { copied == sent.content }
 
   claim before add_run(_, _, added, _, _, results, source) {
     added == sent and results == analysis and source == reanalysis_of

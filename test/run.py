@@ -1,10 +1,12 @@
 #!/usr/bin/env python3
-"""Runs the built server: the largest uploads that it allows, and a restart after a kill."""
+"""Runs the built server: the largest uploads that it allows, a restart after a kill, and a run that
+an earlier release stored."""
 import json
 import math
 import os
 import random
 import subprocess
+import tarfile
 import time
 import urllib.error
 import urllib.request
@@ -74,10 +76,33 @@ def sinking_row(i):
     return f"{i}e-3,{2.4 * min(i // 8, 15) - 18 - sag:.1f}"
 
 
+def check_old_run():
+    """The data folder is from before there were copies or decimals, and has one run of Ann's."""
+    token = json.loads(call("/login", b'{"name":"ann","password":"a long password"}')[1])["token"]
+    [run] = json.loads(call("/runs", token=token)[1])["runs"]
+    results = [run[name] for name in ["analyte_mmol", "analyte_mol_per_l", "analyte_mg", "purity_percent"]]
+    assert results == [2.018749, 0.08074996, 121.229915, 101.0249], run
+    assert [endpoint["volume_ml"] for endpoint in run["endpoints"]] == [20.23749], run
+
+    phs = """4.76 4.80 4.84 4.89 4.93 4.97 5.02 5.07 5.12 5.17 5.23 5.29 5.35 5.42 5.50 5.58 5.69
+        5.82 5.99 6.25 6.95 10.72 11.09 11.28 11.41 11.51 11.59""".split()
+    export = "Volume (mL),pH\n" + "".join(f"{10 + i / 2},{ph}\n" for i, ph in enumerate(phs))
+    assert call(f"/runs/{run['id']}/original", token=token) == (200, export.encode())
+
+    status, reply = reanalyze(token, run, ratio=2)
+    assert status == 409 and reply["error"] == "upload_again", reply
+    assert json.loads(call("/runs", token=token)[1])["runs"] == [run]
+    assert os.listdir("data/copies") == []
+
+
 random.seed(1)
+with tarfile.open(os.path.join(os.path.dirname(__file__), "data", "old_run.tar.gz")) as archive:
+    archive.extractall()
+
 server = start()
 try:
-    token = json.loads(call("/join", b'{"name":"ann","password":"a long password"}')[1])["token"]
+    check_old_run()
+    token = json.loads(call("/join", b'{"name":"bo","password":"a long password"}')[1])["token"]
 
     dense = largest(noisy_row)
     with ThreadPoolExecutor(3) as pool:
