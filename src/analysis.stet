@@ -4,6 +4,7 @@
 import server/store
 import ./curve { Curve, is_interpolated, Reading }
 import ./method { EndpointCount, Method }
+import ./rounding { Decimals, is_rounded }
 import ./units { Concentration, Milliliters, Millimoles, Ph, Spacing, Volume }
 
 pub data Endpoint {
@@ -85,8 +86,12 @@ pub fn Analysis.new(
   claim result.first_volume == measured.readings[0].volume
   claim result.last_volume == measured.readings[measured.readings.size - 1].volume
   claim result.endpoints_found() == spaced(measured, candidates, spacing).size
-  claim result.endpoints.map(endpoint => endpoint.volume)
-    == reported(spaced(measured, candidates, spacing), method.expected)
+  claim result.endpoints.map(endpoint => endpoint.volume) == rounded(
+    reported(spaced(measured, candidates, spacing), method.expected),
+    method.decimals,
+    measured,
+    spacing,
+  )
   claim every endpoint in result.endpoints {
     is_interpolated(endpoint.half_ph, endpoint.half_volume, measured.readings)
   }
@@ -96,7 +101,7 @@ pub fn Analysis.new(
   }
 
   found = spaced(measured, candidates, spacing)
-  volumes = reported(found, method.expected)
+  volumes = rounded(reported(found, method.expected), method.decimals, measured, spacing)
   endpoints = List.filled_by(volumes.size, i => {
     endpoint_after(if i == 0 { 0 } else { volumes[i - 1] }, volumes[i], measured, concentration)
   })
@@ -151,6 +156,31 @@ fn reported(found: [Volume], expected: EndpointCount?) -> List<Volume> {
   claim is_permutation(result, found[..result.size]) and result.is_sorted()
 
   found.first_items(expected else found.size).sorted()
+}
+
+// Rounding mustn't take an endpoint to an end of the curve, or too close to the next. Dropping one
+// could give a person another's amount, so they all get the fewest further places that will do.
+fn rounded(
+  volumes: [Volume],
+  decimals: Decimals,
+  measured: Curve,
+  spacing: Spacing,
+) -> List<Volume> {
+  for places in decimals..6 {
+    shown = volumes.map(volume => rounding.to_places(volume, places))
+    if are_inside_and_apart(shown, measured, spacing) { return shown }
+  }
+
+  copy volumes
+}
+
+fn are_inside_and_apart(volumes: [Volume], measured: Curve, spacing: Spacing) -> Bool {
+  for i, volume in volumes {
+    if not (measured.first_volume() < volume < measured.last_volume()) { return false }
+    if i > 0 and volume - volumes[i - 1] < spacing { return false }
+  }
+
+  true
 }
 
 fn endpoint_after(

@@ -40,3 +40,32 @@ test "each endpoint is measured from the one before it" {
 test "a half-equivalence point before the first reading has no pH" {
   expect Analysis(ramp(), [3], 0.1, 1).endpoints[0].half_ph is none
 }
+
+fn rounded_to(decimals: Decimals, candidates: [Volume], spacing: Spacing = 0.5) -> List<Volume> {
+  analysis = Analysis(ramp(), candidates, 0.1, spacing, Method { decimals })
+  analysis.endpoints.map(endpoint => endpoint.volume)
+}
+
+test "a volume is rounded once, and a half goes up" {
+  expect rounded_to(1, [10.25, 12.349999, 19.95]) == [10.3, 12.3, 20]
+  expect rounded_to(4, [10.00005, 12.000049]) == [10.0001, 12]
+}
+
+test "endpoints get more places if rounding would take one to an end of the curve" {
+  expect rounded_to(1, [2.05, 29.949999]) == [2.1, 29.9]
+  expect rounded_to(1, [2.049, 10.123]) == [2.05, 10.12]
+  expect rounded_to(1, [29.9951]) == [29.995]
+  expect rounded_to(2, [2.000001]) == [2.000001]
+}
+
+test "endpoints get more places if rounding would bring two too close" {
+  expect rounded_to(1, [10.051, 10.641], 0.5) == [10.1, 10.6]
+  expect rounded_to(1, [10.051, 10.641], 0.55) == [10.05, 10.64]
+  expect rounded_to(1, [10.011, 10.014], 0.001) == [10.011, 10.014]
+}
+
+test "rounding doesn't separate endpoints that are too close, or look at one that isn't reported" {
+  expect rounded_to(1, [10.46, 10.04]) == [10.5]
+  analysis = Analysis(ramp(), [10.123, 2.01], 0.1, 1, Method { expected: 1, decimals: 1 })
+  expect analysis.endpoints[0].volume == 10.1 and analysis.endpoints_found() == 2
+}

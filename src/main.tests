@@ -251,7 +251,7 @@ test "a method gives the amount, concentration, mass and purity, and its blank m
     expect run.json_at("endpoints")
       == `[{"volume_ml":20.237490,"half_volume_ml":10.118745,"half_ph":4.7695,"titrant_mmol":2.023749000}]`
     expect run.json_at("method")
-      == `{"expected":null,"endpoint":1,"ratio":1.000000,"blank":0.050000,"sample_volume":25.000000,"molar_mass":60.052000,"sample_mass":0.120000}`
+      == `{"expected":null,"endpoint":1,"ratio":1.000000,"blank":0.050000,"sample_volume":25.000000,"molar_mass":60.052000,"sample_mass":0.120000,"decimals":6}`
   })
 }
 
@@ -300,6 +300,63 @@ test "a blank that takes all of the endpoint's volume leaves no amount" {
 
     least = post_run(ann, acetic, method: "blank=20.237489 ratio=40 molar_mass=10000")
     expect results_of(least) == "0.000000003 null 0.000025 null null"
+  })
+}
+
+test "the results are worked out from the rounded endpoint" {
+  with_server(() => {
+    run = post_run(sign_up("ann"), acetic, method: "decimals=2 {acetic_method}")
+    expect run.json_at("endpoints")
+      == `[{"volume_ml":20.240000,"half_volume_ml":10.120000,"half_ph":4.7696,"titrant_mmol":2.024000000}]`
+    expect results_of(run) == "2.019000000 0.080760000 121.244988 101.0375 null"
+    expect run.int_at("method.decimals") == 2
+  })
+}
+
+test "a later endpoint is measured from the rounded one before it" {
+  with_server(() => {
+    run = post_run(sign_up("ann"), phosphoric, method: "decimals=3 endpoint=last ratio=2")
+    expect run.json_at("endpoints.0")
+      == `{"volume_ml":10.132000,"half_volume_ml":5.066000,"half_ph":2.4751,"titrant_mmol":1.013200000}`
+    expect run.json_at("endpoints.1")
+      == `{"volume_ml":20.260000,"half_volume_ml":15.196000,"half_ph":7.1985,"titrant_mmol":1.012800000}`
+    expect run.json_at("analyte_mmol") == "1.013000000"
+  })
+}
+
+test "five decimals round a half up, and six, the default, change nothing" {
+  with_server(() => {
+    ann = sign_up("ann")
+    five = post_run(ann, phosphoric, method: "decimals=5")
+    expect volumes_of(five) == ["10.131540", "20.260070"]
+    expect five.json_at("analyte_mmol") == "1.013154000"
+    for method in ["decimals=6", "decimals=", ""] {
+      run = post_run(ann, phosphoric, method: method)
+      expect volumes_of(run) == ["10.131535", "20.260068"]
+      expect run.json_at("analyte_mmol") == "1.013153500" and run.int_at("method.decimals") == 6
+    }
+  })
+}
+
+test "the blank isn't rounded, and is measured against the rounded endpoint" {
+  with_server(() => {
+    ann = sign_up("ann")
+    run = post_run(ann, acetic, method: "decimals=1 blank=20.2")
+    expect has_no_amount(run, "blank_too_large") and volumes_of(run) == ["20.200000"]
+    expect post_run(ann, acetic, method: "decimals=2 blank=20.238").json_at("analyte_mmol")
+      == "0.000200000"
+  })
+}
+
+test "rounding that would break the spacing loses no endpoint, so the amount is still the first's" {
+  with_server(() => {
+    // At two places, these would be 10.13 mL apart, and at three, 10.128 mL.
+    ann = sign_up("ann")
+    expect volumes_of(post_run(ann, phosphoric, spacing: "10.1285", method: "decimals=2"))
+      == ["10.130000", "20.260000"]
+    run = post_run(ann, phosphoric, spacing: "10.1285", method: "decimals=3")
+    expect volumes_of(run) == ["10.131500", "20.260100"] and run.int_at("method.decimals") == 3
+    expect run.json_at("analyte_mmol") == "1.013150000"
   })
 }
 
@@ -459,6 +516,7 @@ const method_ranges: List<(Text, List<Text>, List<Text>)> = [
   ("sample_volume", ["0.010000", "10000.000000"], ["0.009999", "10000.000001", "25mL"]),
   ("molar_mass", ["1.000000", "10000.000000"], ["0.999999", "10000.000001"]),
   ("sample_mass", ["0.000100", "10000.000000"], ["0.000099", "10000.000001"]),
+  ("decimals", ["1", "6"], ["0", "7", "2.0", "two"]),
 ]
 
 test "a field of the method is accepted at the ends of its range, and shown as it's used" {
@@ -493,7 +551,7 @@ test "a field of the method that's wrong or sent twice is named, and nothing is 
   })
 }
 
-const default_method = `{"expected":null,"endpoint":1,"ratio":1.000000,"blank":0.000000,"sample_volume":null,"molar_mass":null,"sample_mass":null}`
+const default_method = `{"expected":null,"endpoint":1,"ratio":1.000000,"blank":0.000000,"sample_volume":null,"molar_mass":null,"sample_mass":null,"decimals":6}`
 
 test "a field of the method that's empty counts as left out" {
   with_server(() => {
@@ -555,6 +613,23 @@ test "analyzing again makes a new run, which keeps the fields that are left out"
   })
 }
 
+test "analyzing again keeps or clears the decimals, and rounds from the volume that was found" {
+  with_server(() => {
+    ann = sign_up("ann")
+    first = post_run(ann, acetic, method: "decimals=2 {acetic_method}")
+    start([])
+
+    halved = reanalyze(ann, first, "ratio=2")
+    expect volumes_of(halved) == ["20.240000"]
+    expect results_of(halved) == "1.009500000 0.040380000 60.622494 50.5187 null"
+
+    cleared = reanalyze(ann, first, "decimals=")
+    expect volumes_of(cleared) == ["20.237490"]
+    expect results_of(cleared) == "2.018749000 0.080749960 121.229915 101.0249 null"
+    expect_saved(ann, first, acetic)
+  })
+}
+
 const files_per_run = 2  // These are the original, and the copy for analyzing it again.
 
 test "a new run has its own file, and deleting it leaves the old run whole" {
@@ -579,6 +654,10 @@ test "analyzing again is refused a wrong field or a file, and nothing is stored"
     run = post_run(ann, phosphoric, method: phosphoric_method)
     for name in ["molar_mass", "spacing", "concentration", "sample", "file", "ratoi"] {
       expect refuses_field(reanalyze(ann, run, "{name}="), name)
+    }
+
+    for wrong in ["0", "7", "2.0", "two"] {
+      expect refuses_field(reanalyze(ann, run, "decimals={wrong}"), "decimals")
     }
 
     path = "/runs/{run.text_at("id")}/reanalyze"
@@ -633,6 +712,7 @@ const choices: List<(Text, List<Text>)> = [
   ("sample_volume", ["25", "0"]),
   ("molar_mass", ["97.994", "1"]),
   ("sample_mass", ["0.1168"]),
+  ("decimals", ["1", "3", "7"]),
 ]
 
 data Change { field: u8, value: u8 }

@@ -2,6 +2,7 @@
 import error
 import multipart
 import ./fields { is_decimal, sent }
+import ./rounding { Decimals }
 import ./units {
   Grams, GramsPerMole, Milliliters, MolarMass, MolesPerMole, Ratio, SampleMass, SampleVolume,
   Volume,
@@ -21,10 +22,12 @@ pub data Method {
   sample_volume: SampleVolume? = none,
   molar_mass: MolarMass? = none,
   sample_mass: SampleMass? = none,
+  decimals: Decimals = 6,  // Endpoints are reported to this many places.
 }
 
 pub const field_names: List<Text> = [
   "expected", "endpoint", "ratio", "blank", "sample_volume", "molar_mass", "sample_mass",
+  "decimals",
 ]
 
 // A field that's left out keeps its value in `kept`, and a blank one gets its default. Fails with a
@@ -67,6 +70,17 @@ pub fn read(form: multipart.Form, kept: Method) -> Method {
         none,
       )
       and is_decimal<Grams>(result.sample_mass, sent(form, "sample_mass"), kept.sample_mass, none)
+  }
+
+  claim if succeeds {
+    match sent(form, "decimals") {
+      none => result.decimals == kept.decimals
+      some(text) => if text.is_empty() {
+        result.decimals == 6
+      } else {
+        text.to_int() == result.decimals
+      }
+    }
   }
 
   // No method is accepted that could never give what it asks for.
@@ -137,6 +151,14 @@ pub fn read(form: multipart.Form, kept: Method) -> Method {
     fail error.with_field(error.bad_request("is needed with a sample mass"), "molar_mass")
   }
 
+  decimals = fields.optional(
+    form,
+    "decimals",
+    kept.decimals,
+    text => Decimals.of(try text.to_int()),
+    "must be a whole number from 1 to 6",
+  )
+
   defaults = Method {}
   Method {
     expected,
@@ -146,6 +168,7 @@ pub fn read(form: multipart.Form, kept: Method) -> Method {
     sample_volume,
     molar_mass,
     sample_mass,
+    decimals: decimals else defaults.decimals,
   }
 }
 

@@ -3,6 +3,7 @@
 import json { Json }
 import ./assay { Assay, NoAmount }
 import ./method { EndpointCount, Method }
+import ./rounding { Decimals }
 import ./state { Run }
 import ./units {
   Concentration, Milligrams, Millimoles, Molarity, MolarMass, Percent, Ph, Ratio, SampleMass,
@@ -40,6 +41,7 @@ pub data MethodView {
   sample_volume: SampleVolume?,
   molar_mass: MolarMass?,
   sample_mass: SampleMass?,
+  decimals: Decimals,
 }
 
 pub MethodView is Json { writes_null = true }
@@ -101,6 +103,7 @@ spec fn MethodView.shows(self, method: Method) -> Bool {
     and @sample_volume == method.sample_volume
     and @molar_mass == method.molar_mass
     and @sample_mass == method.sample_mass
+    and @decimals == method.decimals
 }
 
 pub fn view(id: Str, run: Run) -> RunView {
@@ -152,6 +155,7 @@ fn method_view(method: Method) -> MethodView {
     sample_volume: method.sample_volume,
     molar_mass: method.molar_mass,
     sample_mass: method.sample_mass,
+    decimals: method.decimals,
   }
 }
 

@@ -83,13 +83,14 @@ def check_old_run():
     results = [run[name] for name in ["analyte_mmol", "analyte_mol_per_l", "analyte_mg", "purity_percent"]]
     assert results == [2.018749, 0.08074996, 121.229915, 101.0249], run
     assert [endpoint["volume_ml"] for endpoint in run["endpoints"]] == [20.23749], run
+    assert run["method"]["decimals"] == 6, run
 
     phs = """4.76 4.80 4.84 4.89 4.93 4.97 5.02 5.07 5.12 5.17 5.23 5.29 5.35 5.42 5.50 5.58 5.69
         5.82 5.99 6.25 6.95 10.72 11.09 11.28 11.41 11.51 11.59""".split()
     export = "Volume (mL),pH\n" + "".join(f"{10 + i / 2},{ph}\n" for i, ph in enumerate(phs))
     assert call(f"/runs/{run['id']}/original", token=token) == (200, export.encode())
 
-    status, reply = reanalyze(token, run, ratio=2)
+    status, reply = reanalyze(token, run, decimals=2)
     assert status == 409 and reply["error"] == "upload_again", reply
     assert json.loads(call("/runs", token=token)[1])["runs"] == [run]
     assert os.listdir("data/copies") == []
@@ -135,6 +136,9 @@ try:
     status, again = reanalyze(token, run, expected=2, endpoint="last", ratio=2)
     assert status == 201 and again["endpoints"] == run["endpoints"], again
     assert round(again["analyte_mmol"], 2) == 0.55, again
+
+    status, reply = reanalyze(token, again, decimals=1)
+    assert status == 201 and [endpoint["volume_ml"] for endpoint in reply["endpoints"]] == [10, 11], reply
 
     server.kill()
     server.wait()
