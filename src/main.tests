@@ -405,16 +405,30 @@ test "the sheet's later columns have the assay and its method, in every row" {
     rows = sheet_of(ann, first)
     expect rows[1][4..10].join("|") == "2.018749000|1|20.237490|10.118745|4.7695|2.023749000"
     expect rows.map(row => row[10..].join("|")) == [
-      "Analyte (mol/L)|Analyte (mg)|Purity (%)|No amount|Endpoints found|Endpoints expected|Chosen endpoint|Ratio (mol titrant/mol analyte)|Blank (mL)|Sample volume (mL)|Molar mass (g/mol)|Sample mass (g)|Reanalysis of",
-      "0.080749960|121.229915|101.0249||1||1|1.000000|0.050000|25.000000|60.052000|0.120000|",
+      "Analyte (mol/L)|Analyte (mg)|Purity (%)|No amount|Endpoints found|Endpoints expected|Chosen endpoint|Ratio (mol titrant/mol analyte)|Blank (mL)|Sample volume (mL)|Molar mass (g/mol)|Sample mass (g)|Reanalysis of|Decimals",
+      "0.080749960|121.229915|101.0249||1||1|1.000000|0.050000|25.000000|60.052000|0.120000||6",
     ]
 
     second = post_run(ann, phosphoric, method: phosphoric_method)
     again = reanalyze(ann, second, "expected=3")
     cells =
-      "|||too_few_endpoints|2|3|last|2.000000|0.000000||97.994000|0.116800|{second.text_at("id")}"
+      "|||too_few_endpoints|2|3|last|2.000000|0.000000||97.994000|0.116800|{second.text_at("id")}|6"
     expect sheet_of(ann, again)[1..].map(row => row[10..].join("|")) == [cells, cells]
     expect sheet_of(ann, reanalyze(ann, second, "expected=1"))[1][14..16] == ["2", "1"]
+  })
+}
+
+test "the sheet writes each equivalence volume to the decimals, and hides no further place" {
+  with_server(() => {
+    ann = sign_up("ann")
+    row = sheet_of(ann, post_run(ann, acetic, method: "decimals=2 {acetic_method}"))[1]
+    expect row[6..10] == ["20.24", "10.120000", "4.7696", "2.024000000"] and row.last() == "2"
+
+    for (spacing, cells) in [("0.5", "10.132|20.260"), ("10.1285", "10.1315|20.2601")] {
+      run = post_run(ann, phosphoric, spacing: spacing, method: "decimals=3 endpoint=last ratio=2")
+      rows = sheet_of(ann, run)
+      expect "{rows[1][6]}|{rows[2][6]}" == cells and rows[2].last() == "3"
+    }
   })
 }
 
@@ -424,7 +438,7 @@ test "the sheet leaves blank what wasn't measured, and a sample's name can't run
     rows = sheet_of(ann, post_run(ann, no_jump, "=1+1"))
     expect rows.size == 2 and rows[1][0] == "'=1+1"
     expect rows[1][4..10] == ["", "", "", "", "", ""]
-    expect rows[1][10..].join("|") == "|||too_few_endpoints|0||1|1.000000|0.000000||||"
+    expect rows[1][10..].join("|") == "|||too_few_endpoints|0||1|1.000000|0.000000|||||6"
 
     late_start = two_jumps.replace("0,2.0\n1,2.1\n2,2.2\n", "2.5,2.25\n")
     first = sheet_of(ann, post_run(ann, late_start))[1]

@@ -1,4 +1,5 @@
 // Volumes to as many decimal places as a person's burette has.
+import decimal
 import ./units { Milliliters, Volume }
 
 pub type Decimals = Int where 1 <= it <= 6
@@ -24,4 +25,14 @@ pub fn to_places(volume: Volume, places: Decimals) -> Volume {
 
   step = last_place(places)
   Milliliters.units((volume.units + step / 2) / step * step)
+}
+
+// Writes so many places, or more if the volume has them, so that no digit is hidden.
+pub fn text(volume: Volume, decimals: Decimals) -> Text {
+  for places in decimals..6 {
+    step = last_place(places)
+    if volume.units % step == 0 { return decimal.text(volume.units / step, places) }
+  }
+
+  volume.text()
 }

@@ -1,6 +1,7 @@
 // A run as a sheet for a lab notebook.
 import csv
 import ./report { RunView }
+import ./rounding
 import ./units {
   Grams, GramsPerMole, Milligrams, Milliliters, Millimoles, Molarity, MolesPerLiter, MolesPerMole,
   Percent, PhUnits,
@@ -33,6 +34,7 @@ const assay_headings: List<Text> = [
   "Molar mass (g/mol)",
   "Sample mass (g)",
   "Reanalysis of",
+  "Decimals",
 ]
 
 pub fn of_run(run: RunView) -> csv.Writer {
@@ -85,7 +87,7 @@ fn rows_of(run: RunView) -> List<List<Text>> {
     (copy details)
       + [
         "{i + 1}",
-        endpoint.volume_ml.text(),
+        rounding.text(endpoint.volume_ml, run.method.decimals),
         endpoint.half_volume_ml.text(),
         endpoint.half_ph?.text() else "",
         endpoint.titrant_mmol.text(),
@@ -123,5 +125,6 @@ fn assay_cells(run: RunView) -> List<Text> {
     method.molar_mass?.text() else "",
     method.sample_mass?.text() else "",
     run.reanalysis_of else "",
+    "{method.decimals}",
   ]
 }
