@@ -39,6 +39,13 @@ spec fn is_inside(volume: Volume, measured: Curve) -> Bool {
 
 spec fn are_close(a: Volume, b: Volume, spacing: Spacing) -> Bool { -spacing < a - b < spacing }
 
+// Whether endpoints at these volumes are inside the curve, in order, and the spacing apart.
+spec fn keeps_rules(volumes: [Volume], measured: Curve, spacing: Spacing) -> Bool {
+  every i, volume in volumes {
+    is_inside(volume, measured) and (i == 0 or volume - volumes[i - 1] >= spacing)
+  }
+}
+
 spec fn is_proposed_before(a: Volume, b: Volume, candidates: [Volume]) -> Bool {
   any at in 0..candidates.size { candidates[at] == a and not candidates[..at + 1].has(b) }
 }
@@ -166,7 +173,27 @@ fn rounded(
   measured: Curve,
   spacing: Spacing,
 ) -> List<Volume> {
+  proved require keeps_rules(volumes, measured, spacing)
+  claim result.size == volumes.size and keeps_rules(result, measured, spacing)
+  claim any places in decimals..7 {
+    (every i, shown in result { is_rounded(shown, volumes[i], places) })
+      and every fewer in decimals..places {
+        not keeps_rules(volumes.map(volume => rounding.to_places(volume, fewer)), measured, spacing)
+      }
+  }
+
+  // No endpoint moves by more than half of the burette's last place, or at all by default.
+  claim every i, shown in result {
+    2 * (shown.units - volumes[i].units).abs() <= rounding.last_place(decimals)
+  }
+
+  claim if decimals == 6 { result == volumes }
+
   for places in decimals..6 {
+    invariant every fewer in decimals..places {
+      not keeps_rules(volumes.map(volume => rounding.to_places(volume, fewer)), measured, spacing)
+    }
+
     shown = volumes.map(volume => rounding.to_places(volume, places))
     if are_inside_and_apart(shown, measured, spacing) { return shown }
   }
@@ -175,6 +202,8 @@ fn rounded(
 }
 
 fn are_inside_and_apart(volumes: [Volume], measured: Curve, spacing: Spacing) -> Bool {
+  claim result == keeps_rules(volumes, measured, spacing)
+
   for i, volume in volumes {
     if not (measured.first_volume() < volume < measured.last_volume()) { return false }
     if i > 0 and volume - volumes[i - 1] < spacing { return false }

@@ -27,8 +27,17 @@ pub fn to_places(volume: Volume, places: Decimals) -> Volume {
   Milliliters.units((volume.units + step / 2) / step * step)
 }
 
+// Whether the text is exactly this volume, to some number of places. Reading never rounds.
+pub spec fn reads_as(written: Str, volume: Volume) -> Bool {
+  any places in 1..7 {
+    decimal.read(written, places) is some(count) and count * Int(10).pow(6 - places) == volume.units
+  }
+}
+
 // Writes so many places, or more if the volume has them, so that no digit is hidden.
 pub fn text(volume: Volume, decimals: Decimals) -> Text {
+  claim reads_as(result, volume)
+
   for places in decimals..6 {
     step = last_place(places)
     if volume.units % step == 0 { return decimal.text(volume.units / step, places) }

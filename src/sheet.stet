@@ -63,7 +63,7 @@ fn rows_of(run: RunView) -> List<List<Text>> {
 
   // Each cell reads back as the reported number, or as no number where there's none.
   claim every i, endpoint in run.endpoints {
-    Milliliters.read(result[i][6]) == endpoint.volume_ml
+    rounding.reads_as(result[i][6], endpoint.volume_ml)
       and Milliliters.read(result[i][7]) == endpoint.half_volume_ml
       and PhUnits.read(result[i][8]) == endpoint.half_ph
       and Millimoles.read(result[i][9]) == endpoint.titrant_mmol
