@@ -12,7 +12,9 @@ the analyte's amount, concentration, mass and purity.
 It listens on http://127.0.0.1:8080 and keeps its data in data/. HOST, PORT and DATA change those.
 
 **Anyone who can reach the service may sign up, and its total storage has no limit.** Only each
-member's is limited, so whoever runs it has to control who can reach it, and watch the disk.
+member's is limited, so whoever runs it has to control who can reach it, and watch the disk. Each
+file is on the disk twice, though it counts once toward a member's limit. The second copy is in
+data/copies/, for analyzing it again. Stet's own backups leave that folder out, so back it up too.
 
 Sign up, and send the token that comes back with each request:
 
@@ -48,7 +50,7 @@ export that can't be used gets 422, with the lines of the file that are at fault
 **By default, the analyte amount is the titrant up to the first endpoint, one for one.** That doubles
 it for sulfuric acid, or where the spacing drops a diprotic acid's first endpoint, and nothing marks
 such a run. These optional fields of the form say otherwise. An empty one counts as left out, and
-decimals have up to 6 places. A wrong or unknown field gets 400, with its name as `field`.
+numbers have up to 6 places. A wrong or unknown field gets 400, with its name as `field`.
 
 | Field | Meaning | Allowed | Default |
 |-|-|-|-|
@@ -59,12 +61,21 @@ decimals have up to 6 places. A wrong or unknown field gets 400, with its name a
 | `sample_volume` | In mL | 0.01 to 10000 | none |
 | `molar_mass` | In g/mol | 1 to 10000 | none |
 | `sample_mass` | In g; needs `molar_mass` | 0.0001 to 10000 | none |
+| `decimals` | Decimal places of each endpoint's volume | Whole, 1 to 6 | 6 |
 
 The spacing applies first, and `endpoints_found` counts what it leaves. Of those, only the `expected`
 steepest are reported, however clear the others are. Half-equivalence points and `titrant_mmol` follow
 the reported endpoints, and ignore the blank and ratio.
 
-A run shows the seven fields as `method`, and has these results. Each is rounded once, from exact
+Each reported volume is rounded to `decimals` places, with halves going up. Everything else is worked
+out from the rounded volumes, so you can check it by hand. Your readings and blank aren't rounded.
+
+**Rounding never costs you an endpoint.** If it would put one at or beyond your first or last reading,
+or two closer than the spacing, all of that run's endpoints get the fewest further places that avoid
+that. So with `decimals=1`, 20.04 mL stays 20.04 mL if the readings begin at 20.0 mL. The method still
+shows the `decimals` that you asked for.
+
+A run shows the eight fields as `method`, and has these results. Each is rounded once, from exact
 values, with halves going up, and is null if a field that it needs is missing.
 
 | Result | Formula | Places |
@@ -79,7 +90,8 @@ one doesn't exist. Otherwise it's `blank_too_large` if the blank is at least tha
 Either way all four results are null, and the run is still saved with its endpoints.
 
 The sheet has the amount in its fifth column. After each endpoint's own columns come the other three
-results, `no_amount`, `endpoints_found`, the seven fields and `reanalysis_of`.
+results, `no_amount`, `endpoints_found`, the first seven fields, `reanalysis_of` and `decimals`. An
+equivalence volume is written with `decimals` places, as in `20.260`, or more if it has them.
 
 ### Analyzing a run again
 
@@ -91,6 +103,10 @@ an empty one is cleared, as if it had never been given. The answer is what uploa
 with the resulting fields would give: a new run, or the same refusal. The new run's `reanalysis_of` is
 the old id, which is null for an upload. The old run never changes, and deleting either leaves the
 other whole.
+
+**A run that was stored before there was `decimals` can't be analyzed again.** That gets 409 and
+`upload_again`, and stores nothing. The run still shows, so download its original and upload that. The
+same goes for a run whose file in data/copies/ has been lost or damaged.
 
 ## How endpoints are found
 
@@ -166,9 +182,6 @@ endpoint can come late or be missed, and the climb back can add one. Nothing mar
 The proofs are about calls that return. They trust Stet's libraries, including sign-in, the store
 and the readers of forms and CSV.
 
-Analyzing again reads the stored file with server/blobs, the module under server/attachments. This
-kit of Stet compiles it but doesn't document it, and `grade notes` says that it isn't part of the kit.
-
 ### Proved
 
 **From the file to its readings** (src/instrument.stet)
@@ -191,38 +204,42 @@ kit of Stet compiles it but doesn't document it, and `grade notes` says that it 
 - `endpoint` is then at most `expected`, and a sample mass has a molar mass.
 - Trimming a field's spaces is only tested.
 
-**From the readings to the results** (src/upload.stet, src/analysis.stet, src/curve.stet and
-src/assay.stet), whatever volumes the search proposes
+**From the readings to the results** (src/upload.stet, src/analysis.stet, src/curve.stet,
+src/rounding.stet and src/assay.stet), whatever volumes the search proposes
 - The results are for those readings, and for the form's own spacing, concentration and method.
 - Two or more readings are rejected if a volume ever fails to increase, with each such row once, in
   increasing order, and no other. Otherwise they're accepted as they came, unless the search finds
   too many jumps.
 - Every endpoint is strictly between the first and last measured volumes.
 - Endpoints are in increasing volume, and no two are closer than the spacing.
-- Every endpoint is a proposed volume. The spacing drops a proposed volume inside the curve only if it
-  leaves one that was proposed before it, less than the spacing away.
+- Every endpoint is a proposed volume, rounded with halves going up. That's to `decimals` places, or
+  the fewest more that keep the two rules above. Rounding drops none, and by default moves none.
+- The spacing drops a proposed volume inside the curve only if it leaves one that was proposed before
+  it, less than the spacing away.
 - `endpoints_found` counts what the spacing leaves. All of those are reported, or if they're more than
   expected, that many of the first to be proposed.
 - Each half-equivalence pH is on the line between the two neighboring readings that bracket its
   volume, to its last decimal place. It's left out only if no two readings do.
 - Each half-equivalence volume and each endpoint's amount of titrant is right to its last place.
-- The amount, concentration, mass and purity come from the chosen endpoint by the formulas above, to
-  the last place, and working them out can't overflow. Each is null exactly when "Your method" says,
-  and a run with no amount has the reason that it gives.
+- The amount, concentration, mass and purity come from the chosen endpoint's reported volume by the
+  formulas above, to the last place, and working them out can't overflow. Each is null exactly when
+  "Your method" says, and a run with no amount has the reason that it gives.
 - With the default method, the amount is the first endpoint's `titrant_mmol`.
 - None of this says that an endpoint is a true equivalence point. See "Its limits" above.
 
 **From the results to the reply** (src/runs.stet, src/report.stet and src/sheet.stet)
 - An upload stores the form's own sample name and file name, with the results that were accepted for
-  it, and changes no other run. The bytes that it hands to the file store are the form's file.
-- Analyzing again takes the member's own run with that id, and the bytes that were read from its file.
+  it, and changes no other run. The bytes that it hands over to be stored and copied are the form's
+  file.
+- Analyzing again takes the member's own run with that id, and the bytes that were read from its copy.
   It then goes through the same code as an upload, so it changes no other run, and the new one has
-  that id as `reanalysis_of`. Reading the file back is only tested.
+  that id as `reanalysis_of`. Writing and reading the copy are only tested, and its SHA-256 is checked
+  against the original's on every read.
 - A run that's shown, listed or returned by an upload has the stored details, method and endpoints,
   in order and unchanged, and their assay. Its JSON reads back with no digit lost.
 - The sheet is given a row for each endpoint, whose volumes, pH, amounts, concentrations, masses,
   purity, ratio and molar mass read back as those same numbers. Its counts, chosen endpoint,
-  `no_amount` and `reanalysis_of` are only tested.
+  `no_amount`, `reanalysis_of` and `decimals` are only tested, as is how many places a volume has.
 - Deleting a run removes that run, and no other.
 - These are about the functions that the routes call, and stop where a value is handed to a library.
   That each route goes on to save, delete or send it is only tested. So are the status, the JSON's
@@ -238,6 +255,7 @@ src/assay.stet), whatever volumes the search proposes
 
 ### Checked on every change to the stored data
 - A member has at most 10,000 runs.
+- No two runs share a copy of a file.
 - No run is edited, changed by another member or stored under another's name, which is also proved.
 
 The file store enforces the limit of 1 GiB a member, which no test here reaches.
@@ -251,5 +269,7 @@ Besides what's named above:
 - That a valid form is accepted, and that a wrong one is refused with the field's name.
 - That analyzing again answers as an upload of the resulting fields does, over generated changes.
 - That runs and their files survive crashes and disk faults, byte for byte, until they're deleted.
-- That deleting a run or an account erases its files, and that a rejected upload isn't written.
+- That deleting a run or an account erases its files and their copies, that a start erases a copy that
+  no run has, and that a rejected upload isn't written.
+- That a run from before there was `decimals` shows, downloads and gets `upload_again` (test/run.py).
 - The largest uploads, and analyzing them again, through the built server (test/run.py).
