@@ -113,7 +113,8 @@ same goes for a run whose file in data/copies/ has been lost or damaged.
 The curve is smoothed more and more, and a jump is taken from the first pass in which its slope
 stands out from the noise (src/jumps.stet). So close jumps stay apart, and weak ones still show. Its
 endpoint is where the smoothed second derivative changes sign (src/inflections.stet). The spacing
-and `expected` then decide which are reported (src/analysis.stet).
+and `expected` then decide which are reported (src/analysis.stet). Rounding to `decimals` comes last,
+so it can move a reported volume out of the step in which it was found.
 
 Readings can't always tell a jump from a glitch, so a simple rule decides (src/kept_jumps.stet). The
 rise to a reading is a jump that the curve *keeps* if:
