@@ -180,79 +180,92 @@ endpoint can come late or be missed, and the climb back can add one. Nothing mar
 
 ## What's checked
 
-The proofs are about calls that return. They trust Stet's libraries, including sign-in, the store
-and the readers of forms and CSV.
+**No proof says that an endpoint is a true equivalence point, or that any is found.** The search for
+jumps is only tested, and can be wrong (see "Its limits"). What's proved is that the rules and the
+arithmetic hold for whatever volumes it finds.
+
+The proofs say what an answer is, and not that there always is one. They trust Stet's libraries,
+including sign-in, the store and the readers of forms and CSV.
 
 ### Proved
 
-**From the file to its readings** (src/instrument.stet)
-- If an export is read, each reading comes from the line that it names, and they're in the file's
-  order. Under the headings and any row of units, every row that isn't blank is one of them.
-- No table with another separator has a reading above them.
-- This stops at decoding the text, splitting a line into cells, telling a blank row, recognizing
-  headings and units, and turning a row's cells into a volume in mL and a pH. Those are only tested,
-  as is which exports are refused as unreadable.
+**Reading your file** (src/instrument.stet)
+- If the file is read, its readings keep the file's order, and each comes from the line that it names.
+- No row is skipped. Under the headings and any row of units, each row is blank or is a reading.
+- A table isn't passed over for a later one that has another separator.
 
-**Which rises meet the rule for kept jumps** (src/kept_jumps.stet)
-- On a rising curve, the readings that are picked are exactly those that meet its three conditions.
-- Telling which way the curve goes, leaving out a climb back, a dip's return or a buffer region, and
-  giving each of the rest its endpoint are only tested.
+Only tested: **choosing the volume and pH columns and the volume's unit**, decoding the text, reading
+a row's cells and numbers, telling a blank row, and which files are refused as unreadable. The rules
+below are about the readings as they were read, so they'd hold even for the wrong column or unit.
 
-**From the form to its values** (src/fields.stet, src/method.stet and src/upload.stet)
-- If a form is accepted, it has no unknown field, and each value is the one that was sent, within its
-  range. An empty field has its default. So does one that's left out, unless a run is being analyzed
-  again, when it has that run's value.
-- `endpoint` is then at most `expected`, and a sample mass has a molar mass.
-- Trimming a field's spaces is only tested.
+**Reading your form** (src/fields.stet, src/method.stet and src/upload.stet)
+- A form that's accepted has no unknown field, and each value is the one that you sent, within its range.
+- An empty field gets its default. So does one that you leave out, except that analyzing again keeps
+  the old run's value.
+- `endpoint` is never more than `expected`, and a sample mass always has a molar mass.
 
-**From the readings to the results** (src/upload.stet, src/analysis.stet, src/curve.stet,
-src/rounding.stet and src/assay.stet), whatever volumes the search proposes
-- The results are for those readings, and for the form's own spacing, concentration and method.
-- Two or more readings are rejected if a volume ever fails to increase, with each such row once, in
-  increasing order, and no other. Otherwise they're accepted as they came, unless the search finds
-  too many jumps.
-- Every endpoint is strictly between the first and last measured volumes.
-- Endpoints are in increasing volume, and no two are closer than the spacing.
-- Every endpoint is a proposed volume, rounded with halves going up. That's to `decimals` places, or
-  the fewest more that keep the two rules above. Rounding drops none, and by default moves none.
-- The spacing drops a proposed volume inside the curve only if it leaves one that was proposed before
-  it, less than the spacing away.
-- `endpoints_found` counts what the spacing leaves. All of those are reported, or if they're more than
-  expected, that many of the first to be proposed.
+Only tested: trimming spaces, that a valid form is accepted, and that a refusal names the wrong field.
+
+**Volumes that fail to increase** (src/upload.stet and src/curve.stet)
+- If a volume isn't greater than the one before, the upload is rejected. You're told each such row
+  once, from the top down, and no other.
+- Any other curve of two or more readings is accepted, in its own order, unless the search finds too
+  many jumps.
+
+**Which endpoints are reported** (src/analysis.stet, src/rounding.stet and src/kept_jumps.stet)
+- Every endpoint is strictly between your first and last measured volumes.
+- Endpoints are in increasing volume, and no two are closer than your spacing.
+- Every endpoint is a volume that the search found, rounded with halves going up. It has `decimals`
+  places, or the fewest more that keep the two rules above. Rounding drops none, and by default moves
+  none.
+- The search ranks what it finds. The spacing drops a volume only if a higher-ranked one stays, less
+  than the spacing away.
+- `endpoints_found` counts what the spacing leaves. All of those are reported, or just the `expected`
+  that rank highest.
+- On a rising curve, the test for a kept jump picks exactly the readings that meet its three conditions.
+
+Only tested: that the steepest ranks highest, and **that a kept jump then gets its endpoint**. That
+includes telling which way the curve goes, and leaving out a climb back, a dip's return or a buffer
+region.
+
+**Your results** (src/upload.stet, src/analysis.stet, src/curve.stet and src/assay.stet)
+- They're for your file's readings, and your form's spacing, concentration and method.
+- Each half-equivalence volume is halfway from the reported endpoint before, or from 0 mL, and
+  `titrant_mmol` is the titrant used since then. Both are right to the last place.
 - Each half-equivalence pH is on the line between the two neighboring readings that bracket its
-  volume, to its last decimal place. It's left out only if no two readings do.
-- Each half-equivalence volume and each endpoint's amount of titrant is right to its last place.
-- The amount, concentration, mass and purity come from the chosen endpoint's reported volume by the
-  formulas above, to the last place, and working them out can't overflow. Each is null exactly when
-  "Your method" says, and a run with no amount has the reason that it gives.
+  volume, to the last place. It's left out only if no two readings do.
+- The amount, concentration, mass and purity follow from the chosen endpoint's reported volume by the
+  formulas above, to the last place, and can't overflow. Each is null exactly when "Your method" says,
+  and a run with no amount gives the right reason.
 - With the default method, the amount is the first endpoint's `titrant_mmol`.
-- None of this says that an endpoint is a true equivalence point. See "Its limits" above.
 
-**From the results to the reply** (src/runs.stet, src/report.stet and src/sheet.stet)
-- An upload stores the form's own sample name and file name, with the results that were accepted for
-  it, and changes no other run. The bytes that it hands over to be stored and copied are the form's
-  file.
-- Analyzing again takes the member's own run with that id, and the bytes that were read from its copy.
-  It then goes through the same code as an upload, so it changes no other run, and the new one has
-  that id as `reanalysis_of`. Writing and reading the copy are only tested, and its SHA-256 is checked
-  against the original's on every read.
-- A run that's shown, listed or returned by an upload has the stored details, method and endpoints,
-  in order and unchanged, and their assay. Its JSON reads back with no digit lost.
-- The sheet is given a row for each endpoint, whose volumes, pH, amounts, concentrations, masses,
-  purity, ratio and molar mass read back as those same numbers. Its counts, chosen endpoint,
-  `no_amount`, `reanalysis_of` and `decimals` are only tested, as is how many places a volume has.
+**Storing and showing a run** (src/runs.stet, src/report.stet and src/sheet.stet)
+- A new run has your sample name, your file's name and the results that were worked out for it. It
+  changes no other run. The bytes that are handed over to be stored and copied are your file's.
+- Analyzing again starts from your run with that id and the bytes read from its copy, and then works
+  as an upload does. The new run has that id as `reanalysis_of`.
+- A run is shown and listed with its stored details, method and endpoints, in order and unchanged, and
+  the results that follow from them. Its JSON loses no digit.
+- The sheet has a row for each endpoint. Its volumes, pH, amounts, concentrations, masses, purity,
+  ratio and molar mass are those same numbers, with no digit lost.
 - Deleting a run removes that run, and no other.
-- These are about the functions that the routes call, and stop where a value is handed to a library.
-  That each route goes on to save, delete or send it is only tested. So are the status, the JSON's
-  field names, the sheet's headings, order and CSV text, and that a list leaves out no run.
 
-**Who can reach a run** (src/access.stet and src/state.stet)
+These are proved of the functions that the routes call. Only tested: that each route goes on to save,
+delete or send the result, with the right status and JSON names, and that a list leaves out no run.
+So are the sheet's headings, its CSV text, its other columns and how many places it gives a volume.
+
+**Who can reach a run** (src/access.stet, src/state.stet and src/main.stet)
 - No route edits a saved run, changes another member's runs, or stores a run under another's name.
-- A run can be read only for its owner, and a list has only the member's own.
-- Looking a run up by its id, as showing, downloading, analyzing again and deleting do, finds it
-  exactly when it's the member's. Other members' runs make no difference to that answer or its refusal.
-- That they make no difference to a list's pages or to an upload is only tested. Nothing checks how
-  long a reply takes.
+- A stored run can be read only for its owner, and your list has only your own.
+- Showing, downloading, analyzing again or deleting finds a run by its id exactly when it's yours.
+  Other members' runs make no difference to that answer or its refusal.
+
+Only tested: that others' runs make no difference to your list's pages or your uploads. Nothing checks
+what the time of a reply gives away.
+
+**No proof covers a run's files once they're on the disk.** Writing, reading and erasing the right
+file is only tested, though a copy's SHA-256 is checked against the original's on every read. Anyone
+who can read the data folder can read every member's files.
 
 ### Checked on every change to the stored data
 - A member has at most 10,000 runs.
@@ -263,11 +276,10 @@ The file store enforces the limit of 1 GiB a member, which no test here reaches.
 
 ### Only tested
 Besides what's named above:
-- Finding the jumps, placing their endpoints and proposing the steepest first. The tests use curves
+- Finding the jumps, placing their endpoints and ranking the steepest first. The tests use curves
   worked out from charge balance, with noise, bursts, wander, glitches, overshoots, coarse meters and
   uneven steps, and generated curves that jump, sink and climb back. They repeat some of the
   measurements in "Its limits", and fail if those get worse.
-- That a valid form is accepted, and that a wrong one is refused with the field's name.
 - That analyzing again answers as an upload of the resulting fields does, over generated changes.
 - That runs and their files survive crashes and disk faults, byte for byte, until they're deleted.
 - That deleting a run or an account erases its files and their copies, that a start erases a copy that
