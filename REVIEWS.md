@@ -79,3 +79,105 @@ of the wrong numbers. Curve A is the one in test/run.py, whose endpoint is at 20
   as does one from the last release, though its original still downloads.
 - **Anyone may sign up and store 1 GiB,** which takes 2 GiB of disk. The limit did refuse the 257th
   file of 4 MiB, with 403 and only `over_quota` as its message.
+
+## 2027-01-07, a second review, of 07f79f7
+
+The code is the same, so the findings above still stand. This looked where that review didn't, again
+through the built server, and with the same fields and simulated curves.
+
+Curve H is hydrochloric acid, under `Volume (mL),pH`, from 0 to 14 mL in steps of 0.5 mL. It gives
+one endpoint, at 10.247626 mL, and 1.0247626 mmol.
+
+    1.69 1.72 1.74 1.77 1.80 1.83 1.87 1.90 1.94 1.98 2.02 2.07 2.12 2.18 2.25
+    2.33 2.42 2.54 2.69 2.93 3.48 10.70 11.12 11.33 11.46 11.57 11.65 11.72 11.77
+
+### What was tried
+- About 40,000 curves with short glitches, frozen or missing readings, and smaller sets with stairs,
+  coarse meters, errors in the volumes, drop counters, a bad start or end, and endpoints 0.3 mL apart.
+- About 30,000 random curves with steps from 0.000001 to 4 mL. None panicked or was slow.
+- Headings with scale factors, rates and other words, headings on two rows, and quoted cells.
+- A member with 10,000 runs: the limit on both forms, every page of the list, deleting the account,
+  taking its name again, and a kill while its files were being erased. Also a write that fails, a
+  negative pH in the sheet, and other kinds of request body. No bug was found in these.
+
+### Bugs, worst first
+
+**1. A short spike that returns to the curve gives a false endpoint, far from any jump. It nearly
+always does on acetic acid if one high reading is followed by one low one.**
+
+Input: curve H, with 2.44 at 4.0 mL and 1.48 at 4.5 mL, which are 0.5 too high and 0.5 too low.
+
+The right answer is curve H's, by rule 9 of NOTES.md, and either bad reading alone gives it.
+README.md's limits don't cover this glitch: it's 11 readings from the jump, lasts two, and is far
+larger than the 0.12 pH that the curve gains meanwhile.
+
+The program gave 201, with endpoints at 3.733861 and 10.247626 mL, 0.3733861 mmol and no warning.
+These go wrong too:
+- Acetic acid that needs 20.1 mL, in steps of 0.1 mL, with that glitch at each of 66 places from 3 to
+  16 mL. All 66 were wrong, as they were with 0.2 up and 0.2 down. With 1 up and 0.2 down, 61 were.
+- Curve H with a plain spike of 0.5, so that 4.0 to 5.5 mL read 2.44, 2.48, 2.52 and 2.57. That gave
+  3.656359 and 10.247626 mL, and 0.3656359 mmol.
+- A larger glitch moves or hides a true endpoint, and then `expected` doesn't help. In
+  examples/phosphoric.csv, put 8.743 at 12.75 mL and 4.943 at 13.75 mL. That gave 10.044340, 14.270960
+  and 20.259057 mL, and `expected=2` kept the first, which should be 10.13. Phosphoric acid that needs
+  10.13 mL, in steps of 0.5 mL, with 2 up at 14 mL and 2 down at 14.5 mL, lost its first endpoint. It
+  gave 14.747387 and 20.247314 mL, and 1.4747387 mmol for about 1.02, with or without `expected=2`.
+
+**2. A pH that moves in stairs gets a row of false endpoints around its jump.** A meter that updates
+less often than the volume is logged gives such a curve, as does titrant that falls in drops.
+
+Input: the headings `Volume (mL),pH`, and each pH of curve H five times over, from 0 to 14.4 mL in
+steps of 0.1 mL.
+
+The right answer is one endpoint, at 10.45 mL, and 1.045 mmol, which `expected=1` gives. The acid has
+one jump, and NOTES.md says that stairs of up to 0.5 pH, with flat stretches between them, aren't
+jumps. README.md's limits name only a pH in whole numbers.
+
+The program gave 201, with endpoints at 9.95, 10.45 and 10.95 mL, 0.995 mmol and no warning. The last
+is a stair of 0.42 pH. These go wrong too:
+- Hydrochloric acid that needs 20.1 mL, logged every 0.05 mL from 0 to 30 mL, with a new pH at every
+  fifth reading. That gave 19.225, 19.725, 20.225, 20.725 and 21.225 mL, and 1.9225 mmol for about
+  2.01. The four false ones are stairs of 0.11 to 0.24 pH. With other amounts, 30 of 30 runs had four
+  or five endpoints.
+- The same, logged every 0.01 mL, so that the pH moves with each drop of 0.05 mL. With `spacing=0.1`,
+  30 of 30 runs had four or five endpoints. With `spacing=0.5`, each had one.
+
+**3. A pH or volume column is passed over if its heading has the word "sample", and a later column is
+analyzed in its place.**
+
+Input: curve H under `Volume (mL),Sample pH,Blank pH`, where the blank's pH is 3 up to 1.0 mL and 11
+after that.
+
+The right answer is curve H's, as with `Acid pH` for that heading. NOTES.md says that the first heading
+that fits is used, and this one is no increment, derivative or voltage.
+
+The program gave 201, with the blank's endpoint, 1.25 mL, and 0.125 mmol. Curve H under
+`Volume added to sample (mL),pH,Total volume (mL)`, with 50 mL more in the last column, gave
+60.247626 mL and 6.0247626 mmol. With no other column to take, as in `Volume (mL),pH of sample`, the
+file gets 422 and is said to name no pH and volume columns.
+
+**4. A unit with a scale factor is read as plain mL, so results are 1,000 times too high.**
+
+Input: curve H's pHs under `V/10⁻³ mL,pH`, with volumes from 0 to 1400 in steps of 50.
+
+The right answer is 1.024763 mL, as with `V (µL)`, or a refusal, as with `V (10^-3 mL)`. NOTES.md says
+that a heading doesn't fit if its unit is in doubt, and gives `V (10^-3 L)` as an example.
+
+The program gave 201, with 1024.762620 mL and 102.476262 mmol. `V (×10⁻³ mL)`, `V (mL x 10^-3)` and
+`V/10⁻³ cm³` are read as mL too.
+
+### Gaps for the owner to decide
+Nothing warns of the wrong numbers here either.
+- **A bad start gives a false first endpoint,** much as in the first review's bug 1. Curve H with 0.00
+  for its first two pHs gives 0.752174 mL and 0.0752174 mmol. Acetic acid that needs 20.1 mL, in steps
+  of 0.1 mL, with an electrode that's still settling from pH 7, gave 2.293470 mL first.
+- **A lasting shift of 0.1 pH is an endpoint,** as when the electrode is moved. At 8 mL of that acetic
+  acid, it gave 0.8050725 mmol for about 2.01. README.md's limits don't name it.
+- **A unit that's given outside the last row of headings is ignored.** Volumes in µL are read as mL if
+  `V,pH` comes right under `Volume (µL),pH`, if a remark says `Volume unit: µL`, or if a `Unit` column
+  says so in every row.
+- **The first pH heading wins.** Curve H under `Volume (mL),Target pH,pH` has no endpoints.
+- **A rate can be taken for the volume.** With a constant first column headed `Rate (mL/hr)` or
+  `Flow (mL per min)`, a sound table gets `volumes_not_increasing`. `Rate (mL/h)` works.
+- **Decimal commas in a file that's separated by commas can be misread,** if it has spare headings.
+  Under `Volume (mL),pH,Temp,Note`, `4,0,1,94` is read as pH 0 at 4 mL, and the run has no endpoints.
