@@ -1,11 +1,5 @@
 # Notes
 
-## Open questions
-- What should happen if rounding to `decimals` would put an endpoint at or beyond the first or last
-  reading, or two closer than the spacing? That breaks rule 1 or 2. Dropping an endpoint would break
-  rule 5, and could give me another endpoint's amount. So for now, such a run keeps all its endpoints,
-  and they get the fewest further places that keep those rules.
-
 ## What must always hold
 1. Every endpoint lies strictly between my first and last measured volumes.
 2. My endpoints are listed in increasing volume, and no two are closer than the spacing I declared.
@@ -18,7 +12,8 @@
 7. Nobody else can see or change my runs, not even staff.
 8. A jump that my curve keeps, by README.md's rule, has its endpoint where the pH jumped, even if the
    pH sinks back a little afterward. Neither the sinking nor the climb back adds one. The spacing
-   and the number that I expect may still leave it out.
+   and the number that I expect may still leave it out, and rounding may move its reported volume
+   out of a short step.
 9. A spike or a dip that returns to the curve gives me no endpoint.
 10. A long dose across a buffer region is no jump, and nor is a long dip's return, even if it meets
     README.md's rule for a kept jump.
@@ -28,7 +23,7 @@
 12. Analyzing a run again gives what uploading its file would, and never changes or loses the old run.
     If the service has no copy of the file that it can read, I'm told to upload it again, and nothing
     is stored.
-13. With `decimals` left out, an upload gives the same numbers as before there was such a field.
+13. With `decimals` left out, rounding changes none of my numbers.
 
 ## Other rules
 - A row number is a line of the file, counted from 1, with its remarks, headings and blank lines.
@@ -74,8 +69,8 @@
 - Endpoints that are exactly the spacing apart count as separate. Of two that are closer, the steeper
   stays. For that and for `expected`, steepness is a jump's greatest smoothed slope, in pH per mL.
 - An endpoint is found to 6 places, and that volume is rounded to `decimals`, with halves going up.
-  The spacing and `expected` apply before that, so `decimals` never changes which are reported. Rule 8
-  is about where an endpoint is found, and rounding may move it out of a short step.
+  The spacing and `expected` apply before that, so `decimals` never changes which are reported. If
+  rounding would break rule 1 or 2, the run's endpoints get the fewest further places that keep them.
 - The first half-equivalence point is halfway from 0 mL, and a later one is halfway from the reported
   endpoint before it. If no two readings bracket it, it has no pH.
 - A curve with no jump is saved, with no endpoints and `too_few_endpoints`. One with fewer than two

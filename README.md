@@ -15,6 +15,7 @@ It listens on http://127.0.0.1:8080 and keeps its data in data/. HOST, PORT and 
 member's is limited, so whoever runs it has to control who can reach it, and watch the disk. Each
 file is on the disk twice, though it counts once toward a member's limit. The second copy is in
 data/copies/, for analyzing it again. Stet's own backups leave that folder out, so back it up too.
+**A start erases any stray file among the copies,** so keep nothing else in that folder.
 
 Sign up, and send the token that comes back with each request:
 
@@ -44,6 +45,12 @@ columns, and remarks above the headings. A file of just two columns of numbers n
 export that can't be used gets 422, with the lines of the file that are at fault:
 
     {"error":"volumes_not_increasing","message":"In these rows, the volume isn't greater than in the reading before.","rows":[5,8]}
+
+**Some files are misread, with no warning:**
+- Only the last row of headings and a row of units give the unit. One that's in a remark, in an
+  earlier row of headings or in a column of its own is ignored.
+- A comma that groups thousands, or is both the separator and the decimal mark, can be misread.
+- Two columns with no headings are taken for the volume and then the pH.
 
 ## Your method
 
@@ -166,6 +173,7 @@ includes a jump in steps so fine that none gains 2 pH. If the pH sinks back afte
 endpoint can come late or be missed, and the climb back can add one. Nothing marks such a run.
 
 **Other faults in the readings can mislead it too:**
+- A bad first reading, a pause in delivery or a lasting shift in pH can add an endpoint.
 - A burst of noise added an endpoint in 1% of runs. If it's as strong as 0.1 pH and lasts 10 readings
   or fewer, that was up to 24%.
 - One reading that's 0.1 pH off added an endpoint in up to 5% of runs with steps of 0.5 or 1 mL.
