@@ -10,7 +10,7 @@ import server/scenarios {
   stored_rows, wait, write_file,
 }
 import server/two_worlds
-import ./units { Millimoles }
+import ./units { Millimoles, PhUnits }
 
 with scenarios
 
@@ -113,10 +113,10 @@ test "of two endpoints that are closer than the spacing, the steeper is reported
   })
 }
 
-// The pH is read every 0.5 mL from `first_volume`.
-fn export_from(first_volume: F64, phs: Str) -> Text {
+// The pH is read every `step` mL from `first_volume`.
+fn export_from(first_volume: F64, phs: Str, step: F64 = 0.5) -> Text {
   rows = phs.words().list()
-  lines = List.filled_by(rows.size, i => "{first_volume + F64(i) / 2.0},{rows[i]}")
+  lines = List.filled_by(rows.size, i => "{first_volume + F64(i) * step},{rows[i]}")
   "Volume (mL),pH\n{lines.join("\n")}"
 }
 
@@ -196,6 +196,70 @@ const phosphoric: [u8] = embed "../examples/phosphoric.csv"
 
 fn volumes_of(run: Reply) -> List<Text> {
   List.filled_by(run.int_at("endpoints.size"), i => run.json_at("endpoints.{i}.volume_ml"))
+}
+
+fn has_endpoints_between(run: Reply, ranges: [(F64, F64)]) -> Bool {
+  if run.int_at("endpoints.size") != ranges.size { return false }
+  for i, (low, high) in ranges {
+    if not is_between(run, "endpoints.{i}.volume_ml", low, high) { return false }
+  }
+
+  true
+}
+
+fn numbers_in(phs: Str) -> List<PhUnits> {
+  phs.words().map(word => PhUnits.read(word) else panic("it's a pH"))
+}
+
+fn upside_down(phs: Str) -> Text { numbers_in(phs).map(ph => "{14 - ph}").join(" ") }
+
+// Acetic acid, whose pH doesn't move with the first dose. It jumps after the 22nd reading.
+const slow_start = """
+  3.23 3.23 3.58 3.83 4.01 4.16 4.28 4.38 4.48 4.57 4.66 4.74 4.83 4.92
+  5.01 5.10 5.20 5.32 5.46 5.64 5.89 6.46 10.70 11.12 11.33 11.46 11.57 11.65
+  """
+
+test "a slow start adds no endpoint" {
+  with_server(() => {
+    ann = sign_up("ann")
+    for phs in [Text(slow_start), upside_down(slow_start)] {
+      run = post_run(ann, export_from(0.0, phs))
+      expect has_endpoints_between(run, [(10.7, 10.8)])
+      expect is_between(run, "analyte_mmol", 1.07, 1.08)
+    }
+
+    later = post_run(ann, export_from(0.0, slow_start.replace_first("3.23", "3.23 3.24 3.22")))
+    expect has_endpoints_between(later, [(11.7, 11.8)])
+  })
+}
+
+test "a slow start is no endpoint, though the run stops before its jump" {
+  lagging = """
+    3.082 3.135 3.216 3.308 3.402 3.491 3.574 3.649 3.718 3.781
+    3.839 3.891 3.940 3.985 4.027 4.067 4.104 4.140 4.173 4.206
+    """
+
+  with_server(() => {
+    ann = sign_up("ann")
+    stopped = slow_start.words().list()[..20].join(" ")
+    for export in [export_from(0.0, stopped), export_from(0.0, lagging, step: 0.25)] {
+      run = post_run(ann, export)
+      expect run.json_at("endpoints") == "[]" and has_no_amount(run, "too_few_endpoints")
+    }
+  })
+}
+
+const blank = "3.00 ".repeat(3) + "11.00 ".repeat(26)
+
+test "a sharp jump near the start keeps its endpoint" {
+  little_phosphoric =
+    "2.74 2.86 3.01 3.24 3.71 6.28 6.89 7.28 7.72 9.04 10.62 10.93 11.11 11.23 11.33"
+  with_server(() => {
+    ann = sign_up("ann")
+    expect volumes_of(post_run(ann, export_from(0.0, blank))) == ["1.250000"]
+    run = post_run(ann, export_from(0.0, little_phosphoric, step: 0.25))
+    expect volumes_of(run) == ["1.129297", "2.267732"]
+  })
 }
 
 test "a false early endpoint is left out if only one is expected" {
