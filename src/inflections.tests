@@ -512,3 +512,56 @@ test "a whole titration is no spike, though another follows it" {
 
   expect_endpoints(measured, [19.13, 49.13], 0.25)
 }
+
+// The first `empty_steps` doses deliver nothing. Each reading then makes up all but `lag` tenths of
+// the way from the one before to the true pH.
+type Start { empty_steps: Count, lag: Lag, falls: Bool, seed: u64 }
+type Lag = Int where 0 <= it <= 6
+
+fn Start.measure(self, sample: Sample, step: F64, last: F64) -> Curve {
+  volumes = even_steps(step, last + @delay(step))
+  var shown = sample.ph_at(0.0), phs = List<F64>()
+  for volume in volumes {
+    truth = sample.ph_at(max(volume - F64(@empty_steps) * step, 0.0))
+    shown = truth + (shown - truth) * F64(@lag) / 10.0
+    phs.push(if @falls { 14.0 - shown } else { shown })
+  }
+
+  Meter { noise: 0.003, seed: @seed }.measure(
+    volumes,
+    volume => phs[volumes.partition_point(other => other < volume)],
+  )
+}
+
+fn Start.delay(self, step: F64) -> F64 { F64(@empty_steps) * step }
+
+type Pka = Int where 30 <= it <= 72  // tenths
+
+test "however a weak acid starts, its only endpoint is where it's used up" (
+  start: Start,
+  pka: Pka,
+) {
+  sample = Sample { weak_mmol: 2.013, pkas: [F64(pka) / 10.0] }
+  step = each(0.05, 0.2, 0.5)
+  expect_endpoints(start.measure(sample, step, 30.0), [20.13 + start.delay(step)], 2.0 * step)
+  expect find(start.measure(sample, step, 10.0)) == []
+}
+
+test "however a blank or a little strong acid starts, it keeps its endpoint" (start: Start) {
+  (needed, step) = (each(0.03, 0.12, 0.52), each(0.05, 0.2, 0.5))
+  measured = Start { ..start, empty_steps: max(start.empty_steps, 2) }.measure(
+    Sample { strong_mmol: needed / 10.0 },
+    step,
+    10.0,
+  )
+  expect_endpoints(measured, [needed + F64(max(start.empty_steps, 2)) * step], 2.0 * step)
+}
+
+test "a weak endpoint is found, though the readings begin just before it" {
+  volumes = even_steps(0.05, 30.0).filter(v => v >= 8.75)
+  expect_endpoints(lab_meter().measure(volumes, v => phthalic.ph_at(v)), [10.13, 20.26], 0.15)
+}
+
+test "a small jump that's over in one step keeps its endpoint, though it's near the start" {
+  expect find(curve_of([5.0, 5.0, 5.0, 6.5, 6.5, 6.5, 6.5, 6.5])) == [1.25]
+}
