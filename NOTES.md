@@ -24,6 +24,8 @@
     If the service has no copy of the file that it can read, I'm told to upload it again, and nothing
     is stored.
 13. With `decimals` left out, rounding changes none of my numbers.
+14. A slow start gives me no extra endpoint. The opening rise into a buffer region is none, by
+    README.md's rule, even if it starts late or slowly. A sharp jump near the start keeps its own.
 
 ## Other rules
 - A row number is a line of the file, counted from 1, with its remarks, headings and blank lines.

@@ -135,6 +135,12 @@ climb back adds one (src/sinkings.stet). The same goes, upside down, for a curve
 other rises can meet the rule, and are no jumps: a long dip's return to the curve, and one long dose
 across a buffer region, if the curve is steeper on both sides of it.
 
+A weak acid's *opening rise* into its buffer region is no endpoint, even if it starts late or slowly
+(src/opening.stet). That's any rise whose steepest step begins within 0.5 pH of your first reading,
+unless it's sharp. It's sharp if the steps that are at least half as steep gain 2 pH together, or if
+it goes on to gain no more than a quarter of what that step did. If your readings begin after 0 mL,
+the pH is taken to have moved as fast before them, and that counts toward the 0.5.
+
 ### Its limits
 
 These figures are from simulated curves. No real instrument's export has been tried.
@@ -171,6 +177,11 @@ endpoints in nearly every run. Take finer steps: those of 0.05 mL show all three
 **A rise that the rule for kept jumps doesn't cover may be taken for a jump or for a glitch.** That
 includes a jump in steps so fine that none gains 2 pH. If the pH sinks back after such a rise, its
 endpoint can come late or be missed, and the climb back can add one. Nothing marks such a run.
+
+**The rule for the opening rise can be wrong either way.** A true endpoint that close to your first
+pH is lost unless it's sharp, as with a little strong acid in much acetic acid. A very weak acid, such
+as boric, can open so sharply that a slow start still adds an endpoint. So can a lagging electrode, if
+the readings begin well after 0 mL, and very rarely noise of 0.01 pH. Nothing marks such a run.
 
 **Other faults in the readings can mislead it too:**
 - A bad first reading, a pause in delivery or a lasting shift in pH can add an endpoint.
@@ -286,8 +297,8 @@ The file store enforces the limit of 1 GiB a member, which no test here reaches.
 Besides what's named above:
 - Finding the jumps, placing their endpoints and ranking the steepest first. The tests use curves
   worked out from charge balance, with noise, bursts, wander, glitches, overshoots, coarse meters and
-  uneven steps, and generated curves that jump, sink and climb back. They repeat some of the
-  measurements in "Its limits", and fail if those get worse.
+  uneven steps, and generated curves that start slowly, or jump, sink and climb back. They repeat
+  some of the measurements in "Its limits", and fail if those get worse.
 - That analyzing again answers as an upload of the resulting fields does, over generated changes.
 - That runs and their files survive crashes and disk faults, byte for byte, until they're deleted.
 - That deleting a run or an account erases its files and their copies, that a start erases a copy that

@@ -6,13 +6,15 @@ import math { pi, tau }
 import ./curve { Curve }
 import ./jumps { Jump }
 import ./kept_jumps { KeptJump }
+import ./opening { is_opening_rise }
 import ./signal { Point, Signal, slope_after, width_after }
 import ./units { Milliliters, Volume }
 
 // Returns the volume of each jump's inflection, with the steepest first.
 pub fn find(measured: Curve) -> List<Volume> {
   signal = Signal(measured)
-  var found = jumps.find(signal).map(jump => Inflection {
+  searched = jumps.find(signal).filter(jump => not is_opening_rise(signal.points, jump))
+  var found = searched.map(jump => Inflection {
     volume: locate(signal, jump),
     steepness: jump.steepness,
     from: signal.points[jump.first].volume,

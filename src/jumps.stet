@@ -10,8 +10,16 @@ import ./kept_jumps { least_jump, sunk_from }
 import ./signal { Point, Signal, slope_after, width_after }
 
 // A step goes from one of the signal's points to the next, and has the first one's index. A jump
-// covers the steps `first..=last`, and `steepness` is its greatest slope, in pH per mL.
-pub data Jump { first: Int, steepest: Int, last: Int, steepness: F64 }
+// covers the steps `first..=last`, and the top half of its peak is `first_steep..=last_steep`.
+// `steepness` is its greatest slope, in pH per mL.
+pub data Jump {
+  first: Int,
+  first_steep: Int,
+  steepest: Int,
+  last_steep: Int,
+  last: Int,
+  steepness: F64,
+}
 
 // No real sample comes near this. It bounds the work, and the size of a stored run.
 pub const max_jumps = 100
@@ -141,7 +149,7 @@ fn jump_between(signal: Signal, slopes: [Slope], left: Int, right: Int, stride: 
   // Smoothing blurs where the rise begins, by about its stride.
   if is_climb_back(signal, left, max(from - stride, 0), to) { return none }
   (first, last) = steps_above(slopes, base, steepest)
-  Jump { first, steepest, last, steepness }
+  Jump { first, first_steep: from, steepest, last_steep: to, last, steepness }
 }
 
 // A rise that gets steep within this much pH of a sinking has no buffer region before it.
