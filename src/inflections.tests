@@ -565,3 +565,13 @@ test "a weak endpoint is found, though the readings begin just before it" {
 test "a small jump that's over in one step keeps its endpoint, though it's near the start" {
   expect find(curve_of([5.0, 5.0, 5.0, 6.5, 6.5, 6.5, 6.5, 6.5])) == [1.25]
 }
+
+test "a blank keeps its endpoint, though noise takes the pH back a little before it" {
+  start: List<F64> = each([3.62, 3.626, 3.612], [3.626, 3.612, 3.62])
+  phs = start + [
+    10.877, 11.242, 11.43, 11.56, 11.659, 11.736, 11.802, 11.855, 11.904, 11.95, 11.988, 12.022,
+    12.055, 12.086, 12.109, 12.139, 12.166, 12.178, 12.193, 12.212,
+  ]
+
+  expect_endpoints(curve_of(phs), [1.25], 0.25)
+}
