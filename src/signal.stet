@@ -168,12 +168,20 @@ pub const longest_glitch = 4  // readings
 fn without_setbacks(points: [Point], tolerance: F64) -> List<Point> {
   var kept = List<Point>()
   for i, point in points {
-    fell_to_here = i > 0 and points[i - 1].ph - point.ph > tolerance
-    falls_from_here = i + 1 < points.size and point.ph - points[i + 1].ph > tolerance
+    fell_to_here = i > 0 and is_setback(points, i - 1, tolerance)
+    falls_from_here = i + 1 < points.size and is_setback(points, i, tolerance)
     if not fell_to_here and not falls_from_here { kept.push(point) }
   }
 
   kept
+}
+
+// A fall that's slight beside the jump that follows it is left alone. A blank has so few points
+// before its jump that it can't spare two.
+fn is_setback(points: [Point], at: Int, tolerance: F64) -> Bool {
+  fall = points[at].ph - points[at + 1].ph
+  ahead = points[min(at + longest_glitch, points.size - 1)]
+  fall > tolerance and 50.0 * fall > ahead.ph - points[at].ph
 }
 
 // `without_setbacks` wears a glitch down by one reading at a time, so it leaves part of a long one.
