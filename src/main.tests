@@ -262,6 +262,27 @@ test "a sharp jump near the start keeps its endpoint" {
   })
 }
 
+// Its endpoint is at 10.247626 mL.
+const hydrochloric = """
+  1.69 1.72 1.74 1.77 1.80 1.83 1.87 1.90 1.94 1.98 2.02 2.07 2.12 2.18 2.25
+  2.33 2.42 2.54 2.69 2.93 3.48 10.70 11.12 11.33 11.46 11.57 11.65 11.72 11.77
+  """
+
+test "a short spike far from the jump adds no endpoint" {
+  at_4_ml = each("1.94 1.98 2.02 2.07", "2.44 1.48 2.02 2.07", "2.44 2.48 2.52 2.57")
+  with_server(() => {
+    run = post_readings(0.0, hydrochloric.replace("1.94 1.98 2.02 2.07", at_4_ml))
+    expect volumes_of(run) == ["10.247626"]
+  })
+}
+
+test "a large spike between two jumps moves neither endpoint" {
+  export = phosphoric.utf8_lossy().replace("6.743", "8.743").replace("6.943", "4.943")
+  with_server(() => {
+    expect volumes_of(post_run(sign_up("ann"), export)) == ["10.131535", "20.260068"]
+  })
+}
+
 test "a false early endpoint is left out if only one is expected" {
   export = export_from(10.0, """
     4.16 4.20 4.24 4.29 4.33 4.37 4.42 4.47 5.12 5.17 5.23 5.29 5.35 5.42
