@@ -575,3 +575,40 @@ test "a blank keeps its endpoint, though noise takes the pH back a little before
 
   expect_endpoints(curve_of(phs), [1.25], 0.25)
 }
+
+// A reading is off by this many tenths of a pH more than the curve gains during its glitch. One
+// that's off by 0 is sound.
+type Offset = Int where -50 <= it <= 50
+type Offsets = List<Offset> where 1 <= it.size <= 4
+
+// `place` is how far along the curve it begins.
+type Glitch { place: Percent, offsets: Offsets, falls: Bool }
+
+test "a glitch of up to four readings adds, moves and hides no endpoint" (glitch: Glitch) {
+  sample = each(hydrochloric, acetic, phosphoric, Sample { strong_mmol: 0.512 })
+  (step, meter) = each((0.1, Meter { noise: 0.003 }), (0.25, Meter {}), (0.5, Meter { places: 2 }))
+  volumes = even_steps(step, 26.0)
+  sign = if glitch.falls { -1.0 } else { 1.0 }
+  sound = meter.measure(volumes, v => sign * sample.ph_at(v))
+  truth = find(sound).sorted().map(volume => F64(volume))
+  expect truth.size == if sample == phosphoric { 2 } else { 1 }
+
+  // README.md gives a glitch that's beside a jump as a limit.
+  from = 1 + (volumes.size - 6) * glitch.place / 100
+  to = from + glitch.offsets.size
+  if truth.any(v => volumes[from] - 5.0 * step < v < volumes[to] + 4.0 * step) { return }
+
+  var readings = copy sound.readings
+  gain = (readings[to].ph - readings[from - 1].ph).abs()
+  for i, offset in glitch.offsets {
+    readings[from + i].ph += gain * offset.sign() + PhUnits.units(1_000 * offset)
+  }
+
+  expect_endpoints(Curve(readings), truth, 0.01)
+}
+
+test "a glitch doesn't turn a blank's curve upside down" {
+  var phs: List<F64> = List.filled(3, 3.0) + List.filled(26, 11.0)
+  phs[20..24].fill(2.0)
+  expect find(curve_of(phs)) == [1.25]
+}
