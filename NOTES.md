@@ -14,7 +14,8 @@
    pH sinks back a little afterward. Neither the sinking nor the climb back adds one. The spacing
    and the number that I expect may still leave it out, and rounding may move its reported volume
    out of a short step.
-9. A spike or a dip that returns to the curve gives me no endpoint.
+9. A spike or a dip that returns to the curve gives me no endpoint. A glitch of up to four readings
+   adds, moves and hides none, whether it goes up, down or both, within README.md's limits.
 10. A long dose across a buffer region is no jump, and nor is a long dip's return, even if it meets
     README.md's rule for a kept jump.
 11. My amount, concentration, mass and purity come from the endpoint that I chose, by README.md's

@@ -123,6 +123,10 @@ endpoint is where the smoothed second derivative changes sign (src/inflections.s
 and `expected` then decide which are reported (src/analysis.stet). Rounding to `decimals` comes last,
 so it can move a reported volume out of the step in which it was found.
 
+First, a glitch of up to four readings that returns to the curve is put back on it, whether it goes
+up, down or both (src/glitches.stet). That's only for the search: a half-equivalence pH uses your
+readings as they were sent.
+
 Readings can't always tell a jump from a glitch, so a simple rule decides (src/kept_jumps.stet). The
 rise to a reading is a jump that the curve *keeps* if:
 - The reading has at least five readings before it, and three after it.
@@ -187,10 +191,13 @@ the readings begin well after 0 mL, and very rarely noise of 0.01 pH. Nothing ma
 - A bad first reading, a pause in delivery or a lasting shift in pH can add an endpoint.
 - A burst of noise added an endpoint in 1% of runs. If it's as strong as 0.1 pH and lasts 10 readings
   or fewer, that was up to 24%.
-- One reading that's 0.1 pH off added an endpoint in up to 5% of runs with steps of 0.5 or 1 mL.
 - A spike or a dip can still add, move or hide an endpoint if it's on or beside a jump, or smaller
-  than what the curve gains while it lasts. So can one of five readings or more that comes or goes
-  slowly, or is longer than the curve on one side of it.
+  than what the curve gains while it lasts. So one reading that's 0.1 pH off added an endpoint in up
+  to 9% of runs with steps of 0.5 or 1 mL. One of five readings or more can mislead if it comes or
+  goes slowly, or is longer than the curve on one side of it.
+- Of other short glitches, about 2 in 1,000 added an endpoint or moved a sharp one by over 0.01 mL,
+  mostly those that were barely larger than the curve's gain or its noise. A weak endpoint moves more
+  easily, and one that's barely found, such as citric acid's, came or went in 2.5% of runs.
 - A climb back counts as a new jump if it goes 2 or more past the pH that had been reached. So does
   one that goes 0.5 past it, in a step that meets the rule for kept jumps. A sinking that's within
   the noise isn't seen, so the climb from it can add an endpoint too.
@@ -297,8 +304,8 @@ The file store enforces the limit of 1 GiB a member, which no test here reaches.
 Besides what's named above:
 - Finding the jumps, placing their endpoints and ranking the steepest first. The tests use curves
   worked out from charge balance, with noise, bursts, wander, glitches, overshoots, coarse meters and
-  uneven steps, and generated curves that start slowly, or jump, sink and climb back. They repeat
-  some of the measurements in "Its limits", and fail if those get worse.
+  uneven steps, and generated curves that start slowly, glitch, or jump, sink and climb back. They
+  repeat some of the measurements in "Its limits", and fail if those get worse.
 - That analyzing again answers as an upload of the resulting fields does, over generated changes.
 - That runs and their files survive crashes and disk faults, byte for byte, until they're deleted.
 - That deleting a run or an account erases its files and their copies, that a start erases a copy that

@@ -607,6 +607,21 @@ test "a glitch of up to four readings adds, moves and hides no endpoint" (glitch
   expect_endpoints(Curve(readings), truth, 0.01)
 }
 
+test "mending a glitch costs a kept jump nothing" {
+  phs: List<F64> = each(
+    [2.0, 2.0, 2.0, 2.0, 2.0, 4.0, 3.62, 8.54, 8.56, 9.58],
+    [2.0, 2.0, 2.0, 2.0, 2.0, 4.0, 3.62, 3.64, 8.56],
+  )
+
+  expect find(curve_of(phs)).any(volume => 2 < volume < 2.5)
+}
+
+test "a sinking's first readings aren't mended away, which would leave its climb back as a jump" {
+  var phs: List<F64> = [2.0, 2.04, 2.08, 2.12, 2.16, 4.64, 5.04, 5.24, 5.373, 5.473, 5.319]
+  add_line(edit phs, 12, 5.473)
+  expect_endpoints(curve_of(phs + [5.573, 5.623, 5.657, 5.682]), [2.25], 0.25)
+}
+
 test "a glitch doesn't turn a blank's curve upside down" {
   var phs: List<F64> = List.filled(3, 3.0) + List.filled(26, 11.0)
   phs[20..24].fill(2.0)

@@ -67,7 +67,8 @@ pub fn hold(edit points: [Point], rises: [Int], setback: F64) -> List<KeptJump> 
     // A short curve's noise is overestimated, so if it never fell before the jump, any fall counts.
     tolerance = if deepest_fall(points[..at]) > 0.0 { setback } else { 0.0 }
     top = top_of(points, at)
-    kept.push(jump_at(points, at, sinkings.after(points, top, tolerance)))
+    unmended = points.map(it => Point { ..it, ph: it.ph + it.stray })
+    kept.push(jump_at(points, at, sinkings.after(unmended, top, tolerance)))
 
     level = points[top].ph
     for edit point in points[top..] {

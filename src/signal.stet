@@ -1,34 +1,55 @@
 // A curve made ready for finding jumps: in floats, always rising, without glitches, and with an
 // estimate of its noise. Nothing here is reported as a measurement.
 import ./curve { Curve, Reading }
+import ./glitches
 import ./kept_jumps { has_jump_from_start, KeptJump }
 import ./units { Ph, PhUnits }
 
 // `burst` is the standard deviation of the pH where the curve is far noisier than usual, and is
-// otherwise 0. `lift` is how far the pH was raised, if it sank after a kept jump.
-pub data Point { volume: F64, ph: F64, burst: F64 = 0.0, lift: F64 = 0.0 }
+// otherwise 0. `lift` is how far the pH was raised, if it sank after a kept jump. `stray` is how
+// far the reading was from this pH, if it was mended as a glitch but may be part of a sinking.
+pub data Point { volume: F64, ph: F64, burst: F64 = 0.0, lift: F64 = 0.0, stray: F64 = 0.0 }
 
 // `noise` is the standard deviation of one pH reading, and `resolution` is the meter's least step.
 pub data Signal { points: List<Point>, noise: F64, resolution: F64, kept: List<KeptJump> }
 
 // A base that's titrated with an acid has a falling curve, which is turned upside down.
 pub fn Signal.new(measured: Curve) -> Signal {
-  falls = is_falling(measured.readings)
-  phs: List<Ph> = measured.readings.map(reading => if falls { -reading.ph } else { reading.ph })
-  var points = List.filled_by(phs.size, i => Point {
-    volume: F64(measured.readings[i].volume),
-    ph: F64(phs[i]),
-  })
+  readings = measured.readings
+  resolution = resolution_of(readings)
+  var points = readings.map(it => Point { volume: F64(it.volume), ph: F64(it.ph) })
+  ups = kept_jumps.rises_in(readings.map(it => it.ph))
+  downs = kept_jumps.rises_in(readings.map(it => -it.ph))
+  rough_noise = noise_in(points, resolution)
+  mark_bursts(edit points, rough_noise)
+  glitches.mend(edit points, rough_noise, ups + downs)
 
-  resolution = resolution_of(measured.readings)
-  noise = max(scatter(points), resolution / 2.0)
+  falls = is_falling(exact_phs(points))
+  if falls {
+    for edit point in points {
+      point = Point { ..point, ph: -point.ph, stray: -point.stray }
+    }
+  }
+
+  // A glitch makes the curve around it seem noisier than it is, so the noise is estimated again.
+  noise = noise_in(points, resolution)
   mark_bursts(edit points, noise)
   setback = setback_in_deviations * noise
-  kept = kept_jumps.hold(edit points, kept_jumps.rises_in(phs), setback)
+
+  // A jump is kept if it meets the rule with the glitches or without them.
+  var rises = (kept_jumps.rises_in(exact_phs(points)) + if falls { downs } else { ups }).sorted()
+  rises.dedup()
+  kept = kept_jumps.hold(edit points, rises, setback)
   points = without_long_glitches(points, setback)
   for _ in 0..longest_glitch { points = without_setbacks(points, setback) }
   Signal { points, noise, resolution, kept }
 }
+
+fn exact_phs(points: [Point]) -> List<Ph> {
+  points.map(it => PhUnits.from_float(it.ph, :half_even) else panic("it's between two readings"))
+}
+
+fn noise_in(points: [Point], resolution: F64) -> F64 { max(scatter(points), resolution / 2.0) }
 
 // With fewer averages than this, the curve's own shape would be taken for noise.
 const fewest_averages = 50
@@ -62,12 +83,11 @@ pub fn width_after(points: [Point], at: Int) -> F64 { points[at + 1].volume - po
 
 // A jump that the curve keeps shows which way it goes, however long the pH then sinks. Otherwise
 // this compares the two halves, since the first or the last reading alone may be a glitch.
-fn is_falling(readings: [Reading]) -> Bool {
-  jumps_down = has_jump_from_start(readings.map(it => -it.ph))
-  if jumps_down != has_jump_from_start(readings.map(it => it.ph)) { return jumps_down }
-  half = readings.size / 2
-  readings.last_items(half).sum(it => it.ph.units)
-    < readings.first_items(half).sum(it => it.ph.units)
+fn is_falling(phs: [Ph]) -> Bool {
+  jumps_down = has_jump_from_start(phs.map(ph => -ph))
+  if jumps_down != has_jump_from_start(phs) { return jumps_down }
+  half = phs.size / 2
+  phs.last_items(half).sum(ph => ph.units) < phs.first_items(half).sum(ph => ph.units)
 }
 
 fn resolution_of(readings: [Reading]) -> F64 {
@@ -123,6 +143,7 @@ const burst_ratio = 2.0
 // begins to strike the electrode. The stretches that are tried overlap, and the last ends with the
 // curve.
 fn mark_bursts(edit points: [Point], noise: F64) {
+  for edit point in points { point.burst = 0.0 }
   last_start = points.size - burst_points
   if last_start < 0 { return }
   for from in 0..last_start + burst_stride by burst_stride {
@@ -131,7 +152,7 @@ fn mark_bursts(edit points: [Point], noise: F64) {
     burst = scatter(stretch)
 
     // Close jumps spoil the misfits too, but they never take the pH backward.
-    if burst > burst_ratio * noise and deepest_fall(stretch) > noise {
+    if burst > burst_ratio * noise and glitches.turn_in(stretch) > noise {
       for edit point in stretch { point.burst = max(point.burst, burst) }
     }
   }
@@ -163,8 +184,8 @@ fn misfit(five: [Point]) -> F64 {
 const setback_in_deviations = 6.0
 pub const longest_glitch = 4  // readings
 
-// A real fall in pH that's left is a glitch, such as a bubble on the electrode. Either of its two
-// points may be the bad one, so both go.
+// A real fall in pH that's left is a glitch that couldn't be mended, as beside a jump or at an end
+// of the curve. Either of its two points may be the bad one, so both go.
 fn without_setbacks(points: [Point], tolerance: F64) -> List<Point> {
   var kept = List<Point>()
   for i, point in points {

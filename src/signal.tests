@@ -18,8 +18,17 @@ test "a falling curve is turned over, and a clean one loses no points" {
   for i in 0..40 { expect slope_after(signal.points, i) > 0.0 }
 }
 
-test "a glitch goes, with one neighbor" {
-  (at, ph) = each((0.0, 13.0), (10.0, 9.0), (10.0, 0.0), (40.0, 0.0))
+test "a glitch is put back on the curve, and no other point changes" {
+  (volumes, ph) = (even_steps(1.0, 40.0), each(9.0, 0.0))
+  sound = Signal(Meter {}.measure(volumes, v => acetic.ph_at(v))).points
+  points =
+    Signal(Meter {}.measure(volumes, v => if v == 10.0 { ph } else { acetic.ph_at(v) })).points
+  expect points[..10] == sound[..10] and points[11..] == sound[11..]
+  expect (points[10].ph - sound[10].ph).abs() < 0.001
+}
+
+test "a glitch at an end goes, with one neighbor" {
+  (at, ph) = each((0.0, 13.0), (40.0, 0.0))
   curve = Meter {}.measure(even_steps(1.0, 40.0), v => if v == at { ph } else { acetic.ph_at(v) })
   points = Signal(curve).points
   expect points.size == 39 and not points.any(point => point.volume == at)

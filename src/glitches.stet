@@ -1,0 +1,100 @@
+// Short glitches: a few readings that leave the curve, upward, downward or both, and return to it.
+// Finding them doesn't depend on which way the curve goes, since a glitch can mislead that too.
+import ./kept_jumps { least_jump }
+import ./signal { longest_glitch, Point, slope_after, width_after }
+
+// The best choice of glitches up to a point. The last is the `length` points just before it.
+data Choice { score: F64, length: Int }
+
+// Puts each glitch's points on the line between its neighbors. `noise` is the deviation of one
+// reading. Nothing is mended on or beside the step to a point in `jumps`.
+pub fn mend(edit points: [Point], noise: F64, jumps: [Int]) {
+  // Part of a glitch can look like one, and so can the sound readings beside it. So this chooses
+  // the glitches that score highest together, of those that don't overlap.
+  var best = List.filled(points.size, Choice { score: 0.0, length: 0 })
+  for end in 2..points.size {
+    best[end].score = best[end - 1].score
+    for length in 1..=min(longest_glitch, end - 1) {
+      start = end - length - 1
+      score = best[start].score + (score_between(points, start, end, noise) else continue)
+      if score > best[end].score and not jumps.any(at => start <= at <= end + 1) {
+        best[end] = Choice { score, length }
+      }
+    }
+  }
+
+  var end = points.size - 1
+  while end > 0 {
+    start = end - best[end].length - 1
+    slope = slope_after([points[start], points[end]], 0)
+
+    // Unless the curve goes on much as it had been going, this may be a sinking instead.
+    before = if start > 0 { slope_after(points, start - 1) } else { slope }
+    may_have_sunk = (slope - before).abs() > before.abs() / 4.0
+    for i in start + 1..end {
+      ph = points[start].ph + slope * (points[i].volume - points[start].volume)
+      if may_have_sunk { points[i].stray = points[i].ph - ph }
+      points[i].ph = ph
+    }
+
+    end = start
+  }
+}
+
+const glitch_in_deviations = 6.0
+
+// How well a glitch explains the points between `start` and `end`, or none if they aren't one.
+fn score_between(points: [Point], start: Int, end: Int, noise: F64) -> F64? {
+  span = points[start..end + 1]
+  turn = turn_in(span)
+  if turn == 0.0 { return none }
+
+  // These slopes are in pH per step. Beyond its readings, the curve is taken to go straight on.
+  steps = F64(end - start)
+  width = (points[end].volume - points[start].volume) / steps
+  across = (points[end].ph - points[start].ph) / steps
+  before = if start > 0 { slope_after(points, start - 1) * width } else { across }
+  after = if end + 1 < points.size { slope_after(points, end) * width } else { across }
+
+  // The pH has to return to where the curve would have been. Otherwise the line would hide a jump,
+  // or the start of a longer dip.
+  slack = 3.0 * noise + across.abs() / 4.0
+  if not (min(before, after) - slack < across < max(before, after) + slack) { return none }
+  if across.abs() * steps >= F64(least_jump) { return none }
+
+  // A whole glitch adds bends of four times its turn. Part of one leaves some of them behind.
+  misfit = (across - before).abs() + (after - across).abs()
+  size = min(turn, (bends_in(span, width, before, after) - misfit) / 4.0)
+  if 4.0 * size <= misfit { return none }
+
+  // A reading has to undo the curve's own gain before it turns back. The start may be flat.
+  gain = if start > 0 { min(min(before.abs(), after.abs()), across.abs()) } else { 0.0 }
+  if size + gain <= glitch_in_deviations * max(noise, points[start].burst) { return none }
+
+  // Of two that are as large, the better one fits the curve more closely, and changes less of it.
+  doubt = (misfit + (noise + across.abs() / 5.0) * steps) / 4.0
+  size * size / (size + doubt)
+}
+
+// How far the pH goes against the direction that it takes over the whole span.
+pub fn turn_in(span: [Point]) -> F64 {
+  var up = 0.0, down = 0.0
+  for i in 1..span.size {
+    rise = span[i].ph - span[i - 1].ph
+    if rise > 0.0 { up += rise } else { down -= rise }
+  }
+
+  min(up, down)
+}
+
+// Adds up the changes of slope from `before` the span to `after` it, in pH per `width`.
+fn bends_in(span: [Point], width: F64, before: F64, after: F64) -> F64 {
+  var total = 0.0, last = before
+  for i in 0..span.size - 1 {
+    slope = slope_after(span, i) * width
+    total += (slope - last).abs()
+    last = slope
+  }
+
+  total + (after - last).abs()
+}
