@@ -283,6 +283,57 @@ test "a large spike between two jumps moves neither endpoint" {
   })
 }
 
+// Hydrochloric acid's table. `layout` has a letter for each column: V for the volume, p for the pH,
+// and the others for columns that are no part of the curve.
+fn table_under(headings: Str, layout: Str) -> Text {
+  (phs, blank_phs) = (numbers_in(hydrochloric), numbers_in(blank))
+  var lines: List<Text> = [headings]
+  for i, ph in phs {
+    volume = F64(i) / 2.0
+    cells = layout.bytes.map(letter => match letter {
+      'V' => "{volume}"
+      'p' => "{ph}"
+      'b' => "{blank_phs[i]}"
+      'c' => "{ph - phs[max(i - 1, 0)]}"
+      'i' => "0.5"
+      'r' => "{(volume + 3.2).to_fixed(1)}"
+      's' => "50"
+      't' => "{volume + 50.0}"
+      'w' => "7"
+      else => panic("there's no such column")
+    })
+
+    lines.push(cells.join(","))
+  }
+
+  lines.join("\n")
+}
+
+test "the curve's own columns are read, whatever stands beside them" {
+  (headings, layout) = each(
+    ("Volume (mL),pH change,pH", "Vcp"),
+    ("Volume (mL),Change in pH,pH", "Vcp"),
+    ("Volume (mL),pH slope,pH", "Vcp"),
+    ("Change in volume (mL),Volume (mL),pH", "iVp"),
+    ("Rate (mL/hr),Volume (mL),pH", "iVp"),
+    ("Flow (mL per min),Volume (mL),pH", "iVp"),
+    ("Volume (mL),Sample pH,Blank pH", "Vpb"),
+    ("Volume (mL),pH of sample", "Vp"),
+    ("Sample volume (mL),Volume (mL),pH", "sVp"),
+    ("Burette reading (mL),Volume added (mL),pH", "rVp"),
+    ("Total volume (mL),NaOH added (mL),pH", "tVp"),
+    ("Volume added to sample (mL),pH,Total volume (mL)", "Vpt"),
+    ("Volume (mL),Target pH,pH", "Vwp"),
+    ("Burette reading (mL),pH", "Vp"),
+  )
+
+  with_server(() => {
+    run = post_run(sign_up("ann"), table_under(headings, layout))
+    expect run.status() == 201
+    expect volumes_of(run) == ["10.247626"] and run.json_at("analyte_mmol") == "1.024762600"
+  })
+}
+
 test "a false early endpoint is left out if only one is expected" {
   export = export_from(10.0, """
     4.16 4.20 4.24 4.29 4.33 4.37 4.42 4.47 5.12 5.17 5.23 5.29 5.35 5.42
