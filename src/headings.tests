@@ -126,3 +126,68 @@ test "another column is never taken for a measurement, wherever it stands" {
     and cells[found.ph] == "pH"
   expect find_columns([other, "pH"]) is none and find_columns([volume, other]) is none
 }
+
+// Ways to head a quantity's change, slope or rate, where X is the quantity and U is its unit.
+const changes = [
+  "X change (U)", "Change in X (U)", "Change of X [U]", "X_change_U", "X increment (U)",
+  "X difference (U)", "X diff (U)", "X increase (U)", "ΔX (U)", "Δ X (U)", "X slope (U)",
+  "Slope of X (U)", "X gradient (U)", "X derivative (U)", "X rate (U)", "Rate of X (U)",
+  "X drift (U)", "X (U/s)", "X (U/hr)", "X (U / hour)", "X (U/30 s)", "X (U per min)", "X (U)/min",
+  "X (U min-1)", "X per second (U)", "X per drop (U)", "X per dose (U)", "X/time (U)",
+]
+
+test "a change, a slope or a rate is never taken for a measurement, even if there's no other" {
+  change = each(changes)
+  volume =
+    change.replace("X", each("Volume", "V", "Volume added")).replace("U", each("mL", "µL", "L"))
+  ph = change.replace("X", each("pH", "Sample pH")).replace("U", "pH")
+  expect find_columns([volume, "pH"]) is none and find_columns(["V", ph]) is none
+  expect find_columns([ph, volume, "Measured pH", "Titrant V"])
+    == Columns { volume: 3, ph: 2, count: 4 }
+}
+
+test "a rate that only describes the titrant doesn't rule a column out" {
+  expect find_columns(["NaOH at 2 mL per min (mL)", "pH after 30 s"])?.volume == 0
+}
+
+test "the sample has a pH, and a volume is added to it, but its own volume doesn't fit" {
+  ph = each("Sample pH", "pH of sample", "pH (sample 2)")
+  added = each("Volume added to sample (mL)", "NaOH into the sample [mL]", "Sample titrant (mL)")
+  own = each(
+    "Sample volume (mL)",
+    "Volume of sample",
+    "Sample added (mL)",
+    "Volume of sample added (mL)",
+    "Sample added to flask (mL)",
+  )
+
+  expect find_columns([own, added, ph]) is some(found) and found.volume == 1 and found.ph == 2
+  expect find_columns([own, ph]) is none
+}
+
+// Each of these fits. Only the first two of each kind are preferred.
+table VolumeHeading | text: Str                   | is_preferred: Bool {
+  added             | "Volume added (mL)"         | true
+  added_to_sample   | "NaOH ADDED to sample [mL]" | true
+  plain             | "V"                         | false
+  burette           | "Burette reading (mL)"      | false
+  total             | "Total volume (mL)"         | false
+}
+
+table PhHeading | text: Str   | is_preferred: Bool {
+  plain         | "pH"        | true
+  bracketed     | "[PH]"      | true
+  sample        | "Sample pH" | false
+  blank         | "Blank pH"  | false
+  target        | "Target pH" | false
+}
+
+test "of several that fit, a plain pH and an added volume win, and otherwise the first" (
+  volumes: List<VolumeHeading>,
+  phs: List<PhHeading>,
+) {
+  if volumes.is_empty() or phs.is_empty() { return }
+  found = find_columns(volumes.map(it => Text(it.text)) + phs.map(it => Text(it.text)))
+  expect found?.volume == (volumes.find_where(it => it.is_preferred) else 0)
+  expect found?.ph == volumes.size + (phs.find_where(it => it.is_preferred) else 0)
+}
