@@ -27,6 +27,7 @@
 13. With `decimals` left out, rounding changes none of my numbers.
 14. A slow start gives me no extra endpoint. The opening rise into a buffer region is none, by
     README.md's rule, even if it starts late or slowly. A sharp jump near the start keeps its own.
+15. A change, a slope or a rate is never taken for my measurement.
 
 ## Other rules
 - A row number is a line of the file, counted from 1, with its remarks, headings and blank lines.
@@ -50,8 +51,9 @@
   file under any name but `file`, or a `file` that's sent as text.
 - `expected`, `endpoint` and `decimals` are written without a decimal point, and `last` is in lower
   case.
-- If several headings fit, the first is used. Increments and derivatives, such as `dV`, don't fit,
-  and nor do volts, as in `E (V)`.
+- A change, a slope or a rate is known by its English name, a `d` or `Δ`, or a division by time or
+  by dose. Volts don't fit either, as in `E (V)`. A plain `pH` may have capitals or brackets. A volume
+  with the word "sample" fits if it's added to or into the sample, or has the word "titrant".
 - An export may be in UTF-8, Latin-1, or little-endian UTF-16 with a byte-order mark.
 - Volumes are from 0 to 10,000 mL, and are rounded to 6 decimal places. A pH is from -20 to 20, and
   is rounded to 4. A concentration or a spacing with more than 6 places is refused.

@@ -41,8 +41,13 @@ endpoints, in mL. The reply has the run's `id`, `analyte_mmol` and `endpoints`, 
 
 An export is text, separated by commas, semicolons or tabs, with a volume heading such as `V`,
 `Volume (µL)` or `NaOH (mL)`, and a `pH` heading. Volumes are in mL, µL or L. It may have other
-columns, and remarks above the headings. A file of just two columns of numbers needs no headings. An
-export that can't be used gets 422, with the lines of the file that are at fault:
+columns, and remarks above the headings. A file of just two columns of numbers needs no headings.
+
+A change, a slope or a rate never fits, as in `pH change`, `ΔV` or `Flow (mL/min)`. Nor does the
+sample's own volume, though `Sample pH` and `Volume added to sample` do. **Of several headings that
+fit, a plain `pH` wins, and so does a volume whose heading says "added". Otherwise the first is used.**
+
+An export that can't be used gets 422, with the lines of the file that are at fault:
 
     {"error":"volumes_not_increasing","message":"In these rows, the volume isn't greater than in the reading before.","rows":[5,8]}
 

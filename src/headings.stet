@@ -28,21 +28,22 @@ pub data Columns {
 
 const volume_words = ["vol", "volume", "volumen"]
 
-// These mark a column such as "Volume increment" or "d pH", which isn't the running measurement.
-const other_words = [
-  "d", "dv", "dph", "δ", "δv", "δph", "delta", "derivative", "increment", "sample", "step",
-]
-
-// Returns none unless the row has a heading for each column. If several fit, the first is used.
+// Returns none unless the row has a heading for each column. Of several that fit, a plain "pH" and
+// a volume that's "added" win. Otherwise the first is used.
 pub fn find_columns(cells: [Text]) -> Columns? {
-  ph = try cells.find_where(cell => is_ph(words_of(cell)))
+  first_ph = try cells.find_where(cell => is_ph(cell))
+  ph = cells.find_where(cell => is_plain_ph(cell)) else first_ph
+  var first: Columns? = none
   for volume, cell in cells {
     unit = volume_unit_of(cell) else continue
-    is_unit_in_heading = not units_in(words_of(cell)).is_empty()
-    return Columns { volume, ph, count: cells.size, unit, is_unit_in_heading }
+    words = words_of(cell)
+    is_unit_in_heading = not units_in(words).is_empty()
+    columns = Columns { volume, ph, count: cells.size, unit, is_unit_in_heading }
+    if words.has("added") { return columns }
+    if first is none { first = columns }
   }
 
-  none
+  first
 }
 
 // Returns the unit that the row has in the volumes' column, if it has nothing else there.
@@ -60,8 +61,17 @@ pub fn Columns.unit_in_row(self, cells: [Text]) -> VolumeUnit? {
   if under_ph.all(word => word is "ph" | "unit" | "units") { unit } else { none }
 }
 
-fn is_ph(words: [Text]) -> Bool {
-  words.has("ph") and not names_volume(words) and units_in(words).is_empty() and not is_other(words)
+fn is_ph(heading: Str) -> Bool {
+  words = words_of(heading)
+  words.has("ph")
+    and not names_volume(words)
+    and units_in(words).is_empty()
+    and not is_change(heading)
+}
+
+fn is_plain_ph(heading: Str) -> Bool {
+  words = words_of(heading)
+  not words.is_empty() and words.all(word => word == "ph")
 }
 
 // After the name of another quantity, as in "Potential V", a V is volts.
@@ -70,13 +80,57 @@ fn names_volume(words: [Text]) -> Bool {
     or words.find("v") is some(at) and words[..at].all(word => describes_titrant(word))
 }
 
-fn is_other(words: [Text]) -> Bool { words.any(word => other_words.has(word)) }
+// A "?v" has lost its delta to an encoding that lacks one.
+const change_words = [
+  "d", "dv", "dph", "dvol", "?v", "change", "changes", "diff", "difference", "increase", "decrease",
+  "incr", "rise", "shift", "step", "slope", "gradient", "rate", "flow", "flowrate", "speed",
+  "drift",
+]
+
+const change_prefixes = ["δ", "delta", "deriv", "increment"]
+
+// Whether this heads a change, a slope or a rate, and so isn't the running measurement.
+fn is_change(heading: Str) -> Bool {
+  words = words_of(heading.replace("/", " per ").split_in(opening_brackets).join(" in "))
+  for at, word in words {
+    if change_words.has(word) or change_prefixes.any(it => word.starts_with(it)) { return true }
+
+    // The rate in "NaOH at 2 mL/min" only describes the titrant, unlike that in "V 2 (mL/min)".
+    is_quantity = at > 0 and is_number(words[at - 1])
+    if not is_quantity and is_divided(words[at + 1..]) { return true }
+  }
+
+  false
+}
+
+const time_words = [
+  "ms", "s", "sec", "second", "seconds", "min", "mins", "minute", "minutes", "h", "hr", "hrs",
+  "hour", "hours",
+]
+
+const divisor_words = ["t", "dt", "time", "v", "drop", "dose", "addition", "reading"]
+
+// Whether the words that come `after` a quantity divide it, as in "mL per 30 s" or "pH min-1".
+fn is_divided(after: [Text]) -> Bool {
+  if after is [next, "1", ..] and time_words.has(next) { return true }
+  if after.first() != "per" { return false }
+  divisor = after[1..].first_where(it => not is_number(it)) else return false
+  time_words.has(divisor) or divisor_words.has(divisor)
+}
+
+// Whether this heads the sample's own volume, and not one that's added to it.
+fn is_of_sample(words: [Text]) -> Bool {
+  before = words[..(words.find("sample") else return false)]
+  is_added_to_it = before.any(word => word is "to" | "into")
+    or (before.has("added") and before.last() != "added" and before.last() != "of")
+  not is_added_to_it and not words.has("titrant")
+}
 
 // Returns none unless this is the heading of the volumes, and its unit is beyond doubt. A wrong
 // guess would make every result 1,000 times too large or too small.
 fn volume_unit_of(heading: Str) -> VolumeUnit? {
   words = words_of(heading)
-  if words.has("ph") or is_other(words) { return none }
+  if words.has("ph") or is_change(heading) or is_of_sample(words) { return none }
 
   bracketed = units_in_brackets(heading)
   if bracketed.first() is some(unit) {
@@ -113,8 +167,6 @@ fn units_in(words: [Text]) -> List<(Int, VolumeUnit)> {
 
   found
 }
-
-const time_words = ["s", "sec", "min", "h"]
 
 // Whether the unit at `at` is the column's, and not part of "25 mL" or "mL/min". An L turns up in
 // too much else, such as "moles/L" and "L-histidine", so it has to be placed as in "Volume in L".

@@ -134,6 +134,7 @@ const changes = [
   "Slope of X (U)", "X gradient (U)", "X derivative (U)", "X rate (U)", "Rate of X (U)",
   "X drift (U)", "X (U/s)", "X (U/hr)", "X (U / hour)", "X (U/30 s)", "X (U per min)", "X (U)/min",
   "X (U min-1)", "X per second (U)", "X per drop (U)", "X per dose (U)", "X/time (U)",
+  "X 2 (U) per min",
 ]
 
 test "a change, a slope or a rate is never taken for a measurement, even if there's no other" {
