@@ -334,6 +334,27 @@ test "the curve's own columns are read, whatever stands beside them" {
   })
 }
 
+// The meter updates at every fifth reading, and those are 0.1 mL apart.
+fn in_stairs(phs: Str) -> Text {
+  export_from(0.0, phs.words().map(ph => "{ph} ".repeat(5)).join(""), step: 0.1)
+}
+
+test "a slow meter's stairs add no endpoint, and hide none" {
+  two_protons = """
+    2.24 2.30 2.37 2.44 2.52 2.61 2.71 2.84 3.02 3.29 3.98 6.09 6.51 6.76
+    6.96 7.13 7.30 7.48 7.69 7.96 8.47 10.47 10.95 11.17 11.32 11.43 11.52
+    """
+
+  with_server(() => {
+    ann = sign_up("ann")
+    expect volumes_of(post_run(ann, in_stairs(two_protons))) == ["5.450000", "10.450000"]
+    for phs in [Text(hydrochloric), upside_down(hydrochloric)] {
+      run = post_run(ann, in_stairs(phs))
+      expect volumes_of(run) == ["10.450000"] and run.json_at("analyte_mmol") == "1.045000000"
+    }
+  })
+}
+
 test "a false early endpoint is left out if only one is expected" {
   export = export_from(10.0, """
     4.16 4.20 4.24 4.29 4.33 4.37 4.42 4.47 5.12 5.17 5.23 5.29 5.35 5.42
