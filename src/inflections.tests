@@ -627,3 +627,38 @@ test "a glitch doesn't turn a blank's curve upside down" {
   phs[20..24].fill(2.0)
   expect find(curve_of(phs)) == [1.25]
 }
+
+type Period = Int where 2 <= it <= 10
+
+// The meter updates at every `period` readings, and did so `phase` readings before the first. The
+// first endpoint is `late` hundredths of a mL after 10 mL.
+type SlowMeter { period: Period, phase: Count, late: Count, falls: Bool, seed: u64 }
+
+test "a slow meter gives each jump one endpoint, within an update of the true one" (
+  slow: SlowMeter,
+) {
+  mmol = 1.0 + F64(slow.late) / 1_000.0
+  sample = each(
+    Sample { strong_mmol: mmol },
+    Sample { ..acetic, weak_mmol: mmol },
+    Sample { ..phosphoric, weak_mmol: mmol },
+  )
+
+  (step, places, noise) = each((0.02, 3, 0.003), (0.05, 2, 0.0), (0.05, 1, 0.0), (0.1, 2, 0.01))
+  volumes = even_steps(step, 25.0)
+  sign = if slow.falls { -1.0 } else { 1.0 }
+  live = Meter { noise, places, seed: slow.seed }.measure(volumes, v => sign * sample.ph_at(v))
+  readings = List.filled_by(volumes.size, i => Reading {
+    ..live.readings[i],
+    ph: live.readings[max(i - (i + slow.phase) % slow.period, 0)].ph,
+  })
+
+  truth: List<F64> = if sample.pkas.size > 1 { [10.0 * mmol, 20.0 * mmol] } else { [10.0 * mmol] }
+  expect_endpoints(Curve(readings), truth, F64(slow.period) * step)
+}
+
+test "a kept jump has its endpoint, though it's a slow meter's first or last stair" {
+  updates: List<F64> = each([2.5, 2.53, 2.7, 2.9, 3.5, 10.7], [3.5, 10.7, 11.1, 11.3, 11.45, 11.48])
+  found = find(curve_of(updates.flat_map(ph => List.filled(5, ph))))
+  expect found == [if updates[1] > 7.0 { 2.25 } else { 12.25 }]
+}
