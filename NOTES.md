@@ -1,5 +1,10 @@
 # Notes
 
+## Open questions
+- If my slow meter updates in the middle of a jump, the jump takes two stairs, and each may meet
+  README.md's rule for a kept jump. Rule 8 could then ask for two endpoints, and rule 16 for one. For
+  now they share one, as two kept jumps in consecutive readings do. Is that right?
+
 ## What must always hold
 1. Every endpoint lies strictly between my first and last measured volumes.
 2. My endpoints are listed in increasing volume, and no two are closer than the spacing I declared.
@@ -28,6 +33,7 @@
 14. A slow start gives me no extra endpoint. The opening rise into a buffer region is none, by
     README.md's rule, even if it starts late or slowly. A sharp jump near the start keeps its own.
 15. A change, a slope or a rate is never taken for my measurement.
+16. My meter's stairs give me no extra endpoint, where the pH is repeated exactly between updates.
 
 ## Other rules
 - A row number is a line of the file, counted from 1, with its remarks, headings and blank lines.
@@ -69,6 +75,9 @@
   glitch. It has to return to the curve, and to gain half of that fall in its first or last four steps.
 - A curve that moves only in stairs of up to 0.5 pH, with flat stretches between them, is taken to
   be from a coarse meter. Those stairs aren't jumps.
+- A curve is from a slow meter if most of its ten tallest stairs are beside a repeated pH. Stairs
+  under 0.05 pH or close to its lowest don't count, and at least two have to, with one under 2 pH.
+  Its steps are then those between updates, though every reading counts toward a kept jump.
 - Finding a weak endpoint is favored over avoiding a false one, so rule 5 gives way when an electrode
   wanders. Citric acid's weak endpoints needn't be found with coarse or dynamic dosing.
 - Endpoints that are exactly the spacing apart count as separate. Of two that are closer, the steeper

@@ -128,7 +128,11 @@ endpoint is where the smoothed second derivative changes sign (src/inflections.s
 and `expected` then decide which are reported (src/analysis.stet). Rounding to `decimals` comes last,
 so it can move a reported volume out of the step in which it was found.
 
-First, a glitch of up to four readings that returns to the curve is put back on it, whether it goes
+If your meter updates less often than the volume is logged, so that the pH is repeated exactly in
+between, the search uses only the updates (src/stairs.stet). Each endpoint is then halfway between
+the two readings of its stair, which can be up to an update late.
+
+Before the search, a glitch of up to four readings that returns to the curve is put back on it, whether it goes
 up, down or both (src/glitches.stet). That's only for the search: a half-equivalence pH uses your
 readings as they were sent.
 
@@ -207,7 +211,9 @@ the readings begin well after 0 mL, and very rarely noise of 0.01 pH. Nothing ma
   one that goes 0.5 past it, in a step that meets the rule for kept jumps. A sinking that's within
   the noise isn't seen, so the climb from it can add an endpoint too.
 - An overshoot can hide the next endpoint, if that's a weak one and less than about 1 pH above it.
-- If the pH is in whole numbers, its steps are taken for endpoints.
+- If the pH is in whole numbers, its steps are taken for endpoints. So are a slow meter's stairs, if
+  noise keeps the pH from being repeated exactly. A glitch among stairs added an endpoint in about 2
+  runs in 1,000. Two true jumps in consecutive updates are taken for one.
 
 ## What's checked
 
@@ -309,8 +315,8 @@ The file store enforces the limit of 1 GiB a member, which no test here reaches.
 Besides what's named above:
 - Finding the jumps, placing their endpoints and ranking the steepest first. The tests use curves
   worked out from charge balance, with noise, bursts, wander, glitches, overshoots, coarse meters and
-  uneven steps, and generated curves that start slowly, glitch, or jump, sink and climb back. They
-  repeat some of the measurements in "Its limits", and fail if those get worse.
+  uneven steps, and generated curves that start slowly, glitch, move in stairs, or jump, sink and
+  climb back. They repeat some of the measurements in "Its limits", and fail if those get worse.
 - That analyzing again answers as an upload of the resulting fields does, over generated changes.
 - That runs and their files survive crashes and disk faults, byte for byte, until they're deleted.
 - That deleting a run or an account erases its files and their copies, that a start erases a copy that

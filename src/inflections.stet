@@ -25,7 +25,8 @@ pub fn find(measured: Curve) -> List<Volume> {
   if found.size > jumps.max_jumps { fail jumps.TooManyJumps {} }
   found.sort_by(it => -it.steepness)
   found.map(it => {
-    Milliliters.from_float(it.volume, :half_even) else panic("it's between two readings")
+    volume = if signal.staircase is some(stairs) { stairs.edge_at(it.volume) } else { it.volume }
+    Milliliters.from_float(volume, :half_even) else panic("it's between two readings")
   })
 }
 

@@ -105,7 +105,8 @@ fn ends_dip(points: [Point], at: Int) -> Bool {
 fn is_buffer_region(points: [Point], at: Int) -> Bool {
   slope = slope_after(points, at - 1)
   [1, readings_after].all(reach => {
-    slope < slope_after([points[at - 1 - reach], points[at - 1]], 0)
+    reach < at < points.size - reach
+      and slope < slope_after([points[at - 1 - reach], points[at - 1]], 0)
       and slope < slope_after([points[at], points[at + reach]], 0)
   })
 }
@@ -132,7 +133,10 @@ fn jump_at(points: [Point], at: Int, sunk: List<Sinking>) -> KeptJump {
     middle: mean(points[at - 1..at + 1]).volume,
     from: points[first].volume,
     to: points[last].volume,
-    steepness: slope_after([mean(points[at - 2..at]), mean(points[at..at + 2])], 0),
+    steepness: slope_after(
+      [mean(points[..at].last_items(2)), mean(points[at..].first_items(2))],
+      0,
+    ),
     sinkings: sunk,
   }
 }

@@ -3,6 +3,7 @@
 import ./curve { Curve, Reading }
 import ./glitches
 import ./kept_jumps { has_jump_from_start, KeptJump }
+import ./stairs { Staircase }
 import ./units { Ph, PhUnits }
 
 // `burst` is the standard deviation of the pH where the curve is far noisier than usual, and is
@@ -11,15 +12,26 @@ import ./units { Ph, PhUnits }
 pub data Point { volume: F64, ph: F64, burst: F64 = 0.0, lift: F64 = 0.0, stray: F64 = 0.0 }
 
 // `noise` is the standard deviation of one pH reading, and `resolution` is the meter's least step.
-pub data Signal { points: List<Point>, noise: F64, resolution: F64, kept: List<KeptJump> }
+// If there's a `staircase`, the points are its updates.
+pub data Signal {
+  points: List<Point>,
+  noise: F64,
+  resolution: F64,
+  kept: List<KeptJump>,
+  staircase: Staircase?,
+}
 
 // A base that's titrated with an acid has a falling curve, which is turned upside down.
 pub fn Signal.new(measured: Curve) -> Signal {
-  readings = measured.readings
+  sent = measured.readings
+  staircase = stairs.find(sent)
+  readings: [Reading] = if staircase is some(found) { found.updates } else { sent }
   resolution = resolution_of(readings)
   var points = readings.map(it => Point { volume: F64(it.volume), ph: F64(it.ph) })
-  ups = kept_jumps.rises_in(readings.map(it => it.ph))
-  downs = kept_jumps.rises_in(readings.map(it => -it.ph))
+
+  // Repeats count as readings toward a kept jump, so one near either end isn't lost with them.
+  ups = kept_jumps.rises_in(sent.map(it => it.ph)).map(at => index_in(readings, sent[at]))
+  downs = kept_jumps.rises_in(sent.map(it => -it.ph)).map(at => index_in(readings, sent[at]))
   rough_noise = noise_in(points, resolution)
   mark_bursts(edit points, rough_noise)
   glitches.mend(edit points, rough_noise, ups + downs)
@@ -42,7 +54,11 @@ pub fn Signal.new(measured: Curve) -> Signal {
   kept = kept_jumps.hold(edit points, rises, setback)
   points = without_long_glitches(points, setback)
   for _ in 0..longest_glitch { points = without_setbacks(points, setback) }
-  Signal { points, noise, resolution, kept }
+  Signal { points, noise, resolution, kept, staircase }
+}
+
+fn index_in(readings: [Reading], reading: Reading) -> Int {
+  readings.partition_point(it => it.volume < reading.volume)
 }
 
 fn exact_phs(points: [Point]) -> List<Ph> {
