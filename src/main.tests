@@ -355,6 +355,36 @@ test "a slow meter's stairs add no endpoint, and hide none" {
   })
 }
 
+// Hydrochloric acid's pHs, with volumes from 0 to 1400.
+fn microliters_under(heading: [u8]) -> List<u8> {
+  export = export_from(0.0, hydrochloric, step: 50.0)
+  concat([heading, export.trim_prefix("Volume (mL)")])
+}
+
+test "microliters are read as that, however their heading is spaced or bracketed" {
+  heading = each("Volume (µL)", "Volume NaOH\u{a0}µL", "Volume （µL）")
+  with_server(() => {
+    expect volumes_of(post_run(sign_up("ann"), microliters_under(heading))) == ["1.024763"]
+  })
+}
+
+test "a heading with a scale, or a unit that isn't known, is refused" {
+  heading: List<u8> = each(
+    concat(["V/10⁻³ mL"]),
+    concat(["V (×10⁻³ mL)"]),
+    concat(["V (mL x 10^-3)"]),
+    concat(["V/10⁻³ cm³"]),
+    concat(["Volume drops"]),
+    concat(["Volume ", [0xE6], "L"]),
+    concat(["25 ", [0xB0], "C\nVolume µL"]),
+  )
+
+  with_server(() => {
+    reply = post_run(sign_up("ann"), microliters_under(heading))
+    expect reply.status() == 422 and reply.text_at("error") == "no_table"
+  })
+}
+
 test "a false early endpoint is left out if only one is expected" {
   export = export_from(10.0, """
     4.16 4.20 4.24 4.29 4.33 4.37 4.42 4.47 5.12 5.17 5.23 5.29 5.35 5.42
