@@ -192,3 +192,117 @@ test "of several that fit, a plain pH and an added volume win, and otherwise the
   expect found?.volume == (volumes.find_where(it => it.is_preferred) else 0)
   expect found?.ph == volumes.size + (phs.find_where(it => it.is_preferred) else 0)
 }
+
+// None of these is mL. Some are a µL that was written in one encoding and read in another.
+const other_units: List<(Text, VolumeUnit?)> = [
+  ("µL", :microliters),
+  ("μl", :microliters),
+  ("㎕", :microliters),
+  ("ｕＬ", :microliters),
+  ("mm³", :microliters),
+  ("L", :liters),
+  ("ℓ", :liters),
+  ("æL", none),
+  ("ÂµL", none),
+  ("Î¼L", none),
+  ("\u{fffd}L", none),
+  ("?L", none),
+  ("мкл", none),
+  ("nL", none),
+  ("cL", none),
+  ("m³", none),
+  ("nanoliters", none),
+  ("drops", none),
+  ("gtt", none),
+  ("Tropfen", none),
+  ("pulses", none),
+  ("turns", none),
+  ("g", none),
+  ("fl oz", none),
+  ("0.1mL", none),
+]
+
+test "another unit is never read as mL, however it's set off from its heading" {
+  (word, unit) = each(other_units)
+  name = each("V", "Volume", "Volume NaOH", "Volume added", "Volume of sodium hydroxide")
+  for layout in [
+    " U",
+    "_U",
+    "-U",
+    ": U",
+    "\u{a0}U",
+    "\u{202f}U",
+    "\u{3000}U",
+    " （U）",
+    "［U］",
+    "\u{ff0f}U",
+    " <U>",
+    " 【U】",
+    " «U»",
+    " U (0.1 M)",
+    " U total",
+    " (U per mL)",
+  ] {
+    found = find_columns([name + layout.replace("U", word), "pH"])
+    expect found is none or found?.unit == unit
+  }
+}
+
+const scales = [
+  "10⁻³",
+  "10³",
+  "10²",
+  "10^-3",
+  "10^3",
+  "10-3",
+  "10**3",
+  "1e-3",
+  "1E3",
+  "E-3",
+  "1000",
+  "1,000",
+  "1 000",
+  "0.001",
+  "0,001",
+  "0.05",
+  "10",
+  "１０００",
+  "10â\u{81}»Â³",
+  "10??",
+  "thousandths of",
+]
+
+test "a heading with a scale doesn't fit, wherever the scale stands" {
+  (scale, unit) = (each(scales), each("mL", "cm³", "µL"))
+  for layout in [
+    "V/S U", "V (S U)", "V (×S U)", "V (U x S)", "V (U*S)", "V (U/S)", "V (U S)", "V (U) ×S",
+    "V (U) S", "V (U)/S", "V x S (U)", "V·S/U", "S V/U", "S × Volume [U]", "NaOH (xS) (U)",
+    "Volume added/S (U)", "V (S)", "Volume xS", "Volume of NaOH × S",
+  ] {
+    expect find_columns([layout.replace("S", scale).replace("U", unit), "pH"]) is none
+  }
+}
+
+test "a number that's no scale, or a word that's no unit, leaves a heading in mL" {
+  heading = each(
+    "Volume 2 (mL)",
+    "Run 10 volume (mL)",
+    "NaOH 0.1 (mL)",
+    "N/10 NaOH (mL)",
+    "10⁻³ M NaOH (mL)",
+    "10% HCl (mL)",
+    "Volume at 25 °C (cm³)",
+    "Volume (mL) (10 mL burette)",
+    "Volume NaOH\u{a0}mL",
+    "Volume （mL）",
+    "Cumulative volume",
+    "Volume reading",
+    "Volume EDTA used",
+    "Volume AgNO3",
+    "Volume 0.1M H₂SO₄",
+    "Volume of vinegar",
+    "Volume added to sample",
+  )
+
+  expect find_columns([heading, "pH"])?.unit == :milliliters
+}
