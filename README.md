@@ -43,6 +43,9 @@ An export is text, separated by commas, semicolons or tabs, with a volume headin
 `Volume (µL)` or `NaOH (mL)`, and a `pH` heading. Volumes are in mL, µL or L. It may have other
 columns, and remarks above the headings. A file of just two columns of numbers needs no headings.
 
+A volume's heading doesn't fit if it has a scale, as in `V/10⁻³ mL`, or a word that may be another
+unit, as in `Volume drops`. With no unit at all, it's in mL.
+
 A change, a slope or a rate never fits, as in `pH change`, `ΔV` or `Flow (mL/min)`. Nor does the
 sample's own volume, though `Sample pH` and `Volume added to sample` do. **Of several headings that
 fit, a plain `pH` wins, and so does a volume whose heading says "added". Otherwise the first is used.**

@@ -1,11 +1,12 @@
 // Recognizes the volume and pH columns of an export by their headings.
 import unicode
+import ./scales { has_scale }
 
-// A µ is either the micro sign or a mu.
-pub table VolumeUnit | per_milliliter: F64 | symbols: List<Text>                             | prefix: Str {
-  microliters        | 1000.0              | ["ul", "µl", "μl", "mcl", "mm3", "mm³", "mm^3"] | "micro"
-  milliliters        | 1.0                 | ["ml", "mls", "mℓ", "cc", "cm3", "cm³", "cm^3"] | "milli"
-  liters             | 0.001               | ["l", "dm3", "dm³", "dm^3"]                     | ""
+// The symbols are as `plain` writes them, so each μ is a mu.
+pub table VolumeUnit | per_milliliter: F64 | symbols: List<Text>                | prefix: Str {
+  microliters        | 1000.0              | ["ul", "μl", "mcl", "mm3", "mm^3"] | "micro"
+  milliliters        | 1.0                 | ["ml", "mls", "cc", "cm3", "cm^3"] | "milli"
+  liters             | 0.001               | ["l", "dm3", "dm^3"]               | ""
 }
 
 fn unit_called(word: Str) -> VolumeUnit? {
@@ -91,16 +92,17 @@ const change_prefixes = ["δ", "delta", "deriv", "increment"]
 
 // Whether this heads a change, a slope or a rate, and so isn't the running measurement.
 fn is_change(heading: Str) -> Bool {
-  words = words_of(heading.replace("/", " per ").split_in(opening_brackets).join(" in "))
+  words = words_of(heading)
   for at, word in words {
     if change_words.has(word) or change_prefixes.any(it => word.starts_with(it)) { return true }
 
-    // The rate in "NaOH at 2 mL/min" only describes the titrant, unlike that in "V 2 (mL/min)".
-    is_quantity = at > 0 and is_number(words[at - 1])
-    if not is_quantity and is_divided(words[at + 1..]) { return true }
+    // This is a rate such as "mL min-1".
+    if time_words.has(word) and words.get(at + 1) == "1" and not ends_in_amount(words[..at]) {
+      return true
+    }
   }
 
-  false
+  is_divided(plain(heading).replace("per ", "/").replace("per_", "/"))
 }
 
 const time_words = [
@@ -110,13 +112,25 @@ const time_words = [
 
 const divisor_words = ["t", "dt", "time", "v", "drop", "dose", "addition", "reading"]
 
-// Whether the words that come `after` a quantity divide it, as in "mL per 30 s" or "pH min-1".
-fn is_divided(after: [Text]) -> Bool {
-  if after is [next, "1", ..] and time_words.has(next) { return true }
-  if after.first() != "per" { return false }
-  divisor = after[1..].first_where(it => not is_number(it)) else return false
-  time_words.has(divisor) or divisor_words.has(divisor)
+// Whether a slash divides the column's quantity by time or by dose, as in "mL/30 s".
+fn is_divided(heading: Str) -> Bool {
+  var above: Str = ""
+  for below in heading.split('/') {
+    if words_of(below).first_where(it => not is_number(it)) is some(divisor)
+        and (time_words.has(divisor) or divisor_words.has(divisor))
+        and not above.is_empty()
+        and not ends_in_amount(words_of(above.split_in(opening_brackets).last() else "")) {
+      return true
+    }
+
+    above = below
+  }
+
+  false
 }
+
+// The rate in "NaOH at 2 mL/min" only describes the titrant.
+fn ends_in_amount(words: [Text]) -> Bool { words is [.., amount, _] and is_number(amount) }
 
 // Whether this heads the sample's own volume, and not one that's added to it.
 fn is_of_sample(words: [Text]) -> Bool {
@@ -128,17 +142,21 @@ fn is_of_sample(words: [Text]) -> Bool {
 
 // Returns none unless this is the heading of the volumes, and its unit is beyond doubt. A wrong
 // guess would make every result 1,000 times too large or too small.
-fn volume_unit_of(heading: Str) -> VolumeUnit? {
+fn volume_unit_of(cell: Str) -> VolumeUnit? {
+  heading = plain(cell)
   words = words_of(heading)
-  if words.has("ph") or is_change(heading) or is_of_sample(words) { return none }
+  if words.has("ph") or is_change(heading) or is_of_sample(words) or has_scale(heading) {
+    return none
+  }
 
   bracketed = units_in_brackets(heading)
   if bracketed.first() is some(unit) {
     return if bracketed.all(other => other == unit) { unit } else { none }
   }
 
+  if words.any(word => foreign_units.has(word.trim_suffix("s"))) { return none }
   match units_in(words) {
-    [] if names_volume(words) and has_no_unit(heading) => :milliliters
+    [] if names_volume(words) and has_no_unit(heading) and has_no_bare_unit(words) => :milliliters
     [(at, unit)] if is_own_unit(words, at, unit) => unit
     else => none
   }
@@ -155,7 +173,7 @@ fn units_in_brackets(heading: Str) -> List<VolumeUnit> {
   })
 }
 
-const amount_words = ["g", "mg", "ug", "µg", "μg", "kg", "eq", "meq"]
+const amount_words = ["g", "mg", "ug", "μg", "kg", "eq", "meq"]
 
 // Each word that's a unit, with its index. Those of concentrations such as "4 g/L" are left out.
 fn units_in(words: [Text]) -> List<(Int, VolumeUnit)> {
@@ -175,7 +193,7 @@ fn is_own_unit(words: [Text], at: Int, unit: VolumeUnit) -> Bool {
   if unit is :liters {
     after is none and (before is none or before == "in" or names_volume(words[at - 1..at]))
   } else {
-    not (before is some(word) and is_number(word))
+    not (before is some(word) and (is_number(word) or word == "per"))
       and not (after is some(word) and time_words.has(word))
   }
 }
@@ -192,8 +210,58 @@ const titrant_words = [
 // Where a unit would stand, "V (0.1 M NaOH)" only describes the titrant. Any other word there may
 // be a unit that isn't known, as in "V (drops)".
 fn has_no_unit(heading: Str) -> Bool {
-  marked = heading.lower_ascii().replace(" in ", ",")
+  marked = heading.replace(" in ", ",")
   words_of(marked.cut_in(unit_marks).1 else "").all(word => describes_titrant(word))
+}
+
+// These units can't be converted, so they rule a heading out wherever they stand.
+const foreign_units = [
+  "drop", "droplet", "gtt", "tropfen", "pulse", "count", "tick", "step", "turn", "oz", "gal", "m3",
+  "m^3", "in3", "ft3", "gram",
+]
+
+// The last word of a titrant's name.
+const name_endings = ["titrant", "acid", "base", "naoh", "koh", "hcl", "hydroxide", "solution"]
+
+const remark_words = [
+  "edta", "ammonia", "alkali", "reagent", "standard", "burette", "buret", "reading", "titration",
+  "titr", "cumulative", "tot", "net", "actual", "value", "so", "far", "run", "trial", "sample",
+  "flask", "to", "into", "from", "the", "a", "b", "t",
+]
+
+// No unit ends as "dispensed" does, or as a chemical's name does.
+const remark_endings = ["ed", "ate", "ide", "ine", "ic", "ium"]
+
+// A unit needs no mark before it, as in "Volume drops". So each word after "volume" has to be
+// known, unless it's part of a name that follows "of".
+fn has_no_bare_unit(words: [Text]) -> Bool {
+  var is_after_volume = false, is_in_name = false
+  for at, word in words {
+    if is_garbled_liter(word) { return false }
+    is_name_part = is_in_name and word.bytes.is_ascii() and not amount_words.has(word)
+    is_amount = at > 0 and is_number(words[at - 1]) and amount_words.has(word)
+    if is_after_volume and not (is_remark(word) or is_name_part or is_amount) { return false }
+    is_after_volume = is_after_volume or word == "v" or volume_words.has(word)
+    is_in_name = word == "of" or (is_in_name and not name_endings.has(word))
+  }
+
+  true
+}
+
+// Such as "nL", or a "µL" that was read in the wrong encoding. A lone L is a concentration's.
+fn is_garbled_liter(word: Str) -> Bool {
+  word.size > 1 and word.ends_with("l") and word.bytes.count(byte => byte.is_letter()) <= 2
+}
+
+fn is_remark(word: Str) -> Bool {
+  // A word with a digit is a formula or a concentration, as in "AgNO3" or "1M".
+  is_formula = word.bytes.any(byte => byte.is_digit())
+    and word.bytes.all(byte => byte.is_digit() or byte.is_letter())
+  describes_titrant(word)
+    or name_endings.has(word)
+    or remark_words.has(word)
+    or remark_endings.any(it => word.ends_with(it))
+    or is_formula
 }
 
 fn describes_titrant(word: Str) -> Bool { is_number(word) or titrant_words.has(word) }
@@ -201,11 +269,32 @@ fn describes_titrant(word: Str) -> Bool { is_number(word) or titrant_words.has(w
 const word_breaks = ascii_set(" \t()[]\{}/,;:=_-.#*")
 
 fn words_of(cell: Str) -> List<Text> {
-  lower = unicode.lower(cell).replace("∆", "δ")  // The increment sign looks like a capital delta.
   var words = List<Text>()
-  for word in lower.split_in(word_breaks) {
+  for word in plain(cell).split_in(word_breaks) {
     if not word.is_empty() { words.push(word) }
   }
 
   words
+}
+
+// Returns the cell in lower case, with ordinary spaces, brackets and letters for their variants.
+fn plain(cell: Str) -> Text {
+  if cell.bytes.is_ascii() { return cell.lower_ascii() }
+
+  var text = ""
+  for character in unicode.lower(cell).chars {
+    match character {
+      '\u{a0}' | '\u{2000}'..='\u{200a}' | '\u{202f}' | '\u{3000}' => text.add(" ")
+      '\u{ff01}'..='\u{ff5e}' | '₀'..='₉' | 'ℓ' | '㎕'..='㎖' | '㎤' =>
+        text.add(unicode.nfkc("{character}"))
+      'µ' => text.add("μ")
+      '∆' => text.add("δ")  // The increment sign looks like a capital delta.
+      '−' | '⁻' => text.add("-")
+      '¹' => text.add("1")
+      '³' => text.add("^3")
+      else => text.push_char(character)
+    }
+  }
+
+  text
 }

@@ -248,7 +248,9 @@ test "another unit is never read as mL, however it's set off from its heading" {
   }
 }
 
-const scales = [
+expect find_columns(["Volume (mL) / 20", "pH"]) is none
+
+const factors = [
   "10⁻³",
   "10³",
   "10²",
@@ -273,7 +275,7 @@ const scales = [
 ]
 
 test "a heading with a scale doesn't fit, wherever the scale stands" {
-  (scale, unit) = (each(scales), each("mL", "cm³", "µL"))
+  (scale, unit) = (each(factors), each("mL", "cm³", "µL"))
   for layout in [
     "V/S U", "V (S U)", "V (×S U)", "V (U x S)", "V (U*S)", "V (U/S)", "V (U S)", "V (U) ×S",
     "V (U) S", "V (U)/S", "V x S (U)", "V·S/U", "S V/U", "S × Volume [U]", "NaOH (xS) (U)",
@@ -299,6 +301,9 @@ test "a number that's no scale, or a word that's no unit, leaves a heading in mL
     "Volume reading",
     "Volume EDTA used",
     "Volume AgNO3",
+    "Volume thiosulfate",
+    "V_b",
+    "NaOH c=0.1 (mL)",
     "Volume 0.1M H₂SO₄",
     "Volume of vinegar",
     "Volume added to sample",
