@@ -76,6 +76,11 @@ def sinking_row(i):
     return f"{i}e-3,{2.4 * min(i // 8, 15) - 18 - sag:.1f}"
 
 
+def stair_row(i):
+    """The pH jumps at 100 mL, and the meter updates at every fifth reading."""
+    return f"{i}e-3,{6 + 4 * math.tanh((i // 5 * 5 - 100_000) / 20) + i // 5 / 100_000:.3f}"
+
+
 def check_old_run():
     """The data folder is from before there were copies or decimals, and has one run of Ann's."""
     token = json.loads(call("/login", b'{"name":"ann","password":"a long password"}')[1])["token"]
@@ -120,6 +125,12 @@ try:
     steps = [int(endpoint["volume_ml"] * 1000) for endpoint in reply["endpoints"]]
     assert status == 201 and steps == list(range(7, 120, 8)), reply
 
+    status, reply = upload(token, "most glitches", largest(lambda i: f"{i}e-3,{7 + (i % 9 == 4)}"))
+    assert status == 201 and reply["endpoints"] == [], reply
+
+    status, reply = upload(token, "most stairs", largest(stair_row))
+    assert status == 201 and [round(it["volume_ml"], 2) for it in reply["endpoints"]] == [100], reply
+
     status, reply = upload(token, "most jumps", largest(lambda i: f"{i}e-3,{i // 20 % 20}"))
     assert status == 422 and reply["error"] == "too_many_jumps", reply
 
@@ -131,6 +142,11 @@ try:
 
     for filler in ["x\n", "\n", ",", "v ", "a," * 900 + "\n"]:
         status, reply = upload(token, "no table", filler * (MAX_FILE_BYTES // len(filler)))
+        assert status == 422 and reply["error"] == "no_table", reply
+
+    for filler in ["/1", "(", "\ufdfa"]:
+        heading = filler * (MAX_FILE_BYTES // len(filler.encode()) - 10)
+        status, reply = upload(token, "longest heading", f"pH,V drops {heading}")
         assert status == 422 and reply["error"] == "no_table", reply
 
     status, again = reanalyze(token, run, expected=2, endpoint="last", ratio=2)
