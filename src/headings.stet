@@ -88,7 +88,8 @@ const change_words = [
   "drift",
 ]
 
-const change_prefixes = ["δ", "delta", "deriv", "increment"]
+// The last two are UTF-8's Δ and ∆ in a file that was read as Latin-1.
+const change_prefixes = ["δ", "delta", "deriv", "increment", "î\u{94}", "â\u{88}\u{86}"]
 
 // Whether this heads a change, a slope or a rate, and so isn't the running measurement.
 fn is_change(heading: Str) -> Bool {

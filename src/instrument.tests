@@ -151,6 +151,11 @@ test "volts and increments aren't read as the volume" {
   expect points("{other},Volume (mL),pH\n0.01,0,6.9\n0.2,3,3.6\n") == [(2, 0, 6.9), (3, 3, 3.6)]
 }
 
+test "an increment isn't read as the volume, though a remark in Latin-1 garbles its delta" {
+  headings = "{each("Δ", "∆")}V (mL),Volume (mL),pH"
+  expect points(concat(["25 ", [0xB0], "C\n{headings}\n0.5,3,7\n"])) == [(3, 3, 7)]
+}
+
 test "a table isn't passed over for a later one with another separator" {
   expect points("V,pH\n0,2\n2,3\n1,4\nV;pH\n10;7\n11;8\n") fails :unreadable([5, 6, 7])
   expect points("V,pH\n0,2\n1,3\nEnd volume\tEnd pH\n") fails :unreadable([4])
