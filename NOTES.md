@@ -44,12 +44,13 @@
   that isn't blank or a reading, such as a footer, rejects the upload. Those rows are reported before
   any that are out of order.
 - A volume with no unit is in mL. A unit that's alone in brackets is the column's, whatever else the
-  heading says, but for a scale. A heading doesn't fit if its unit is unknown or in doubt, as in `V (drops)`,
-  `V (10^-3 L)` or `Volume of L-histidine`. In the brackets of one with no unit, there may only be a
+  heading says, but for a scale. A heading doesn't fit if its unit is unknown or in doubt, as in
+  `V (drops)` or `Volume of L-histidine`. In the brackets of one with no unit, there may only be a
   common titrant and its concentration, as in `V (0.1 M NaOH)`. Any unknown word after "volume" is
   taken for a unit too, unless it's in a name that follows "of", as in `Volume of vinegar`.
 - A scale is refused, and never applied. A number in a volume's heading is taken for one if it has an
-  exponent or a times sign, unless it's a concentration. So is a loose 10, or a longer loose number.
+  exponent or a times sign, unless it's a concentration. So is 10, or a number of three or more
+  characters, that's beside no name or unit.
 - A comma inside a number is a decimal comma. A row whose volume and pH have different marks, such
   as `1,500` and `4.2`, is unreadable.
 - The file's table is the first that has a reading, whatever its separator. All that's above its

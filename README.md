@@ -58,6 +58,8 @@ An export that can't be used gets 422, with the lines of the file that are at fa
 - Only the last row of headings and a row of units give the unit. One that's in a remark, in an
   earlier row of headings or in a column of its own is ignored.
 - A comma that groups thousands, or is both the separator and the decimal mark, can be misread.
+- A change, a rate or a scale is known by its usual signs and English words, so one that's written
+  another way can be missed.
 - Two columns with no headings are taken for the volume and then the pH.
 
 ## Your method
@@ -135,9 +137,9 @@ If your meter updates less often than the volume is logged, so that the pH is re
 between, the search uses only the updates (src/stairs.stet). Each endpoint is then halfway between
 the two readings of its stair, which can be up to an update late.
 
-Before the search, a glitch of up to four readings that returns to the curve is put back on it, whether it goes
-up, down or both (src/glitches.stet). That's only for the search: a half-equivalence pH uses your
-readings as they were sent.
+A glitch of up to four readings that returns to the curve is put back on it, whether it goes up, down
+or both (src/glitches.stet). That's only for the search: a half-equivalence pH uses your readings as
+they were sent.
 
 Readings can't always tell a jump from a glitch, so a simple rule decides (src/kept_jumps.stet). The
 rise to a reading is a jump that the curve *keeps* if:
