@@ -1,9 +1,7 @@
 # Notes
 
 ## Open questions
-- If my slow meter updates in the middle of a jump, the jump takes two stairs, and each may meet
-  README.md's rule for a kept jump. Rule 8 could then ask for two endpoints, and rule 16 for one. For
-  now they share one, as two kept jumps in consecutive readings do. Is that right?
+None.
 
 ## What must always hold
 1. Every endpoint lies strictly between my first and last measured volumes.
@@ -18,7 +16,8 @@
 8. A jump that my curve keeps, by README.md's rule, has its endpoint where the pH jumped, even if the
    pH sinks back a little afterward. Neither the sinking nor the climb back adds one. The spacing
    and the number that I expect may still leave it out, and rounding may move its reported volume
-   out of a short step.
+   out of a short step. If my slow meter splits one jump into two stairs, they share one endpoint,
+   even if each is a kept jump.
 9. A spike or a dip that returns to the curve gives me no endpoint. A glitch of up to four readings
    adds, moves and hides none, whether it goes up, down or both, within README.md's limits.
 10. A long dose across a buffer region is no jump, and nor is a long dip's return, even if it meets
