@@ -362,7 +362,14 @@ fn microliters_under(heading: [u8]) -> List<u8> {
 }
 
 test "microliters are read as that, however their heading is spaced or bracketed" {
-  heading = each("Volume (µL)", "Volume NaOH\u{a0}µL", "Volume （µL）")
+  heading = each(
+    "Volume (µL)",
+    "Volume NaOH\u{a0}µL",
+    "Volume （µL）",
+    "Volume (µL ± 0.5)",
+    "Volume (µL) ± 10",
+  )
+
   with_server(() => {
     expect volumes_of(post_run(sign_up("ann"), microliters_under(heading))) == ["1.024763"]
   })
@@ -374,6 +381,10 @@ test "a heading with a scale, or a unit that isn't known, is refused" {
     concat(["V (×10⁻³ mL)"]),
     concat(["V (mL x 10^-3)"]),
     concat(["V/10⁻³ cm³"]),
+    concat(["V/10⁻³ mL ± 1"]),
+    concat(["V (×10⁻³ mL) ± 0.5"]),
+    concat(["Volume (mL) x 1000 Run #10"]),
+    concat(["Volume (± 50 µL)"]),
     concat(["Volume drops"]),
     concat(["Volume ", [0xE6], "L"]),
     concat(["25 ", [0xB0], "C\nVolume µL"]),
@@ -382,6 +393,38 @@ test "a heading with a scale, or a unit that isn't known, is refused" {
   with_server(() => {
     reply = post_run(sign_up("ann"), microliters_under(heading))
     expect reply.status() == 422 and reply.text_at("error") == "no_table"
+  })
+}
+
+test "a heading's uncertainty or run number is no scale" {
+  export: List<u8> = each(
+    concat([table_under("Volume of NaOH / cm³ ± 0.05,pH ± 0.01", "Vp")]),
+    concat([
+      "Volume of NaOH / cm",
+      [0xB3, ' ', 0xB1],
+      " 0.05,pH ",
+      [0xB1],
+      table_under(" 0.01", "Vp"),
+    ]),
+    concat([table_under("Volume (mL ± 0.05),pH (± 0.01)", "Vp")]),
+    concat([table_under("Volume of NaOH / cm3 (±0.05),pH", "Vp")]),
+    concat([table_under("V ± 0.05 (mL),pH", "Vp")]),
+    concat([table_under("V / mL ± 0.1,pH", "Vp")]),
+    concat([table_under("Volume ± 0.05,pH", "Vp")]),
+    concat([table_under("Volume (mL) +/- 0.05,pH", "Vp")]),
+    concat([table_under("Volume (mL) +-0.05,pH", "Vp")]),
+    concat([table_under("V (mL) ± 0.05,pH ± 0.01", "Vp").replace(",", ";").replace(".", ",")]),
+    concat([table_under("Volume (mL) Run #10,pH Run #10", "Vp")]),
+    concat([table_under("Run #100 Volume (mL),pH", "Vp")]),
+    concat([table_under("Volume (mL) ± 50 µL,pH", "Vp")]),
+    concat([table_under("Volume of NaOH (cm3) ± 0.05,Total volume (cm3),pH", "Vtp")]),
+    concat([table_under("Burette reading (mL),Volume added (mL ± 0.05),pH", "rVp")]),
+  )
+
+  with_server(() => {
+    run = post_run(sign_up("ann"), export)
+    expect run.status() == 201
+    expect volumes_of(run) == ["10.247626"] and run.json_at("analyte_mmol") == "1.024762600"
   })
 }
 
