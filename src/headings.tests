@@ -311,3 +311,103 @@ test "a number that's no scale, or a word that's no unit, leaves a heading in mL
 
   expect find_columns([heading, "pH"])?.unit == :milliliters
 }
+
+// An uncertainty, with or without a unit of its own, or a run's number.
+const asides = [
+  "± 0.05",
+  "±0.05",
+  "± 0,05",
+  "± .05",
+  "± 1",
+  "±10",
+  "± 1000",
+  "+/- 0.05",
+  "+/-0,001",
+  "+- 10",
+  "+-0.05",
+  "+/− 0.05",
+  "±\u{a0}0.05",
+  "Â± 0.05",
+  "± 5e-2",
+  "± 10^-3",
+  "± 10⁻²",
+  "± 0.5%",
+  "± 1 %",
+  "± 50 µL",
+  "±50µL",
+  "± 0.05 mL",
+  "± 0.05 cm³",
+  "± 0.001 L",
+  "± 50 nL",
+  "± 1 drop",
+  "#9",
+  "#10",
+  "Run #9",
+  "Run #10",
+  "Run # 100",
+  "Trial #1000",
+  "± 0.05 Run #10",
+  "Run #10 ± 0.05",
+]
+
+// The aside goes at A, after the unit U.
+const aside_layouts = [
+  "Volume (U) A", "Volume (U A)", "Volume (U) (A)", "V [U], A", "V/U A", "Volume in U (A)",
+  "NaOH added (U A)",
+]
+
+test "an uncertainty or a run's number after the unit changes neither column, nor the unit" {
+  (word, unit) = each(unit_words)
+  for layout in aside_layouts {
+    for aside in asides {
+      volume = layout.replace("U", word).replace("A", aside)
+      found = find_columns(["Target pH", volume, "pH {aside}"])
+      expect found == unit.map(it => Columns {
+        volume: 1,
+        ph: 2,
+        count: 3,
+        unit: it,
+        is_unit_in_heading: true,
+      })
+    }
+  }
+}
+
+test "a row of units may have an uncertainty or a run's number too" {
+  (aside, (word, unit)) = (each(asides), each(unit_words))
+  expect Columns { volume: 0, ph: 1, count: 2 }.unit_in_row(["{word} {aside}", "pH ± 0.01"]) == unit
+}
+
+test "an uncertainty or a run's number hides no scale" {
+  scale = each(factors)
+  for layout in [
+    "V/S mL A", "V (×S mL A)", "V (mL A) ×S", "V (mL) A x S", "V (mL) S A", "A V/S mL",
+  ] {
+    for aside in asides {
+      expect find_columns([layout.replace("A", aside).replace("S", scale), "pH"]) is none
+    }
+  }
+}
+
+test "an uncertainty's unit is never the column's in place of another, and is never ignored" {
+  (word, unit) = each(other_units)
+  for mark in ["± 1 ", "±1 ", "±1", "+/- 0.5 "] {
+    for heading in ["Volume ({mark}{word})", "V {mark}{word}", "Volume ({word}) {mark}mL"] {
+      found = find_columns([heading, "pH"])
+      expect found is none or found?.unit == unit
+    }
+  }
+}
+
+expect find_columns(["Volume (±5 µL)", "pH"])?.unit == :microliters
+expect find_columns(["V (± 50 µL) / mL", "pH"])?.unit == :milliliters
+
+test "an uncertainty or a run's number makes no other column a measurement" {
+  (other, aside) = (each(other_columns), each(asides))
+  expect find_columns(["{other} {aside}", "Volume", "pH"])?.volume == 1
+}
+
+test "an uncertainty's unit or a run's name doesn't make a column the volume" {
+  other = each("Uncertainty (± 0.05 mL)", "Aliquot ± 0.03 mL", "V ± 0.1 mV", "Run #10 (V)")
+  expect find_columns([other, "Volume", "pH"])?.volume == 1
+}
