@@ -34,6 +34,7 @@ None.
 15. A change, a slope or a rate is never taken for my measurement.
 16. My meter's stairs give me no extra endpoint, where the pH is repeated exactly between updates.
 17. Volumes whose heading gives another unit or a scale are never read as mL.
+18. An uncertainty or a run's number after my heading's unit changes none of my results.
 
 ## Other rules
 - A row number is a line of the file, counted from 1, with its remarks, headings and blank lines.
@@ -50,6 +51,9 @@ None.
 - A scale is refused, and never applied. A number in a volume's heading is taken for one if it has an
   exponent or a times sign, unless it's a concentration. So is 10, or a number of three or more
   characters, that's beside no name or unit.
+- An uncertainty may have an exponent, as in `± 5e-2`, and a percent sign or a unit of its own. A times
+  sign after it still makes a scale, as in `± 5 × 10⁻²`. A unit that's alone in brackets is never the
+  uncertainty's. A run's number is whole. Both may also be in a row of units, or in a plain `pH`.
 - A comma inside a number is a decimal comma. A row whose volume and pH have different marks, such
   as `1,500` and `4.2`, is unreadable.
 - The file's table is the first that has a reading, whatever its separator. All that's above its

@@ -46,6 +46,10 @@ columns, and remarks above the headings. A file of just two columns of numbers n
 A volume's heading doesn't fit if it has a scale, as in `V/10⁻³ mL`, or a word that may be another
 unit, as in `Volume drops`. With no unit at all, it's in mL.
 
+A number after `±`, `+/-` or `+-` is an uncertainty, and one after `#` is a run's number. Neither is a
+scale, or changes the column's unit or numbers, so `Volume of NaOH / cm³ ± 0.05` and
+`Volume (mL) Run #10` fit. Give the column a unit of its own: `Volume (± 0.05 mL)` doesn't fit.
+
 A change, a slope or a rate never fits, as in `pH change`, `ΔV` or `Flow (mL/min)`. Nor does the
 sample's own volume, though `Sample pH` and `Volume added to sample` do. **Of several headings that
 fit, a plain `pH` wins, and so does a volume whose heading says "added". Otherwise the first is used.**

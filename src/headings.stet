@@ -1,5 +1,6 @@
 // Recognizes the volume and pH columns of an export by their headings.
 import unicode
+import ./asides { without_run_numbers, without_uncertainties }
 import ./scales { has_scale }
 
 // The symbols are as `plain` writes them, so each μ is a mu.
@@ -32,12 +33,13 @@ const volume_words = ["vol", "volume", "volumen"]
 // Returns none unless the row has a heading for each column. Of several that fit, a plain "pH" and
 // a volume that's "added" win. Otherwise the first is used.
 pub fn find_columns(cells: [Text]) -> Columns? {
-  first_ph = try cells.find_where(cell => is_ph(cell))
-  ph = cells.find_where(cell => is_plain_ph(cell)) else first_ph
+  first_ph = try cells.find_where(cell => is_ph(heading_in(cell)))
+  ph = cells.find_where(cell => is_plain_ph(heading_in(cell))) else first_ph
   var first: Columns? = none
   for volume, cell in cells {
-    unit = volume_unit_of(cell) else continue
-    words = words_of(cell)
+    heading = heading_in(cell)
+    unit = volume_unit_of(heading) else continue
+    words = words_of(heading)
     is_unit_in_heading = not units_in(words).is_empty()
     columns = Columns { volume, ph, count: cells.size, unit, is_unit_in_heading }
     if words.has("added") { return columns }
@@ -49,7 +51,7 @@ pub fn find_columns(cells: [Text]) -> Columns? {
 
 // Returns the unit that the row has in the volumes' column, if it has nothing else there.
 pub fn Columns.unit_under_volume(self, cells: [Text]) -> VolumeUnit? {
-  [word] = words_of(try cells.get(@volume)) else return none
+  [word] = words_of(heading_in(try cells.get(@volume))) else return none
   unit_called(word)
 }
 
@@ -58,7 +60,7 @@ pub fn Columns.unit_under_volume(self, cells: [Text]) -> VolumeUnit? {
 pub fn Columns.unit_in_row(self, cells: [Text]) -> VolumeUnit? {
   unit = try @unit_under_volume(cells)
   if @is_unit_in_heading and unit != @unit { return none }
-  under_ph = words_of(cells.get(@ph) else "")
+  under_ph = words_of(heading_in(cells.get(@ph) else ""))
   if under_ph.all(word => word is "ph" | "unit" | "units") { unit } else { none }
 }
 
@@ -103,7 +105,7 @@ fn is_change(heading: Str) -> Bool {
     }
   }
 
-  is_divided(plain(heading).replace("per ", "/").replace("per_", "/"))
+  is_divided(heading.replace("per ", "/").replace("per_", "/"))
 }
 
 const time_words = [
@@ -143,8 +145,7 @@ fn is_of_sample(words: [Text]) -> Bool {
 
 // Returns none unless this is the heading of the volumes, and its unit is beyond doubt. A wrong
 // guess would make every result 1,000 times too large or too small.
-fn volume_unit_of(cell: Str) -> VolumeUnit? {
-  heading = plain(cell)
+fn volume_unit_of(heading: Str) -> VolumeUnit? {
   words = words_of(heading)
   if words.has("ph") or is_change(heading) or is_of_sample(words) or has_scale(heading) {
     return none
@@ -155,7 +156,7 @@ fn volume_unit_of(cell: Str) -> VolumeUnit? {
     return if bracketed.all(other => other == unit) { unit } else { none }
   }
 
-  if words.any(word => foreign_units.has(word.trim_suffix("s"))) { return none }
+  if words.any(word => is_foreign_unit(word)) { return none }
   match units_in(words) {
     [] if names_volume(words) and has_no_unit(heading) and has_no_bare_unit(words) => :milliliters
     [(at, unit)] if is_own_unit(words, at, unit) => unit
@@ -221,6 +222,13 @@ const foreign_units = [
   "m^3", "in3", "ft3", "gram",
 ]
 
+fn is_foreign_unit(word: Str) -> Bool { foreign_units.has(word.trim_suffix("s")) }
+
+// Whether the word is a unit of titrant, even one that can't be converted.
+fn is_any_unit(word: Str) -> Bool {
+  unit_called(word) is not none or is_foreign_unit(word) or is_garbled_liter(word)
+}
+
 // The last word of a titrant's name.
 const name_endings = ["titrant", "acid", "base", "naoh", "koh", "hcl", "hydroxide", "solution"]
 
@@ -269,13 +277,29 @@ fn describes_titrant(word: Str) -> Bool { is_number(word) or titrant_words.has(w
 
 const word_breaks = ascii_set(" \t()[]\{}/,;:=_-.#*")
 
-fn words_of(cell: Str) -> List<Text> {
+fn words_of(heading: Str) -> List<Text> {
   var words = List<Text>()
-  for word in plain(cell).split_in(word_breaks) {
+  for word in heading.split_in(word_breaks) {
     if not word.is_empty() { words.push(word) }
   }
 
   words
+}
+
+// Returns the cell as the functions above take it: `plain`, and with no uncertainty or run's
+// number. An uncertainty stays if it has the only unit, or "Volume (± 50 µL)" would be in mL.
+fn heading_in(cell: Str) -> Text {
+  whole = without_run_numbers(plain(cell))
+  (rest, had_unit) = without_uncertainties(whole, word => is_any_unit(word))
+  if had_unit and is_without_any_unit(rest) { whole } else { rest }
+}
+
+fn is_without_any_unit(heading: Str) -> Bool {
+  words = words_of(heading)
+  units_in(words).is_empty()
+    and not words.any(word => is_foreign_unit(word))
+    and has_no_unit(heading)
+    and has_no_bare_unit(words)
 }
 
 // Returns the cell in lower case, with ordinary spaces, brackets and letters for their variants.

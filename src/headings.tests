@@ -312,8 +312,8 @@ test "a number that's no scale, or a word that's no unit, leaves a heading in mL
   expect find_columns([heading, "pH"])?.unit == :milliliters
 }
 
-// An uncertainty, with or without a unit of its own, or a run's number.
-const asides = [
+// An uncertainty or a run's number, which any column may have.
+const common_asides: List<Text> = [
   "± 0.05",
   "±0.05",
   "± 0,05",
@@ -333,13 +333,6 @@ const asides = [
   "± 10⁻²",
   "± 0.5%",
   "± 1 %",
-  "± 50 µL",
-  "±50µL",
-  "± 0.05 mL",
-  "± 0.05 cm³",
-  "± 0.001 L",
-  "± 50 nL",
-  "± 1 drop",
   "#9",
   "#10",
   "Run #9",
@@ -350,6 +343,10 @@ const asides = [
   "Run #10 ± 0.05",
 ]
 
+// A volume's uncertainty may also have a unit of its own.
+const aside_texts = common_asides
+  + ["± 50 µL", "±50µL", "± 0.05 mL", "± 0.05 cm³", "± 0.001 L", "± 50 nL", "± 1 drop"]
+
 // The aside goes at A, after the unit U.
 const aside_layouts = [
   "Volume (U) A", "Volume (U A)", "Volume (U) (A)", "V [U], A", "V/U A", "Volume in U (A)",
@@ -359,9 +356,10 @@ const aside_layouts = [
 test "an uncertainty or a run's number after the unit changes neither column, nor the unit" {
   (word, unit) = each(unit_words)
   for layout in aside_layouts {
-    for aside in asides {
+    for aside in aside_texts {
       volume = layout.replace("U", word).replace("A", aside)
-      found = find_columns(["Target pH", volume, "pH {aside}"])
+      ph = if common_asides.has(aside) { "pH {aside}" } else { "pH ± 0.01" }
+      found = find_columns(["Target pH", volume, ph])
       expect found == unit.map(it => Columns {
         volume: 1,
         ph: 2,
@@ -374,7 +372,7 @@ test "an uncertainty or a run's number after the unit changes neither column, no
 }
 
 test "a row of units may have an uncertainty or a run's number too" {
-  (aside, (word, unit)) = (each(asides), each(unit_words))
+  (aside, (word, unit)) = (each(aside_texts), each(unit_words))
   expect Columns { volume: 0, ph: 1, count: 2 }.unit_in_row(["{word} {aside}", "pH ± 0.01"]) == unit
 }
 
@@ -383,7 +381,7 @@ test "an uncertainty or a run's number hides no scale" {
   for layout in [
     "V/S mL A", "V (×S mL A)", "V (mL A) ×S", "V (mL) A x S", "V (mL) S A", "A V/S mL",
   ] {
-    for aside in asides {
+    for aside in aside_texts {
       expect find_columns([layout.replace("A", aside).replace("S", scale), "pH"]) is none
     }
   }
@@ -403,7 +401,7 @@ expect find_columns(["Volume (±5 µL)", "pH"])?.unit == :microliters
 expect find_columns(["V (± 50 µL) / mL", "pH"])?.unit == :milliliters
 
 test "an uncertainty or a run's number makes no other column a measurement" {
-  (other, aside) = (each(other_columns), each(asides))
+  (other, aside) = (each(other_columns), each(aside_texts))
   expect find_columns(["{other} {aside}", "Volume", "pH"])?.volume == 1
 }
 
