@@ -295,10 +295,14 @@ fn table_under(headings: Str, layout: Str) -> Text {
       'p' => "{ph}"
       'b' => "{blank_phs[i]}"
       'c' => "{ph - phs[max(i - 1, 0)]}"
+      'd' => "{i * 10}"
+      'e' => "0.3"
       'i' => "0.5"
+      'm' => "{(50.0 + volume / 10.0).to_fixed(2)}"
       'r' => "{(volume + 3.2).to_fixed(1)}"
       's' => "50"
       't' => "{volume + 50.0}"
+      'u' => "{i * 50}"
       'w' => "7"
       else => panic("there's no such column")
     })
@@ -325,12 +329,36 @@ test "the curve's own columns are read, whatever stands beside them" {
     ("Volume added to sample (mL),pH,Total volume (mL)", "Vpt"),
     ("Volume (mL),Target pH,pH", "Vwp"),
     ("Burette reading (mL),pH", "Vp"),
+    ("Volume (drops),Volume (mL),pH", "dVp"),
+    ("Volume drops,Total volume added (mL),pH", "dVp"),
+    ("Potential (V),Burette reading (mL),pH", "eVp"),
+    ("Sample volume (mL),Burette reading (mL),pH", "sVp"),
+    ("Change in volume (mL),Total volume (mL),pH", "iVp"),
+    ("Total volume (mL),pH", "Vp"),
   )
 
   with_server(() => {
     run = post_run(sign_up("ann"), table_under(headings, layout))
     expect run.status() == 201
     expect volumes_of(run) == ["10.247626"] and run.json_at("analyte_mmol") == "1.024762600"
+  })
+}
+
+test "a total or a burette's reading isn't analyzed in place of a volume that's ruled out" {
+  (headings, layout) = each(
+    ("V/10⁻³ mL,Total volume (mL),pH", "ump"),
+    ("Total volume (mL),V/10⁻³ mL,pH", "mup"),
+    ("Volume drops,Total volume (mL),pH", "dtp"),
+    ("Burette reading (mL),Volume added (×10⁻³ mL),pH", "rVp"),
+    ("Volume LiOH,Total volume (mL),pH", "Vtp"),
+    ("Volume drops,Total volume,pH\ndrops,mL,pH", "dtp"),
+  )
+
+  with_server(() => {
+    ann = sign_up("ann")
+    reply = post_run(ann, table_under(headings, layout))
+    expect reply.status() == 422 and reply.text_at("error") == "no_table"
+    expect ann.get("/runs").json_at("runs") == "[]"
   })
 }
 
