@@ -409,3 +409,94 @@ test "an uncertainty's unit or a run's name doesn't make a column the volume" {
   other = each("Uncertainty (± 0.05 mL)", "Aliquot ± 0.03 mL", "V ± 0.1 mV", "Run #10 (V)")
   expect find_columns([other, "Volume", "pH"])?.volume == 1
 }
+
+// Each of these names a volume, and is ruled out for its unit, a scale or an unknown word.
+const ruled_out = [
+  "V/10⁻³ mL",
+  "Volume drops",
+  "Volume LiOH",
+  "V (nL)",
+  "V (?L)",
+  "V (mL) (µL)",
+  "Vol. (steps)",
+  "Volume added (×10⁻³ mL)",
+  "Volume (± 50 µL)",
+  "V (drops) ± 1",
+  "NaOH (×10⁻³ mL)",
+  "NaOH/0.1 mL",
+  "LiOH (L) x 1000",
+  "NaOH / dm³",
+  "NaOH (drops)",
+  "Titrant added (nL)",
+  "LiOH(aq) (± 0.05 mL)",
+  "Burette reading (×10⁻³ mL)",
+]
+
+// None of these fits either, but none may be the titrant's volume.
+const bystanders: List<Text> = [
+  "Time (s)",
+  "T (°C)",
+  "Count",
+  "V (volts)",
+  "V/10⁻³ V",
+  "V ± 0.1 mV",
+  "V electrode",
+  "V vs SCE",
+  "Change in volume (drops)",
+  "ΔV/10⁻³ mL",
+  "Flow (drops/min)",
+  "mV per mL",
+  "Sample volume (oz)",
+  "NaOH (mol/L)",
+  "NaOH (mmol/mL)",
+  "Acid (mg/dL)",
+  "NaOH (grams)",
+  "L-histidine",
+  "Cl (ppm)",
+]
+
+const stand_ins = [
+  "Total volume (mL)",
+  "TOTAL VOLUME",
+  "V_total",
+  "Vtotal (mL)",
+  "Volume, total",
+  "Total (µL)",
+  "Burette reading (mL)",
+  "Buret (cm³ ± 0.05)",
+  "Volume (burette) / mL",
+]
+
+test "a total or a burette's reading fits, except beside a volume that's ruled out" {
+  stand_in = each(stand_ins)
+  for other in ruled_out {
+    expect find_columns([other, stand_in, "pH"]) is none
+    expect find_columns([stand_in, "pH", other]) is none
+  }
+
+  for other in bystanders + other_columns.map(it => Text(it)) {
+    expect find_columns([other, stand_in, "pH"])?.volume == 1
+    expect find_columns([stand_in, "pH", other])?.volume == 0
+  }
+}
+
+table Heading    | text: Str                 | fits: Bool | is_added: Bool | is_stand_in: Bool {
+  plain          | "Volume (mL)"             | true       | false          | false
+  added          | "NaOH added (mL)"         | true       | true           | false
+  total          | "Total volume (mL)"       | true       | false          | true
+  burette        | "Buret reading (mL)"      | true       | false          | true
+  total_added    | "Total volume added (mL)" | true       | true           | false
+  scaled         | "V/10⁻³ mL"               | false      | false          | false
+  added_in_drops | "Volume added (drops)"    | false      | false          | false
+  volts          | "V (mV)"                  | false      | false          | false
+  sample         | "Sample volume (mL)"      | false      | false          | false
+}
+
+test "beside a volume that's ruled out, any that fits is used but a stand-in, in any order" (
+  row: List<Heading>,
+) {
+  has_ruled_out = row.any(it => it is :scaled | :added_in_drops)
+  expected = row.find_where(it => it.fits and it.is_added)
+    else row.find_where(it => it.fits and not (it.is_stand_in and has_ruled_out))
+  expect find_columns(row.map(it => Text(it.text)) + ["pH"])?.volume == expected
+}

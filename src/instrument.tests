@@ -214,3 +214,18 @@ test "grouped microliters are read as they were meant, or not at all" (
 
   expect found == [(2, Milliliters.units(1_000 * Int(microliters)), ph)]
 }
+
+test "a row of units doesn't let a total stand in for a volume that's ruled out" {
+  total = each("Total volume", "Burette reading (mL)")
+  (volume, unit) =
+    each(("Volume drops", "drops"), ("V/10⁻³ mL", ""), ("Volume", "10⁻³ mL"), ("NaOH", "[drops]"))
+
+  expect points("{volume},{total},pH\n{unit},mL,pH\n20,51,7\n") fails :no_table
+  expect points("{total},{volume},pH\nmL,{unit},\n51,20,7\n") fails :no_table
+}
+
+test "a total over a row of units is read if no volume is ruled out" {
+  (other, unit) = each(("Potential", "V"), ("V", "mV"), ("Sample volume", "oz"), ("Time", "s"))
+  expect points("{other},Total volume,pH\n{unit},mL,pH\n20,51,7\n") == [(3, 51, 7)]
+  expect points("Burette volume: 50 mL\nmL,pH\n1,7\n") == [(3, 1, 7)]
+}
