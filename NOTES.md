@@ -1,7 +1,9 @@
 # Notes
 
 ## Open questions
-None.
+- Which headings "name a volume", for rule 19? For now, those with "volume", a `V` that isn't volts, or
+  a unit of volume that isn't a concentration's. So `NaOH (×10⁻³ mL)` and `NaOH (drops)` keep a total
+  from being used, but a plain `Drops` and `NaOH (g)` don't. Should they?
 
 ## What must always hold
 1. Every endpoint lies strictly between my first and last measured volumes.
@@ -35,6 +37,8 @@ None.
 16. My meter's stairs give me no extra endpoint, where the pH is repeated exactly between updates.
 17. Volumes whose heading gives another unit or a scale are never read as mL.
 18. An uncertainty or a run's number after my heading's unit changes none of my results.
+19. A total volume or a burette reading never stands in for a volume whose heading was ruled out,
+    unless it says "added".
 
 ## Other rules
 - A row number is a line of the file, counted from 1, with its remarks, headings and blank lines.
@@ -54,6 +58,8 @@ None.
 - An uncertainty may have an exponent, as in `± 5e-2`, and a percent sign or a unit of its own. A times
   sign after it still makes a scale, as in `± 5 × 10⁻²`. A unit that's alone in brackets is never the
   uncertainty's. A run's number is whole. Both may also be in a row of units, or in a plain `pH`.
+- For rule 19, "total", "buret" and "added" may be part of a word, as in `Vtotal`. A volume that's
+  ruled out by the row of units counts too, if the total's unit is in that row.
 - A comma inside a number is a decimal comma. A row whose volume and pH have different marks, such
   as `1,500` and `4.2`, is unreadable.
 - The file's table is the first that has a reading, whatever its separator. All that's above its

@@ -54,6 +54,12 @@ A change, a slope or a rate never fits, as in `pH change`, `ΔV` or `Flow (mL/mi
 sample's own volume, though `Sample pH` and `Volume added to sample` do. **Of several headings that
 fit, a plain `pH` wins, and so does a volume whose heading says "added". Otherwise the first is used.**
 
+If a heading that names a volume is ruled out for its unit, a scale or an unknown word, then a heading
+with "total", "burette" or "buret" isn't used in its place, unless it says "added". So
+`V/10⁻³ mL,Total volume (mL),pH` gets 422 and `no_table`, in any order. Volts, a change, a rate and the
+sample's own volume don't bring this rule into play. **Any other volume that fits is still used,**
+with no warning, even if it isn't the titrant's.
+
 An export that can't be used gets 422, with the lines of the file that are at fault:
 
     {"error":"volumes_not_increasing","message":"In these rows, the volume isn't greater than in the reading before.","rows":[5,8]}

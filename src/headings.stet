@@ -31,12 +31,16 @@ pub data Columns {
 const volume_words = ["vol", "volume", "volumen"]
 
 // Returns none unless the row has a heading for each column. Of several that fit, a plain "pH" and
-// a volume that's "added" win. Otherwise the first is used.
+// a volume that's "added" win. Otherwise the first is used. A stand-in doesn't fit beside a volume
+// that's ruled out.
 pub fn find_columns(cells: [Text]) -> Columns? {
   first_ph = try cells.find_where(cell => is_ph(heading_in(cell)))
   ph = cells.find_where(cell => is_plain_ph(heading_in(cell))) else first_ph
+  bars_stand_ins =
+    cells.any(cell => is_stand_in(cell)) and cells.any(cell => is_ruled_out_volume(cell))
   var first: Columns? = none
   for volume, cell in cells {
+    if bars_stand_ins and is_stand_in(cell) { continue }
     heading = heading_in(cell)
     unit = volume_unit_of(heading) else continue
     words = words_of(heading)
@@ -63,6 +67,70 @@ pub fn Columns.unit_in_row(self, cells: [Text]) -> VolumeUnit? {
   under_ph = words_of(heading_in(cells.get(@ph) else ""))
   if under_ph.all(word => word is "ph" | "unit" | "units") { unit } else { none }
 }
+
+// Whether this is a row of units, under headings that make the volumes' column a stand-in for one
+// that's ruled out. "drops,mL,pH" doesn't show that by itself.
+pub fn Columns.stands_in_under(self, above: [Text], cells: [Text]) -> Bool {
+  if @unit_under_volume(cells) is none or not is_stand_in(above.get(@volume) else "") {
+    return false
+  }
+
+  for at, heading in above {
+    if at == @volume or at == @ph { continue }
+    with_unit = "{heading} ({cells.get(at) else ""})"
+    if is_ruled_out_volume(heading) or is_ruled_out_volume(with_unit) { return true }
+  }
+
+  false
+}
+
+// A total may include the sample, and a burette needn't start at 0.
+fn is_stand_in(cell: Str) -> Bool {
+  heading = plain(cell)
+  (heading.contains("total") or heading.contains("buret")) and not heading.contains("added")
+}
+
+// Whether this may head the titrant's volume, but doesn't fit for its unit, a scale or a word.
+fn is_ruled_out_volume(cell: Str) -> Bool {
+  heading = heading_in(cell)
+  words = words_of(heading)
+  if is_other_quantity(heading, words) or volume_unit_of(heading) is not none { return false }
+
+  // The only unit may be that of an uncertainty, so it's looked for in the whole cell.
+  if names_volume(words) { not is_volts(words) } else { has_unit_of_volume(plain(cell)) }
+}
+
+const volt_words = [
+  "mv", "μv", "uv", "volt", "millivolt", "voltage", "potential", "emf", "electrode", "vs",
+]
+
+// Whether the V that begins a heading is a voltage, as in "V (mV)" or "V/V".
+fn is_volts(words: [Text]) -> Bool {
+  not words.any(word => volume_words.has(word))
+    and (words.count(word => word == "v") > 1
+      or words.any(word => volt_words.has(word) or volt_words.has(word.trim_suffix("s"))))
+}
+
+// An L turns up in much else, and so do words such as "count", so those need more to go on.
+fn has_unit_of_volume(heading: Str) -> Bool {
+  words = words_of(heading)
+  (is_scaled, is_of_titrant) = (has_scale(heading), words.any(word => names_titrant(word)))
+  for at, word in words {
+    before = words.get(at - 1) else ""
+    if is_amount_of_matter(before) or before == "per" or word.starts_with("gram") { continue }
+    is_volume = match unit_called(word) {
+      some(:liters) => is_scaled or names_titrant(before) or (at > 0 and is_number(before))
+      some(_) => true
+      none => is_of_titrant and is_any_unit(word)
+    }
+
+    if is_volume { return true }
+  }
+
+  false
+}
+
+fn names_titrant(word: Str) -> Bool { word == "added" or name_endings.has(word) }
 
 fn is_ph(heading: Str) -> Bool {
   words = words_of(heading)
@@ -143,13 +211,15 @@ fn is_of_sample(words: [Text]) -> Bool {
   not is_added_to_it and not words.has("titrant")
 }
 
+fn is_other_quantity(heading: Str, words: [Text]) -> Bool {
+  words.has("ph") or is_change(heading) or is_of_sample(words)
+}
+
 // Returns none unless this is the heading of the volumes, and its unit is beyond doubt. A wrong
 // guess would make every result 1,000 times too large or too small.
 fn volume_unit_of(heading: Str) -> VolumeUnit? {
   words = words_of(heading)
-  if words.has("ph") or is_change(heading) or is_of_sample(words) or has_scale(heading) {
-    return none
-  }
+  if is_other_quantity(heading, words) or has_scale(heading) { return none }
 
   bracketed = units_in_brackets(heading)
   if bracketed.first() is some(unit) {
@@ -177,11 +247,13 @@ fn units_in_brackets(heading: Str) -> List<VolumeUnit> {
 
 const amount_words = ["g", "mg", "ug", "μg", "kg", "eq", "meq"]
 
+fn is_amount_of_matter(word: Str) -> Bool { word.ends_with("mol") or amount_words.has(word) }
+
 // Each word that's a unit, with its index. Those of concentrations such as "4 g/L" are left out.
 fn units_in(words: [Text]) -> List<(Int, VolumeUnit)> {
   var found = List<(Int, VolumeUnit)>()
   for i, word in words {
-    is_concentration = i > 0 and (words[i - 1].ends_with("mol") or amount_words.has(words[i - 1]))
+    is_concentration = i > 0 and is_amount_of_matter(words[i - 1])
     if not is_concentration and unit_called(word) is some(unit) { found.push((i, unit)) }
   }
 

@@ -116,7 +116,7 @@ fn read_table(text: Str, separator: csv.Separator) -> Table? {
   claim if result is some(found) { is_in_file_order(found.readings) }
   claim if result is some(found) { found.holds(lines, lines.size, separator) }
 
-  var found: Table? = none, row = 0, is_first = true
+  var found: Table? = none, row = 0, is_first = true, above = List<Text>()
   for line in text.split('\n') {
     invariant if found is some(current) {
       not is_first
@@ -141,6 +141,14 @@ fn read_table(text: Str, separator: csv.Separator) -> Table? {
     } else if headings.find_columns(cells) is some(columns) {
       found = Table { columns, header_rows: row }
     }
+
+    if found is some(latest)
+        and latest.header_rows == row
+        and latest.columns.stands_in_under(above, cells) {
+      found = none
+    }
+
+    above = cells
   }
 
   found
