@@ -1,6 +1,11 @@
 // Takes an uncertainty or a run's number out of a heading, since neither says what its column is.
 // The heading has to be in lower case, with ordinary spaces and digits.
 
+// This is a quick test, since every line above a table is tried as headings.
+pub fn may_have_aside(heading: Str) -> Bool {
+  heading.has('#') or heading.has('+') or heading.contains("±")
+}
+
 const digits = ascii_set("0123456789")
 
 // Drops each "#10". The "run" of "Run #10" goes too, unless it begins the heading, since the V of
@@ -23,7 +28,7 @@ pub fn without_run_numbers(heading: Str) -> Text {
 
 fn after_run_number(text: Str) -> Str? {
   rest = try after_number(text)
-  is_whole = rest == text.trim_start_chars(digits)
+  is_whole = rest.size == text.trim_start_chars(digits).size
   if is_whole and rest.get(0) is not some('a'..='z') { rest } else { none }
 }
 
@@ -34,22 +39,22 @@ const unit_ends = ascii_set(" \t()[]\{}/,;:")
 
 // Drops each "± 0.05", with any percent sign or unit after it. Also returns whether one had a unit.
 pub fn without_uncertainties(heading: Str, is_unit: fn(Str) -> Bool) -> (Text, Bool) {
-  var signed = Text(heading), kept = "", has_unit = false
+  var signed = Text(heading)
   for sign in other_signs { signed = signed.replace(sign, "±") }
-  var rest = signed[..]
-  while rest.cut_text("±") is (before, some(after)) {
-    if after_number(after.trim_start()) is some(later) {
-      kept.add("{before} ")
-      rest = later.trim_start().trim_prefix("%")
+  parts = signed.split_text("±")
+  var kept = Text(parts[0]), has_unit = false
+  for part in parts[1..] {
+    if after_number(part.trim_start()) is some(after) {
+      var rest = after.trim_start().trim_prefix("%")
       word = rest.cut_in(unit_ends).0
       if is_unit(word) { (rest, has_unit) = (rest[word.size..], true) }
+      kept.add(" {rest}")
     } else {
-      kept.add("{before}±")
-      rest = after
+      kept.add("±{part}")
     }
   }
 
-  (kept + rest, has_unit)
+  (kept, has_unit)
 }
 
 const digits_and_marks = ascii_set("0123456789.,")

@@ -1,6 +1,6 @@
 // Recognizes the volume and pH columns of an export by their headings.
 import unicode
-import ./asides { without_run_numbers, without_uncertainties }
+import ./asides { may_have_aside, without_run_numbers, without_uncertainties }
 import ./scales { has_scale }
 
 // The symbols are as `plain` writes them, so each μ is a mu.
@@ -93,11 +93,13 @@ fn is_stand_in(cell: Str) -> Bool {
 // Whether this may head the titrant's volume, but doesn't fit for its unit, a scale or a word.
 fn is_ruled_out_volume(cell: Str) -> Bool {
   heading = heading_in(cell)
-  words = words_of(heading)
-  if is_other_quantity(heading, words) or volume_unit_of(heading) is not none { return false }
+  if volume_unit_of(heading) is not none { return false }
 
   // The only unit may be that of an uncertainty, so it's looked for in the whole cell.
-  if names_volume(words) { not is_volts(words) } else { has_unit_of_volume(plain(cell)) }
+  has_unit = has_unit_of_volume(plain(cell))
+  words = words_of(heading)
+  if is_other_quantity(heading, words) { return false }
+  if names_volume(words) { not is_volts(words) } else { has_unit }
 }
 
 const volt_words = [
@@ -106,7 +108,7 @@ const volt_words = [
 
 // Whether the V that begins a heading is a voltage, as in "V (mV)" or "V/V".
 fn is_volts(words: [Text]) -> Bool {
-  not words.any(word => volume_words.has(word))
+  not words.any(word => volume_words.has(word) or is_any_unit(word))
     and (words.count(word => word == "v") > 1
       or words.any(word => volt_words.has(word) or volt_words.has(word.trim_suffix("s"))))
 }
@@ -137,7 +139,7 @@ fn is_ph(heading: Str) -> Bool {
   words.has("ph")
     and not names_volume(words)
     and units_in(words).is_empty()
-    and not is_change(heading)
+    and not is_change(heading, words)
 }
 
 fn is_plain_ph(heading: Str) -> Bool {
@@ -162,8 +164,7 @@ const change_words = [
 const change_prefixes = ["δ", "delta", "deriv", "increment", "î\u{94}", "â\u{88}\u{86}"]
 
 // Whether this heads a change, a slope or a rate, and so isn't the running measurement.
-fn is_change(heading: Str) -> Bool {
-  words = words_of(heading)
+fn is_change(heading: Str, words: [Text]) -> Bool {
   for at, word in words {
     if change_words.has(word) or change_prefixes.any(it => word.starts_with(it)) { return true }
 
@@ -212,7 +213,7 @@ fn is_of_sample(words: [Text]) -> Bool {
 }
 
 fn is_other_quantity(heading: Str, words: [Text]) -> Bool {
-  words.has("ph") or is_change(heading) or is_of_sample(words)
+  words.has("ph") or is_change(heading, words) or is_of_sample(words)
 }
 
 // Returns none unless this is the heading of the volumes, and its unit is beyond doubt. A wrong
@@ -361,7 +362,9 @@ fn words_of(heading: Str) -> List<Text> {
 // Returns the cell as the functions above take it: `plain`, and with no uncertainty or run's
 // number. An uncertainty stays if it has the only unit, or "Volume (± 50 µL)" would be in mL.
 fn heading_in(cell: Str) -> Text {
-  whole = without_run_numbers(plain(cell))
+  text = plain(cell)
+  if not may_have_aside(text) { return text }
+  whole = without_run_numbers(text)
   (rest, had_unit) = without_uncertainties(whole, word => is_any_unit(word))
   if had_unit and is_without_any_unit(rest) { whole } else { rest }
 }

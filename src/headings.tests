@@ -422,6 +422,8 @@ const ruled_out = [
   "Volume added (×10⁻³ mL)",
   "Volume (± 50 µL)",
   "V (drops) ± 1",
+  "V drops, V",
+  "V/10⁻³ mL vs time",
   "NaOH (×10⁻³ mL)",
   "NaOH/0.1 mL",
   "LiOH (L) x 1000",

@@ -149,6 +149,11 @@ try:
         status, reply = upload(token, "longest heading", f"pH,V drops {heading}")
         assert status == 422 and reply["error"] == "no_table", reply
 
+    for filler in ["±", "±1", "± 1 µL ", "+-", "#", "#1", "Run #1 ", "/1", "v ", "("]:
+        heading = filler * (MAX_FILE_BYTES // len(filler.encode()) - 40)
+        status, reply = upload(token, "longest heading beside a total", f"pH,Total volume,V drops {heading}\npH,mL")
+        assert status == 422 and reply["error"] == "no_table", reply
+
     status, again = reanalyze(token, run, expected=2, endpoint="last", ratio=2)
     assert status == 201 and again["endpoints"] == run["endpoints"], again
     assert round(again["analyte_mmol"], 2) == 0.55, again
