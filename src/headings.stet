@@ -96,7 +96,7 @@ fn is_ruled_out_volume(cell: Str) -> Bool {
   if volume_unit_of(heading) is not none { return false }
 
   // The only unit may be that of an uncertainty, so it's looked for in the whole cell.
-  has_unit = has_unit_of_volume(plain(cell))
+  has_unit = has_unit_of_volume(words_of(plain(cell)), has_scale(heading))
   words = words_of(heading)
   if is_other_quantity(heading, words) { return false }
   if names_volume(words) { not is_volts(words) } else { has_unit }
@@ -114,9 +114,8 @@ fn is_volts(words: [Text]) -> Bool {
 }
 
 // An L turns up in much else, and so do words such as "count", so those need more to go on.
-fn has_unit_of_volume(heading: Str) -> Bool {
-  words = words_of(heading)
-  (is_scaled, is_of_titrant) = (has_scale(heading), words.any(word => names_titrant(word)))
+fn has_unit_of_volume(words: [Text], is_scaled: Bool) -> Bool {
+  is_of_titrant = words.any(word => names_titrant(word))
   for at, word in words {
     before = words.get(at - 1) else ""
     if is_amount_of_matter(before) or before == "per" or word.starts_with("gram") { continue }

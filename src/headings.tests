@@ -502,3 +502,8 @@ test "beside a volume that's ruled out, any that fits is used but a stand-in, in
     else row.find_where(it => it.fits and not (it.is_stand_in and has_ruled_out))
   expect find_columns(row.map(it => Text(it.text)) + ["pH"])?.volume == expected
 }
+
+test "another column's uncertainty or run number doesn't rule a total out" {
+  (other, aside) = (each(bystanders + ["NaOH (moles/L)"]), each(common_asides))
+  expect find_columns(["{other} {aside}", "Total volume", "pH"])?.volume == 1
+}
