@@ -1,44 +1,37 @@
 # Notes
 
-## Open questions
-- Which headings "name a volume", for rule 19? For now, those with "volume", a `V` that isn't volts, or
-  a unit of volume that isn't a concentration's. So `NaOH (×10⁻³ mL)` and `NaOH (drops)` keep a total
-  from being used, but a plain `Drops` and `NaOH (g)` don't. Should they?
-
 ## What must always hold
 1. Every endpoint lies strictly between my first and last measured volumes.
 2. My endpoints are listed in increasing volume, and no two are closer than the spacing I declared.
 3. If my volumes ever fail to increase, the upload is rejected and I'm told every such row. My
    readings are never reordered.
 4. Each half-equivalence pH comes only from the two readings that bracket its volume.
-5. I get an endpoint for each clear jump in pH that the spacing allows, and none for noise or for a
-   buffer region. If I said how many to expect, only that many of the steepest are reported.
+5. I get one endpoint for each clear jump in pH, and none for anything else, within README.md's
+   limits. The spacing may leave some out, and if I said how many to expect, only that many of the
+   steepest are reported.
+   - A jump that my curve keeps, by README.md's rule, has its endpoint where the pH jumped, though
+     rounding may move its reported volume out of a short step. A sharp jump near the start has its
+     own too. Two stairs that my slow meter makes of one jump share one, even if each is a kept jump.
+   - I get none for noise, for a buffer region, or for the opening rise into one, however late or
+     slowly that starts. I get none for a sinking after a jump or the climb back, for a spike or a dip
+     that returns to the curve, or for the other stairs of a meter that repeats its pH exactly.
+   - A long dose across a buffer region gets none, and nor does a long dip's return, even if it meets
+     the rule for a kept jump.
+   - A glitch of up to four readings adds, moves and hides none, whether it goes up, down or both.
 6. A run that I was told is saved is kept, with my file byte for byte, until I delete it.
 7. Nobody else can see or change my runs, not even staff.
-8. A jump that my curve keeps, by README.md's rule, has its endpoint where the pH jumped, even if the
-   pH sinks back a little afterward. Neither the sinking nor the climb back adds one. The spacing
-   and the number that I expect may still leave it out, and rounding may move its reported volume
-   out of a short step. If my slow meter splits one jump into two stairs, they share one endpoint,
-   even if each is a kept jump.
-9. A spike or a dip that returns to the curve gives me no endpoint. A glitch of up to four readings
-   adds, moves and hides none, whether it goes up, down or both, within README.md's limits.
-10. A long dose across a buffer region is no jump, and nor is a long dip's return, even if it meets
-    README.md's rule for a kept jump.
-11. My amount, concentration, mass and purity come from the endpoint that I chose, by README.md's
-    formulas, to the last place. If they can't, I get none and am told why, never another endpoint's.
-    I can work them out by hand from the volumes that I'm shown.
-12. Analyzing a run again gives what uploading its file would, and never changes or loses the old run.
-    If the service has no copy of the file that it can read, I'm told to upload it again, and nothing
-    is stored.
-13. With `decimals` left out, rounding changes none of my numbers.
-14. A slow start gives me no extra endpoint. The opening rise into a buffer region is none, by
-    README.md's rule, even if it starts late or slowly. A sharp jump near the start keeps its own.
-15. A change, a slope or a rate is never taken for my measurement.
-16. My meter's stairs give me no extra endpoint, where the pH is repeated exactly between updates.
-17. Volumes whose heading gives another unit or a scale are never read as mL.
-18. An uncertainty or a run's number after my heading's unit changes none of my results.
-19. A total volume or a burette reading never stands in for a volume whose heading was ruled out,
-    unless it says "added".
+8. My amount, concentration, mass and purity come from the endpoint that I chose, by README.md's
+   formulas, to the last place. If they can't, I get none and am told why, never another endpoint's.
+   I can work them out by hand from the volumes that I'm shown.
+9. Analyzing a run again gives what uploading its file would, and never changes or loses the old run.
+   If the service has no copy of the file that it can read, I'm told to upload it again, and nothing
+   is stored.
+10. My columns are read as their headings say, or not at all.
+    - A change, a slope or a rate is never taken for my measurement.
+    - Volumes whose heading gives another unit or a scale are never read as mL. An uncertainty or a
+      run's number after the unit changes none of my results.
+    - A total volume or a burette reading never stands in for a volume whose heading was ruled out,
+      unless it says "added".
 
 ## Other rules
 - A row number is a line of the file, counted from 1, with its remarks, headings and blank lines.
@@ -58,8 +51,11 @@
 - An uncertainty may have an exponent, as in `± 5e-2`, and a percent sign or a unit of its own. A times
   sign after it still makes a scale, as in `± 5 × 10⁻²`. A unit that's alone in brackets is never the
   uncertainty's. A run's number is whole. Both may also be in a row of units, or in a plain `pH`.
-- For rule 19, "total", "buret" and "added" may be part of a word, as in `Vtotal`. A volume that's
-  ruled out by the row of units counts too, if the total's unit is in that row.
+- A heading names a volume, and so can keep a total from being used, if it has "volume", a `V` that
+  isn't volts, or a unit of volume that isn't a concentration's. So `NaOH (×10⁻³ mL)` and
+  `NaOH (drops)` do, but `Drops` alone and `NaOH (g)` don't. A volume that's ruled out by the row of
+  units counts too, if the total's unit is in that row. "Total", "buret" and "added" may be part of a
+  word, as in `Vtotal`.
 - A comma inside a number is a decimal comma. A row whose volume and pH have different marks, such
   as `1,500` and `4.2`, is unreadable.
 - The file's table is the first that has a reading, whatever its separator. All that's above its
