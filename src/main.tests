@@ -2,6 +2,7 @@
 import csv
 import multipart
 import tasks
+import time
 import server/access_test { Customer }
 import server/request_search
 import server/scenarios {
@@ -335,6 +336,8 @@ test "the curve's own columns are read, whatever stands beside them" {
     ("Sample volume (mL),Burette reading (mL),pH", "sVp"),
     ("Change in volume (mL),Total volume (mL),pH", "iVp"),
     ("Total volume (mL),pH", "Vp"),
+    ("Drops,Total volume (mL),pH", "dVp"),
+    ("NaOH (g),Total volume (mL),pH", "dVp"),
   )
 
   with_server(() => {
@@ -362,6 +365,17 @@ test "a total or a burette's reading isn't analyzed in place of a volume that's 
   })
 }
 
+test "a remark that looks like headings makes every row under refused headings unreadable" {
+  export = table_under("Stop volume,Stop pH\nVolume drops,Total volume (mL),pH", "dVp")
+  with_server(() => {
+    ann = sign_up("ann")
+    reply = post_run(ann, export)
+    expect reply.status() == 422 and reply.text_at("error") == "unreadable_rows"
+    expect reply.json_at("rows") == "[{List.filled_by(30, i => "{i + 2}").join(",")}]"
+    expect ann.get("/runs").json_at("runs") == "[]"
+  })
+}
+
 // The meter updates at every fifth reading, and those are 0.1 mL apart.
 fn in_stairs(phs: Str) -> Text {
   export_from(0.0, phs.words().map(ph => "{ph} ".repeat(5)).join(""), step: 0.1)
@@ -380,6 +394,16 @@ test "a slow meter's stairs add no endpoint, and hide none" {
       run = post_run(ann, in_stairs(phs))
       expect volumes_of(run) == ["10.450000"] and run.json_at("analyte_mmol") == "1.045000000"
     }
+  })
+}
+
+test "two stairs of one jump share one endpoint" {
+  export = in_stairs(hydrochloric.replace("3.48 10.70", "3.48 7.00 10.70"))
+  with_server(() => {
+    run = post_run(sign_up("ann"), export, spacing: "0.1")
+    expect run.json_at("endpoints")
+      == `[{"volume_ml":10.950000,"half_volume_ml":5.475000,"half_ph":2.0575,"titrant_mmol":1.095000000}]`
+    expect run.json_at("analyte_mmol") == "1.095000000"
   })
 }
 
@@ -764,6 +788,37 @@ test "a field or a file that the form doesn't have is named, and nothing is stor
   })
 }
 
+test "an unknown field is named before one that's wrong" {
+  with_server(() => {
+    expect refuses_field(post_run(sign_up("ann"), concentration: "0", method: "ratoi=2"), "ratoi")
+  })
+}
+
+test "a file's name may have 255 bytes, and no more" {
+  with_server(() => {
+    ann = sign_up("ann")
+    fields = fields_in("sample=a concentration=0.1 spacing=0.5")
+    for longest in ["x".repeat(255), "é".repeat(127) + "x"] {
+      run = post_form(ann, fields + [:file("file", longest, "text/csv", two_jumps)])
+      expect run.status() == 201 and run.text_at("file_name") == longest
+      expect_saved(ann, run, two_jumps)
+
+      too_long = "{longest}x"
+      reply = post_form(ann, fields + [:file("file", too_long, "text/csv", two_jumps)])
+      expect refuses_field(reply, "file")
+    }
+  })
+}
+
+test "a form that's sent twice makes two runs, even with the same idempotency key" {
+  with_server(() => {
+    ann = sign_up("ann").with_header("idempotency-key", "the-same-key")
+    (first, second) = (post_run(ann), post_run(ann))
+    expect first.status() == 201 and second.status() == 201
+    expect first.text_at("id") != second.text_at("id") and stored_rows("runs").size == 2
+  })
+}
+
 // The claim on `upload.read` would let it refuse any form.
 test "fields at the ends of their ranges are accepted" {
   with_server(() => {
@@ -782,7 +837,7 @@ test "fields at the ends of their ranges are accepted" {
 // Each of the method's fields, with the ends of its range and some values that it can't have.
 const method_ranges: List<(Text, List<Text>, List<Text>)> = [
   ("expected", ["1", "100"], ["0", "101", "1.5", "last"]),
-  ("endpoint", ["1", "100"], ["0", "101", "1.5", "first"]),
+  ("endpoint", ["1", "100"], ["0", "101", "1.5", "first", "LAST"]),
   ("ratio", ["0.100000", "100.000000"], ["0", "0.099999", "100.000001", "1:2"]),
   ("blank", ["0.000000", "10000.000000"], ["-0.000001", "10000.000001"]),
   ("sample_volume", ["0.010000", "10000.000000"], ["0.009999", "10000.000001", "25mL"]),
@@ -885,6 +940,18 @@ test "analyzing again makes a new run, which keeps the fields that are left out"
   })
 }
 
+test "a run that's made by analyzing again has the time of that" {
+  with_server(() => {
+    ann = sign_up("ann")
+    first = post_run(ann)
+    wait(5s)
+    asked = Clock.now()
+    again = reanalyze(ann, first)
+    expect time.parse(first.text_at("uploaded")) is some(earlier) and earlier <= asked - 5s
+    expect time.parse(again.text_at("uploaded")) is some(later) and asked <= later <= Clock.now()
+  })
+}
+
 test "analyzing again keeps or clears the decimals, and rounds from the volume that was found" {
   with_server(() => {
     ann = sign_up("ann")
@@ -952,8 +1019,12 @@ test "a run whose copy is lost or damaged has to be uploaded again, and nothing 
     path = copy_paths()[0]
     if is_lost { remove_file(path) } else { write_file(path, two_jumps.replace("6.0", "2.5")) }
 
-    again = reanalyze(ann, run, "ratio=2")
-    expect again.status() == 409 and again.text_at("error") == "upload_again"
+    // That comes before any field that's wrong.
+    for changes in ["ratio=2", "ratio=0"] {
+      again = reanalyze(ann, run, changes)
+      expect again.status() == 409 and again.text_at("error") == "upload_again"
+    }
+
     expect reanalyze(sign_up("bo"), run).status() == 404
     expect stored_rows("runs").size == 1
     expect_saved(ann, run, two_jumps)
@@ -1184,6 +1255,22 @@ test "runs are listed in pages, newest first" {
     second = ann.get("/runs?limit=2&from={first.text_at("next")}")
     expect second.int_at("runs.size") == 1 and second.text_at("runs.0.sample") == "a"
     expect second.json_at("next") == "null"
+  })
+}
+
+test "a page has 50 runs, unless it's asked for 1 to 200" {
+  with_server(() => {
+    ann = sign_up("ann")
+    for number in 1..=51 { expect post_run(ann, sample: "{number}").status() == 201 }
+    page = ann.get("/runs")
+    expect page.int_at("runs.size") == 50 and page.json_at("next") != "null"
+    expect page.text_at("runs.0.sample") == "51" and page.text_at("runs.49.sample") == "2"
+
+    whole = ann.get("/runs?limit=200")
+    expect whole.int_at("runs.size") == 51 and whole.json_at("next") == "null"
+    for limit in [0, 201] {
+      expect refuses_field(ann.get("/runs?limit={limit}"), "limit")
+    }
   })
 }
 
