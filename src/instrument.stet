@@ -1,7 +1,7 @@
 // Reads a titrator's export: a table of volume against pH, which may have other lines above it.
 import csv
 import ./curve { is_in_file_order, Reading }
-import ./headings { Columns }
+import ./headings/columns as headings { Columns }
 import ./units { Milliliters, Ph, PhUnits, Volume }
 
 pub type ExportError = no_table | unreadable(rows: List<Int>)

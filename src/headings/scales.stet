@@ -2,15 +2,16 @@
 // writers mean that the numbers were multiplied by it, and some that they should be, so it can't be
 // applied. Other numbers are harmless, as in "Volume 2" or "0.1 M NaOH".
 import unicode
+import ./vocabulary { concentration_units, size_units, volume_words }
 
 const scale_words = ["tenth", "hundred", "thousand", "million", "scaled"]
 
-// The heading has to be in lower case, with ordinary spaces and digits.
+// The heading has to be `normalized`.
 pub fn has_scale(heading: Str) -> Bool {
   if scale_words.any(word => heading.contains(word)) { return true }
   tokens = tokens_of(heading)
   for at, token in tokens {
-    if is_number(token) and is_factor(tokens[..at], token, tokens[at + 1..]) { return true }
+    if is_numeral(token) and is_factor(tokens[..at], token, tokens[at + 1..]) { return true }
   }
 
   false
@@ -19,21 +20,18 @@ pub fn has_scale(heading: Str) -> Bool {
 // An "e" is that of an exponent.
 const times_signs = ["x", "×", "*", "·", "⋅", "÷", "e", "xe", "times", "by", "factor", "scale"]
 
-const concentration_units = ["m", "mm", "n", "mol", "mmol", "%"]
-const volume_units = ["ml", "μl", "ul", "l", "cm", "cc"]
-
 // A power of ten takes up to this many tokens after its first, as in "2 x 10^-3".
 const longest_power = 3
 
 fn is_factor(earlier: [Str], number: Str, later: [Str]) -> Bool {
   unit = later.first_items(longest_power + 1)
-    .first_where(it => not is_number(it) and not times_signs.has(it))
+    .first_where(it => not is_numeral(it) and not times_signs.has(it))
   if unit is some(word) and concentration_units.has(word) { return false }
 
   (before, after) = (earlier.last() else "", later.first() else "")
   if times_signs.has(before) or times_signs.has(after) { return true }
-  if number == "10" and is_number(after) { return true }
-  if earlier is [.., divided, "/"] and not is_name(divided) and not is_number(divided) {
+  if number == "10" and is_numeral(after) { return true }
+  if earlier is [.., divided, "/"] and not is_name(divided) and not is_numeral(divided) {
     return true
   }
 
@@ -41,16 +39,21 @@ fn is_factor(earlier: [Str], number: Str, later: [Str]) -> Bool {
   (number == "10" or number.size > 2)
     and not is_name(before)
     and not is_name(after)
-    and not volume_units.has(after)
+    and not size_units.has(after)
 }
 
-const measure_words = ["v", "vol", "volume", "volumen", "added", "in", "of"]
+// These belong to the volume's own heading, so a number beside one is no part of a name.
+const measure_words = ["v", "added", "in", "of"]
 
 fn is_name(token: Str) -> Bool {
-  token.get(0) is some('a'..='z') and not measure_words.has(token) and not volume_units.has(token)
+  token.get(0) is some('a'..='z')
+    and not volume_words.has(token)
+    and not measure_words.has(token)
+    and not size_units.has(token)
 }
 
-fn is_number(token: Str) -> Bool { token.get(0) is some('0'..='9') }
+// A token is a whole numeral, with any decimal marks, as in "0.05".
+fn is_numeral(token: Str) -> Bool { token.get(0) is some('0'..='9') }
 
 // Splits a heading into numbers, words and single symbols, without spaces or an exponent's signs.
 fn tokens_of(heading: Str) -> List<Str> {

@@ -1,22 +1,11 @@
 // Recognizes the volume and pH columns of an export by their headings.
-import unicode
 import ./asides { may_have_aside, without_run_numbers, without_uncertainties }
 import ./scales { has_scale }
-
-// The symbols are as `plain` writes them, so each μ is a mu.
-pub table VolumeUnit | per_milliliter: F64 | symbols: List<Text>                | prefix: Str {
-  microliters        | 1000.0              | ["ul", "μl", "mcl", "mm3", "mm^3"] | "micro"
-  milliliters        | 1.0                 | ["ml", "mls", "cc", "cm3", "cm^3"] | "milli"
-  liters             | 0.001               | ["l", "dm3", "dm^3"]               | ""
-}
-
-fn unit_called(word: Str) -> VolumeUnit? {
-  for unit in VolumeUnit.all {
-    is_spelled_out = word.strip_prefix(unit.prefix) is some("liter" | "liters" | "litre" | "litres")
-    if is_spelled_out or unit.symbols.has(word) { return unit }
-  }
-
-  none
+import ./spelling { closing_brackets, is_digits, normalized, opening_brackets, words_of }
+import ./vocabulary {
+  amount_units, describes_titrant, ends_titrant_name, is_amount_of_matter, is_any_unit,
+  is_foreign_unit, is_garbled_liter, is_known_word, time_units, unit_called, volume_words,
+  VolumeUnit,
 }
 
 // Columns are counted from 0, and `count` is how many the table has.
@@ -27,8 +16,6 @@ pub data Columns {
   unit: VolumeUnit = :milliliters,
   is_unit_in_heading: Bool = false,
 }
-
-const volume_words = ["vol", "volume", "volumen"]
 
 // Returns none unless the row has a heading for each column. Of several that fit, a plain "pH" and
 // a volume that's "added" win. Otherwise the first is used. A stand-in doesn't fit beside a volume
@@ -86,7 +73,7 @@ pub fn Columns.stands_in_under(self, above: [Text], cells: [Text]) -> Bool {
 
 // A total may include the sample, and a burette needn't start at 0.
 fn is_stand_in(cell: Str) -> Bool {
-  heading = plain(cell)
+  heading = normalized(cell)
   (heading.contains("total") or heading.contains("buret")) and not heading.contains("added")
 }
 
@@ -96,7 +83,7 @@ fn is_ruled_out_volume(cell: Str) -> Bool {
   if volume_unit_of(heading) is not none { return false }
 
   // The only unit may be that of an uncertainty, so it's looked for in the whole cell.
-  has_unit = has_unit_of_volume(words_of(plain(cell)), has_scale(heading))
+  has_unit = has_unit_of_volume(words_of(normalized(cell)), has_scale(heading))
   words = words_of(heading)
   if is_other_quantity(heading, words) { return false }
   if names_volume(words) { not is_volts(words) } else { has_unit }
@@ -120,7 +107,7 @@ fn has_unit_of_volume(words: [Text], is_scaled: Bool) -> Bool {
     before = words.get(at - 1) else ""
     if is_amount_of_matter(before) or before == "per" or word.starts_with("gram") { continue }
     is_volume = match unit_called(word) {
-      some(:liters) => is_scaled or names_titrant(before) or (at > 0 and is_number(before))
+      some(:liters) => is_scaled or names_titrant(before) or (at > 0 and is_digits(before))
       some(_) => true
       none => is_of_titrant and is_any_unit(word)
     }
@@ -131,7 +118,7 @@ fn has_unit_of_volume(words: [Text], is_scaled: Bool) -> Bool {
   false
 }
 
-fn names_titrant(word: Str) -> Bool { word == "added" or name_endings.has(word) }
+fn names_titrant(word: Str) -> Bool { word == "added" or ends_titrant_name(word) }
 
 fn is_ph(heading: Str) -> Bool {
   words = words_of(heading)
@@ -168,7 +155,7 @@ fn is_change(heading: Str, words: [Text]) -> Bool {
     if change_words.has(word) or change_prefixes.any(it => word.starts_with(it)) { return true }
 
     // This is a rate such as "mL min-1".
-    if time_words.has(word) and words.get(at + 1) == "1" and not ends_in_amount(words[..at]) {
+    if time_units.has(word) and words.get(at + 1) == "1" and not ends_in_amount(words[..at]) {
       return true
     }
   }
@@ -176,19 +163,14 @@ fn is_change(heading: Str, words: [Text]) -> Bool {
   is_divided(heading.replace("per ", "/").replace("per_", "/"))
 }
 
-const time_words = [
-  "ms", "s", "sec", "second", "seconds", "min", "mins", "minute", "minutes", "h", "hr", "hrs",
-  "hour", "hours",
-]
-
 const divisor_words = ["t", "dt", "time", "v", "drop", "dose", "addition", "reading"]
 
 // Whether a slash divides the column's quantity by time or by dose, as in "mL/30 s".
 fn is_divided(heading: Str) -> Bool {
   var above: Str = ""
   for below in heading.split('/') {
-    if words_of(below).first_where(it => not is_number(it)) is some(divisor)
-        and (time_words.has(divisor) or divisor_words.has(divisor))
+    if words_of(below).first_where(it => not is_digits(it)) is some(divisor)
+        and (time_units.has(divisor) or divisor_words.has(divisor))
         and not above.is_empty()
         and not ends_in_amount(words_of(above.split_in(opening_brackets).last() else "")) {
       return true
@@ -201,7 +183,7 @@ fn is_divided(heading: Str) -> Bool {
 }
 
 // The rate in "NaOH at 2 mL/min" only describes the titrant.
-fn ends_in_amount(words: [Text]) -> Bool { words is [.., amount, _] and is_number(amount) }
+fn ends_in_amount(words: [Text]) -> Bool { words is [.., amount, _] and is_digits(amount) }
 
 // Whether this heads the sample's own volume, and not one that's added to it.
 fn is_of_sample(words: [Text]) -> Bool {
@@ -234,9 +216,6 @@ fn volume_unit_of(heading: Str) -> VolumeUnit? {
   }
 }
 
-const opening_brackets = ascii_set("([\{")
-const closing_brackets = ascii_set(")]}")
-
 // The units that have a pair of brackets to themselves.
 fn units_in_brackets(heading: Str) -> List<VolumeUnit> {
   heading.split_in(opening_brackets)[1..].filter_map(rest => {
@@ -244,10 +223,6 @@ fn units_in_brackets(heading: Str) -> List<VolumeUnit> {
     unit_called(word)
   })
 }
-
-const amount_words = ["g", "mg", "ug", "μg", "kg", "eq", "meq"]
-
-fn is_amount_of_matter(word: Str) -> Bool { word.ends_with("mol") or amount_words.has(word) }
 
 // Each word that's a unit, with its index. Those of concentrations such as "4 g/L" are left out.
 fn units_in(words: [Text]) -> List<(Int, VolumeUnit)> {
@@ -267,19 +242,12 @@ fn is_own_unit(words: [Text], at: Int, unit: VolumeUnit) -> Bool {
   if unit is :liters {
     after is none and (before is none or before == "in" or names_volume(words[at - 1..at]))
   } else {
-    not (before is some(word) and (is_number(word) or word == "per"))
-      and not (after is some(word) and time_words.has(word))
+    not (before is some(word) and (is_digits(word) or word == "per"))
+      and not (after is some(word) and time_units.has(word))
   }
 }
 
-fn is_number(word: Str) -> Bool { word.bytes.all(byte => byte.is_digit()) }
-
 const unit_marks = ascii_set("([\{/,")
-
-const titrant_words = [
-  "titrant", "acid", "base", "naoh", "koh", "hcl", "h2so4", "hno3", "added", "total", "of", "m",
-  "n", "mol", "l",
-]
 
 // Where a unit would stand, "V (0.1 M NaOH)" only describes the titrant. Any other word there may
 // be a unit that isn't known, as in "V (drops)".
@@ -288,80 +256,26 @@ fn has_no_unit(heading: Str) -> Bool {
   words_of(marked.cut_in(unit_marks).1 else "").all(word => describes_titrant(word))
 }
 
-// These units can't be converted, so they rule a heading out wherever they stand.
-const foreign_units = [
-  "drop", "droplet", "gtt", "tropfen", "pulse", "count", "tick", "step", "turn", "oz", "gal", "m3",
-  "m^3", "in3", "ft3", "gram",
-]
-
-fn is_foreign_unit(word: Str) -> Bool { foreign_units.has(word.trim_suffix("s")) }
-
-// Whether the word is a unit of titrant, even one that can't be converted.
-fn is_any_unit(word: Str) -> Bool {
-  unit_called(word) is not none or is_foreign_unit(word) or is_garbled_liter(word)
-}
-
-// The last word of a titrant's name.
-const name_endings = ["titrant", "acid", "base", "naoh", "koh", "hcl", "hydroxide", "solution"]
-
-const remark_words = [
-  "edta", "ammonia", "alkali", "reagent", "standard", "burette", "buret", "reading", "titration",
-  "titr", "cumulative", "tot", "net", "actual", "value", "so", "far", "run", "trial", "sample",
-  "flask", "to", "into", "from", "the", "a", "b", "t",
-]
-
-// No unit ends as "dispensed" does, or as a chemical's name does.
-const remark_endings = ["ed", "ate", "ide", "ine", "ic", "ium"]
-
 // A unit needs no mark before it, as in "Volume drops". So each word after "volume" has to be
 // known, unless it's part of a name that follows "of".
 fn has_no_bare_unit(words: [Text]) -> Bool {
   var is_after_volume = false, is_in_name = false
   for at, word in words {
     if is_garbled_liter(word) { return false }
-    is_name_part = is_in_name and word.bytes.is_ascii() and not amount_words.has(word)
-    is_amount = at > 0 and is_number(words[at - 1]) and amount_words.has(word)
-    if is_after_volume and not (is_remark(word) or is_name_part or is_amount) { return false }
+    is_name_part = is_in_name and word.bytes.is_ascii() and not amount_units.has(word)
+    is_amount = at > 0 and is_digits(words[at - 1]) and amount_units.has(word)
+    if is_after_volume and not (is_known_word(word) or is_name_part or is_amount) { return false }
     is_after_volume = is_after_volume or word == "v" or volume_words.has(word)
-    is_in_name = word == "of" or (is_in_name and not name_endings.has(word))
+    is_in_name = word == "of" or (is_in_name and not ends_titrant_name(word))
   }
 
   true
 }
 
-// Such as "nL", or a "µL" that was read in the wrong encoding. A lone L is a concentration's.
-fn is_garbled_liter(word: Str) -> Bool {
-  word.size > 1 and word.ends_with("l") and word.bytes.count(byte => byte.is_letter()) <= 2
-}
-
-fn is_remark(word: Str) -> Bool {
-  // A word with a digit is a formula or a concentration, as in "AgNO3" or "1M".
-  is_formula = word.bytes.any(byte => byte.is_digit())
-    and word.bytes.all(byte => byte.is_digit() or byte.is_letter())
-  describes_titrant(word)
-    or name_endings.has(word)
-    or remark_words.has(word)
-    or remark_endings.any(it => word.ends_with(it))
-    or is_formula
-}
-
-fn describes_titrant(word: Str) -> Bool { is_number(word) or titrant_words.has(word) }
-
-const word_breaks = ascii_set(" \t()[]\{}/,;:=_-.#*")
-
-fn words_of(heading: Str) -> List<Text> {
-  var words = List<Text>()
-  for word in heading.split_in(word_breaks) {
-    if not word.is_empty() { words.push(word) }
-  }
-
-  words
-}
-
-// Returns the cell as the functions above take it: `plain`, and with no uncertainty or run's
+// Returns the cell as the functions above take it: `normalized`, and with no uncertainty or run's
 // number. An uncertainty stays if it has the only unit, or "Volume (± 50 µL)" would be in mL.
 fn heading_in(cell: Str) -> Text {
-  text = plain(cell)
+  text = normalized(cell)
   if not may_have_aside(text) { return text }
   whole = without_run_numbers(text)
   (rest, had_unit) = without_uncertainties(whole, word => is_any_unit(word))
@@ -374,26 +288,4 @@ fn is_without_any_unit(heading: Str) -> Bool {
     and not words.any(word => is_foreign_unit(word))
     and has_no_unit(heading)
     and has_no_bare_unit(words)
-}
-
-// Returns the cell in lower case, with ordinary spaces, brackets and letters for their variants.
-fn plain(cell: Str) -> Text {
-  if cell.bytes.is_ascii() { return cell.lower_ascii() }
-
-  var text = ""
-  for character in unicode.lower(cell).chars {
-    match character {
-      '\u{a0}' | '\u{2000}'..='\u{200a}' | '\u{202f}' | '\u{3000}' => text.add(" ")
-      '\u{ff01}'..='\u{ff5e}' | '₀'..='₉' | 'ℓ' | '㎕'..='㎖' | '㎤' =>
-        text.add(unicode.nfkc("{character}"))
-      'µ' => text.add("μ")
-      '∆' => text.add("δ")  // The increment sign looks like a capital delta.
-      '−' | '⁻' => text.add("-")
-      '¹' => text.add("1")
-      '³' => text.add("^3")
-      else => text.push_char(character)
-    }
-  }
-
-  text
 }

@@ -1,5 +1,5 @@
 // Takes an uncertainty or a run's number out of a heading, since neither says what its column is.
-// The heading has to be in lower case, with ordinary spaces and digits.
+// The heading has to be `normalized`.
 
 // This is a quick test, since every line above a table is tried as headings.
 pub fn may_have_aside(heading: Str) -> Bool {

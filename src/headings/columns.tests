@@ -1,8 +1,8 @@
 test "common headings are recognized, with their units" {
-  plain = Columns { volume: 0, ph: 1, count: 2 }
-  for heading in ["V", "Volume", "vol."] { expect find_columns([heading, "pH"]) == plain }
+  unitless = Columns { volume: 0, ph: 1, count: 2 }
+  for heading in ["V", "Volume", "vol."] { expect find_columns([heading, "pH"]) == unitless }
   for heading in ["V/mL", "volume_ml", "NaOH added (cm³)", "0.1 mol/L NaOH [mL]"] {
-    expect find_columns([heading, "pH"]) == Columns { ..plain, is_unit_in_heading: true }
+    expect find_columns([heading, "pH"]) == Columns { ..unitless, is_unit_in_heading: true }
   }
 
   expect find_columns(["Measured value [pH]", "Volume (µL)"])
@@ -170,7 +170,7 @@ test "the sample has a pH, and a volume is added to it, but its own volume doesn
 table VolumeHeading | text: Str                   | is_preferred: Bool {
   added             | "Volume added (mL)"         | true
   added_to_sample   | "NaOH ADDED to sample [mL]" | true
-  plain             | "V"                         | false
+  letter            | "V"                         | false
   burette           | "Burette reading (mL)"      | false
   total             | "Total volume (mL)"         | false
 }
@@ -483,7 +483,7 @@ test "a total or a burette's reading fits, except beside a volume that's ruled o
 }
 
 table Heading    | text: Str                 | fits: Bool | is_added: Bool | is_stand_in: Bool {
-  plain          | "Volume (mL)"             | true       | false          | false
+  ordinary       | "Volume (mL)"             | true       | false          | false
   added          | "NaOH added (mL)"         | true       | true           | false
   total          | "Total volume (mL)"       | true       | false          | true
   burette        | "Buret reading (mL)"      | true       | false          | true
