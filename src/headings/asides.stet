@@ -1,17 +1,15 @@
 // Takes an uncertainty or a run's number out of a heading, since neither says what its column is.
-// The heading has to be `normalized`.
+// Its text has to be `normalized`.
 
 // This is a quick test, since every line above a table is tried as headings.
-pub fn may_have_aside(heading: Str) -> Bool {
-  heading.has('#') or heading.has('+') or heading.contains("±")
-}
+pub fn may_have_aside(text: Str) -> Bool { text.has('#') or text.has('+') or text.contains("±") }
 
 const digits = ascii_set("0123456789")
 
 // Drops each "#10". The "run" of "Run #10" goes too, unless it begins the heading, since the V of
 // "Run #10 (V)" is volts.
-pub fn without_run_numbers(heading: Str) -> Text {
-  var kept = "", rest = heading
+pub fn without_run_numbers(text: Str) -> Text {
+  var kept = "", rest = text
   while rest.cut('#') is (before, some(after)) {
     if after_run_number(after.trim_start()) is some(later) {
       name = before.trim_end().trim_suffix("run").trim_suffix("trial")
@@ -38,8 +36,8 @@ const other_signs = ["+/-", "+-", "â±"]
 const unit_ends = ascii_set(" \t()[]\{}/,;:")
 
 // Drops each "± 0.05", with any percent sign or unit after it. Also returns whether one had a unit.
-pub fn without_uncertainties(heading: Str, is_unit: fn(Str) -> Bool) -> (Text, Bool) {
-  var signed = Text(heading)
+pub fn without_uncertainties(text: Str, is_unit: fn(Str) -> Bool) -> (Text, Bool) {
+  var signed = Text(text)
   for sign in other_signs { signed = signed.replace(sign, "±") }
   parts = signed.split_text("±")
   var kept = Text(parts[0]), has_unit = false

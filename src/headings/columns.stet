@@ -1,5 +1,5 @@
 // Recognizes the volume and pH columns of an export by their headings.
-import ./asides { may_have_aside, without_run_numbers, without_uncertainties }
+import ./heading { Heading }
 import ./scales { has_scale }
 import ./spelling { closing_brackets, is_digits, normalized, opening_brackets, words_of }
 import ./vocabulary {
@@ -21,19 +21,19 @@ pub data Columns {
 // a volume that's "added" win. Otherwise the first is used. A stand-in doesn't fit beside a volume
 // that's ruled out.
 pub fn find_columns(cells: [Text]) -> Columns? {
-  first_ph = try cells.find_where(cell => is_ph(heading_in(cell)))
-  ph = cells.find_where(cell => is_plain_ph(heading_in(cell))) else first_ph
+  if cells.size < 2 { return none }
+  headings = cells.map(cell => Heading(cell))
+  first_ph = try headings.find_where(heading => is_ph(heading))
+  ph = headings.find_where(heading => is_plain_ph(heading)) else first_ph
   bars_stand_ins =
-    cells.any(cell => is_stand_in(cell)) and cells.any(cell => is_ruled_out_volume(cell))
+    headings.any(it => is_stand_in(it)) and headings.any(it => is_ruled_out_volume(it))
   var first: Columns? = none
-  for volume, cell in cells {
-    if bars_stand_ins and is_stand_in(cell) { continue }
-    heading = heading_in(cell)
+  for volume, heading in headings {
+    if bars_stand_ins and is_stand_in(heading) { continue }
     unit = volume_unit_of(heading) else continue
-    words = words_of(heading)
-    is_unit_in_heading = not units_in(words).is_empty()
+    is_unit_in_heading = not heading.units().is_empty()
     columns = Columns { volume, ph, count: cells.size, unit, is_unit_in_heading }
-    if words.has("added") { return columns }
+    if heading.words.has("added") { return columns }
     if first is none { first = columns }
   }
 
@@ -42,7 +42,7 @@ pub fn find_columns(cells: [Text]) -> Columns? {
 
 // Returns the unit that the row has in the volumes' column, if it has nothing else there.
 pub fn Columns.unit_under_volume(self, cells: [Text]) -> VolumeUnit? {
-  [word] = words_of(heading_in(try cells.get(@volume))) else return none
+  [word] = Heading(try cells.get(@volume)).words else return none
   unit_called(word)
 }
 
@@ -51,42 +51,37 @@ pub fn Columns.unit_under_volume(self, cells: [Text]) -> VolumeUnit? {
 pub fn Columns.unit_in_row(self, cells: [Text]) -> VolumeUnit? {
   unit = try @unit_under_volume(cells)
   if @is_unit_in_heading and unit != @unit { return none }
-  under_ph = words_of(heading_in(cells.get(@ph) else ""))
+  under_ph = Heading(cells.get(@ph) else "").words
   if under_ph.all(word => word is "ph" | "unit" | "units") { unit } else { none }
 }
 
 // Whether this is a row of units, under headings that make the volumes' column a stand-in for one
 // that's ruled out. "drops,mL,pH" doesn't show that by itself.
 pub fn Columns.stands_in_under(self, above: [Text], cells: [Text]) -> Bool {
-  if @unit_under_volume(cells) is none or not is_stand_in(above.get(@volume) else "") {
+  if @unit_under_volume(cells) is none or not is_stand_in(Heading(above.get(@volume) else "")) {
     return false
   }
 
   for at, heading in above {
     if at == @volume or at == @ph { continue }
     with_unit = "{heading} ({cells.get(at) else ""})"
-    if is_ruled_out_volume(heading) or is_ruled_out_volume(with_unit) { return true }
+    if is_ruled_out_volume(Heading(heading)) { return true }
+    if is_ruled_out_volume(Heading(with_unit)) { return true }
   }
 
   false
 }
 
 // A total may include the sample, and a burette needn't start at 0.
-fn is_stand_in(cell: Str) -> Bool {
-  heading = normalized(cell)
-  (heading.contains("total") or heading.contains("buret")) and not heading.contains("added")
+fn is_stand_in(heading: Heading) -> Bool {
+  text = heading.with_asides()
+  (text.contains("total") or text.contains("buret")) and not text.contains("added")
 }
 
 // Whether this may head the titrant's volume, but doesn't fit for its unit, a scale or a word.
-fn is_ruled_out_volume(cell: Str) -> Bool {
-  heading = heading_in(cell)
-  if volume_unit_of(heading) is not none { return false }
-
-  // The only unit may be that of an uncertainty, so it's looked for in the whole cell.
-  has_unit = has_unit_of_volume(words_of(normalized(cell)), has_scale(heading))
-  words = words_of(heading)
-  if is_other_quantity(heading, words) { return false }
-  if names_volume(words) { not is_volts(words) } else { has_unit }
+fn is_ruled_out_volume(heading: Heading) -> Bool {
+  if volume_unit_of(heading) is not none or is_other_quantity(heading) { return false }
+  if names_volume(heading.words) { not is_volts(heading) } else { has_unit_of_volume(heading) }
 }
 
 const volt_words = [
@@ -94,14 +89,17 @@ const volt_words = [
 ]
 
 // Whether the V that begins a heading is a voltage, as in "V (mV)" or "V/V".
-fn is_volts(words: [Text]) -> Bool {
+fn is_volts(heading: Heading) -> Bool {
+  words = heading.words
   not words.any(word => volume_words.has(word) or is_any_unit(word))
     and (words.count(word => word == "v") > 1
       or words.any(word => volt_words.has(word) or volt_words.has(word.trim_suffix("s"))))
 }
 
 // An L turns up in much else, and so do words such as "count", so those need more to go on.
-fn has_unit_of_volume(words: [Text], is_scaled: Bool) -> Bool {
+fn has_unit_of_volume(heading: Heading) -> Bool {
+  is_scaled = has_scale(heading)
+  words = words_of(heading.with_asides())  // The only unit may be that of an uncertainty.
   is_of_titrant = words.any(word => names_titrant(word))
   for at, word in words {
     before = words.get(at - 1) else ""
@@ -120,17 +118,15 @@ fn has_unit_of_volume(words: [Text], is_scaled: Bool) -> Bool {
 
 fn names_titrant(word: Str) -> Bool { word == "added" or ends_titrant_name(word) }
 
-fn is_ph(heading: Str) -> Bool {
-  words = words_of(heading)
-  words.has("ph")
-    and not names_volume(words)
-    and units_in(words).is_empty()
-    and not is_change(heading, words)
+fn is_ph(heading: Heading) -> Bool {
+  heading.words.has("ph")
+    and not names_volume(heading.words)
+    and heading.units().is_empty()
+    and not is_change(heading)
 }
 
-fn is_plain_ph(heading: Str) -> Bool {
-  words = words_of(heading)
-  not words.is_empty() and words.all(word => word == "ph")
+fn is_plain_ph(heading: Heading) -> Bool {
+  not heading.words.is_empty() and heading.words.all(word => word == "ph")
 }
 
 // After the name of another quantity, as in "Potential V", a V is volts.
@@ -150,7 +146,8 @@ const change_words = [
 const change_prefixes = ["δ", "delta", "deriv", "increment", "î\u{94}", "â\u{88}\u{86}"]
 
 // Whether this heads a change, a slope or a rate, and so isn't the running measurement.
-fn is_change(heading: Str, words: [Text]) -> Bool {
+fn is_change(heading: Heading) -> Bool {
+  words = heading.words
   for at, word in words {
     if change_words.has(word) or change_prefixes.any(it => word.starts_with(it)) { return true }
 
@@ -160,15 +157,16 @@ fn is_change(heading: Str, words: [Text]) -> Bool {
     }
   }
 
-  is_divided(heading.replace("per ", "/").replace("per_", "/"))
+  is_divided(heading)
 }
 
 const divisor_words = ["t", "dt", "time", "v", "drop", "dose", "addition", "reading"]
 
-// Whether a slash divides the column's quantity by time or by dose, as in "mL/30 s".
-fn is_divided(heading: Str) -> Bool {
+// Whether a slash or a "per" divides the column's quantity by time or by dose, as in "mL/30 s".
+fn is_divided(heading: Heading) -> Bool {
+  slashed = heading.text.replace("per ", "/").replace("per_", "/")
   var above: Str = ""
-  for below in heading.split('/') {
+  for below in slashed.split('/') {
     if words_of(below).first_where(it => not is_digits(it)) is some(divisor)
         and (time_units.has(divisor) or divisor_words.has(divisor))
         and not above.is_empty()
@@ -186,53 +184,34 @@ fn is_divided(heading: Str) -> Bool {
 fn ends_in_amount(words: [Text]) -> Bool { words is [.., amount, _] and is_digits(amount) }
 
 // Whether this heads the sample's own volume, and not one that's added to it.
-fn is_of_sample(words: [Text]) -> Bool {
+fn is_of_sample(heading: Heading) -> Bool {
+  words = heading.words
   before = words[..(words.find("sample") else return false)]
   is_added_to_it = before.any(word => word is "to" | "into")
     or (before.has("added") and before.last() != "added" and before.last() != "of")
   not is_added_to_it and not words.has("titrant")
 }
 
-fn is_other_quantity(heading: Str, words: [Text]) -> Bool {
-  words.has("ph") or is_change(heading, words) or is_of_sample(words)
+fn is_other_quantity(heading: Heading) -> Bool {
+  heading.words.has("ph") or is_change(heading) or is_of_sample(heading)
 }
 
 // Returns none unless this is the heading of the volumes, and its unit is beyond doubt. A wrong
 // guess would make every result 1,000 times too large or too small.
-fn volume_unit_of(heading: Str) -> VolumeUnit? {
-  words = words_of(heading)
-  if is_other_quantity(heading, words) or has_scale(heading) { return none }
+fn volume_unit_of(heading: Heading) -> VolumeUnit? {
+  if is_other_quantity(heading) or has_scale(heading) { return none }
 
-  bracketed = units_in_brackets(heading)
+  bracketed = heading.units_in_brackets()
   if bracketed.first() is some(unit) {
     return if bracketed.all(other => other == unit) { unit } else { none }
   }
 
-  if words.any(word => is_foreign_unit(word)) { return none }
-  match units_in(words) {
-    [] if names_volume(words) and has_no_unit(heading) and has_no_bare_unit(words) => :milliliters
-    [(at, unit)] if is_own_unit(words, at, unit) => unit
+  if heading.has_foreign_unit() { return none }
+  match heading.units() {
+    [] if names_volume(heading.words) and not heading.may_give_unknown_unit() => :milliliters
+    [(at, unit)] if is_own_unit(heading.words, at, unit) => unit
     else => none
   }
-}
-
-// The units that have a pair of brackets to themselves.
-fn units_in_brackets(heading: Str) -> List<VolumeUnit> {
-  heading.split_in(opening_brackets)[1..].filter_map(rest => {
-    [word] = words_of(rest.cut_in(closing_brackets).0) else return none
-    unit_called(word)
-  })
-}
-
-// Each word that's a unit, with its index. Those of concentrations such as "4 g/L" are left out.
-fn units_in(words: [Text]) -> List<(Int, VolumeUnit)> {
-  var found = List<(Int, VolumeUnit)>()
-  for i, word in words {
-    is_concentration = i > 0 and is_amount_of_matter(words[i - 1])
-    if not is_concentration and unit_called(word) is some(unit) { found.push((i, unit)) }
-  }
-
-  found
 }
 
 // Whether the unit at `at` is the column's, and not part of "25 mL" or "mL/min". An L turns up in
@@ -245,47 +224,4 @@ fn is_own_unit(words: [Text], at: Int, unit: VolumeUnit) -> Bool {
     not (before is some(word) and (is_digits(word) or word == "per"))
       and not (after is some(word) and time_units.has(word))
   }
-}
-
-const unit_marks = ascii_set("([\{/,")
-
-// Where a unit would stand, "V (0.1 M NaOH)" only describes the titrant. Any other word there may
-// be a unit that isn't known, as in "V (drops)".
-fn has_no_unit(heading: Str) -> Bool {
-  marked = heading.replace(" in ", ",")
-  words_of(marked.cut_in(unit_marks).1 else "").all(word => describes_titrant(word))
-}
-
-// A unit needs no mark before it, as in "Volume drops". So each word after "volume" has to be
-// known, unless it's part of a name that follows "of".
-fn has_no_bare_unit(words: [Text]) -> Bool {
-  var is_after_volume = false, is_in_name = false
-  for at, word in words {
-    if is_garbled_liter(word) { return false }
-    is_name_part = is_in_name and word.bytes.is_ascii() and not amount_units.has(word)
-    is_amount = at > 0 and is_digits(words[at - 1]) and amount_units.has(word)
-    if is_after_volume and not (is_known_word(word) or is_name_part or is_amount) { return false }
-    is_after_volume = is_after_volume or word == "v" or volume_words.has(word)
-    is_in_name = word == "of" or (is_in_name and not ends_titrant_name(word))
-  }
-
-  true
-}
-
-// Returns the cell as the functions above take it: `normalized`, and with no uncertainty or run's
-// number. An uncertainty stays if it has the only unit, or "Volume (± 50 µL)" would be in mL.
-fn heading_in(cell: Str) -> Text {
-  text = normalized(cell)
-  if not may_have_aside(text) { return text }
-  whole = without_run_numbers(text)
-  (rest, had_unit) = without_uncertainties(whole, word => is_any_unit(word))
-  if had_unit and is_without_any_unit(rest) { whole } else { rest }
-}
-
-fn is_without_any_unit(heading: Str) -> Bool {
-  words = words_of(heading)
-  units_in(words).is_empty()
-    and not words.any(word => is_foreign_unit(word))
-    and has_no_unit(heading)
-    and has_no_bare_unit(words)
 }

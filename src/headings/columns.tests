@@ -482,7 +482,7 @@ test "a total or a burette's reading fits, except beside a volume that's ruled o
   }
 }
 
-table Heading    | text: Str                 | fits: Bool | is_added: Bool | is_stand_in: Bool {
+table Candidate  | text: Str                 | fits: Bool | is_added: Bool | is_stand_in: Bool {
   ordinary       | "Volume (mL)"             | true       | false          | false
   added          | "NaOH added (mL)"         | true       | true           | false
   total          | "Total volume (mL)"       | true       | false          | true
@@ -495,7 +495,7 @@ table Heading    | text: Str                 | fits: Bool | is_added: Bool | is_
 }
 
 test "beside a volume that's ruled out, any that fits is used but a stand-in, in any order" (
-  row: List<Heading>,
+  row: List<Candidate>,
 ) {
   has_ruled_out = row.any(it => it is :scaled | :added_in_drops)
   expected = row.find_where(it => it.fits and it.is_added)

@@ -2,14 +2,14 @@
 // writers mean that the numbers were multiplied by it, and some that they should be, so it can't be
 // applied. Other numbers are harmless, as in "Volume 2" or "0.1 M NaOH".
 import unicode
+import ./heading { Heading }
 import ./vocabulary { concentration_units, size_units, volume_words }
 
 const scale_words = ["tenth", "hundred", "thousand", "million", "scaled"]
 
-// The heading has to be `normalized`.
-pub fn has_scale(heading: Str) -> Bool {
-  if scale_words.any(word => heading.contains(word)) { return true }
-  tokens = tokens_of(heading)
+pub fn has_scale(heading: Heading) -> Bool {
+  if scale_words.any(word => heading.text.contains(word)) { return true }
+  tokens = tokens_of(heading.text)
   for at, token in tokens {
     if is_numeral(token) and is_factor(tokens[..at], token, tokens[at + 1..]) { return true }
   }
@@ -56,16 +56,16 @@ fn is_name(token: Str) -> Bool {
 fn is_numeral(token: Str) -> Bool { token.get(0) is some('0'..='9') }
 
 // Splits a heading into numbers, words and single symbols, without spaces or an exponent's signs.
-fn tokens_of(heading: Str) -> List<Str> {
+fn tokens_of(text: Str) -> List<Str> {
   var tokens = List<Str>(), last = Kind.gap, start = 0
-  for (at, character) in unicode.char_indices(heading) {
+  for (at, character) in unicode.char_indices(text) {
     kind = kind_of(character, last)
     if kind == last and kind is not :symbol { continue }
-    if last is not :gap { tokens.push(heading[start..at]) }
+    if last is not :gap { tokens.push(text[start..at]) }
     (start, last) = (at, kind)
   }
 
-  if last is not :gap { tokens.push(heading[start..]) }
+  if last is not :gap { tokens.push(text[start..]) }
   tokens
 }
 
