@@ -1,7 +1,8 @@
 // Reads a titrator's export: a table of volume against pH, which may have other lines above it.
 import csv
 import ./curve { is_in_file_order, Reading }
-import ./headings/columns as headings { Columns }
+import ./headings/columns { Columns }
+import ./headings/header { Header, role_of, Row }
 import ./units { Milliliters, Ph, PhUnits, Volume }
 
 pub type ExportError = no_table | unreadable(rows: List<Int>)
@@ -52,7 +53,7 @@ fn Table.outranks(self, other: Table) -> Bool {
     (some(first), some(other_first)) => first.row < other_first.row
     (some(_), none) => true
     (none, some(_)) => false
-    (none, none) => @header_rows > other.header_rows
+    (none, none) => @header.last_row > other.header.last_row
   }
 }
 
@@ -73,38 +74,25 @@ fn decode(export: [u8]) -> Text {
   if export.utf8() is some(text) { text.trim_prefix("\u{feff}") } else { Text.from_latin1(export) }
 }
 
-data Table {
-  columns: Columns,
-  header_rows: Int,         // The lines down to the headings, or to the row of units under them.
-  has_units: Bool = false,  // Whether there's such a row.
-  readings: List<Reading> = [],
-  unreadable: List<Int> = [],
-}
+data Table { header: Header, readings: List<Reading> = [], unreadable: List<Int> = [] }
 
 // Whether the first `count` lines are blank rows.
 spec fn are_blank(lines: [Str], count: Int, separator: csv.Separator) -> Bool {
   every line in lines[..count] { filled_cells(line, separator) is none }
 }
 
-spec fn Table.is_headed_by(self, cells: [Text]) -> Bool {
-  if @has_units {
-    @columns.unit_in_row(cells) == @columns.unit
-  } else {
-    headings.find_columns(cells) == @columns
-  }
-}
-
 // Whether the table has what's in the first `count` lines, from its header down, and nothing else.
 spec fn Table.holds(self, lines: [Str], count: Int, separator: csv.Separator) -> Bool {
-  0 <= @header_rows <= count <= lines.size
-    and (are_blank(lines, @header_rows, separator)
-      or filled_cells(lines[@header_rows - 1], separator) is some(last) and @is_headed_by(last))
+  0 <= @header.last_row <= count <= lines.size
+    and (are_blank(lines, @header.last_row, separator)
+      or filled_cells(lines[@header.last_row - 1], separator) is some(last)
+        and @header.ends_with(last))
     and (every reading in @readings {
-      @header_rows < reading.row <= count
+      @header.last_row < reading.row <= count
         and filled_cells(lines[reading.row - 1], separator) is some(cells)
-        and reading_in(reading.row, cells, @columns) == reading
+        and reading_in(reading.row, cells, @header.columns) == reading
     })
-    and every row in @header_rows + 1..=count {
+    and every row in @header.last_row + 1..=count {
       filled_cells(lines[row - 1], separator) is none
         or @unreadable.has(row)
         or any reading in @readings { reading.row == row }
@@ -116,81 +104,66 @@ fn read_table(text: Str, separator: csv.Separator) -> Table? {
   claim if result is some(found) { is_in_file_order(found.readings) }
   claim if result is some(found) { found.holds(lines, lines.size, separator) }
 
-  var found: Table? = none, row = 0, is_first = true, above = List<Text>()
+  var found: Table? = none, count = 0, above = Row { number: 0, cells: [] }
   for line in text.split('\n') {
     invariant if found is some(current) {
-      not is_first
+      above.number > 0
         and is_in_file_order(current.readings)
-        and every reading in current.readings { reading.row <= row }
+        and every reading in current.readings { reading.row <= count }
     }
 
-    invariant row + _rest.remaining().size == lines.size
-    invariant every i, rest in _rest.remaining() { lines[row + i].bytes == rest }
-    invariant if is_first { are_blank(lines, row, separator) }
-    invariant if found is some(current) { current.holds(lines, row, separator) }
+    invariant count + _rest.remaining().size == lines.size
+    invariant every i, rest in _rest.remaining() { lines[count + i].bytes == rest }
+    invariant if above.number == 0 { are_blank(lines, count, separator) }
+    invariant if found is some(current) { current.holds(lines, count, separator) }
 
-    row += 1
-    cells = filled_cells(line, separator) else continue
-    if is_first and is_pair_of_numbers(cells) {
-      found = Table { columns: Columns { volume: 0, ph: 1, count: 2 }, header_rows: row - 1 }
+    count += 1
+    row = Row { number: count, cells: filled_cells(line, separator) else continue }
+    if above.number == 0 and is_pair_of_numbers(row.cells) {
+      found = Table { header: Header { columns: unheaded_columns, last_row: count - 1 } }
     }
 
-    is_first = false
-    if edit found is some(current) {
-      current.add(row, cells)
-    } else if headings.find_columns(cells) is some(columns) {
-      found = Table { columns, header_rows: row }
-    }
-
-    if found is some(latest)
-        and latest.header_rows == row
-        and latest.columns.stands_in_under(above, cells) {
-      found = none
-    }
-
-    above = cells
+    add_row(edit found, row, above)
+    above = row
   }
 
   found
 }
 
-fn Table.add(edit self, row: Int, cells: [Text]) {
-  spec was = old self
-  claim if reading_in(row, cells, was.columns) is some(reading) {
-    self == Table { ..was, readings: @readings } and @readings == was.readings + [reading]
-  } else {
-    (self == Table { ..was, unreadable: @unreadable } and @unreadable == was.unreadable + [row])
-      or (@header_rows == row
-        and @is_headed_by(cells)
-        and @readings.is_empty()
-        and was.readings.is_empty())
-  }
+const unheaded_columns = Columns { volume: 0, ph: 1, count: 2 }
 
-  // A row of units moves no column, and overrules no unit that was given above it.
-  claim if @has_units {
-    @columns == Columns { ..was.columns, unit: @columns.unit }
-      and (@columns.unit == was.columns.unit
-        or not (was.has_units or was.columns.is_unit_in_heading))
-  }
-
-  if reading_in(row, cells, @columns) is some(reading) { return @readings.push(reading) }
-  if @readings.is_empty() {
-    if not @has_units and @unreadable.is_empty() and @columns.unit_in_row(cells) is some(unit) {
-      @columns.unit = unit
-      @has_units = true
-      @header_rows = row
-      return
-    }
-
-    // Until the readings begin, later headings win, since a remark such as "Stop volume, stop pH"
-    // looks like headings too. So does a row of units such as "mL,pH", which mustn't win.
-    if @columns.unit_under_volume(cells) is none and headings.find_columns(cells) is some(columns) {
-      self = Table { columns, header_rows: row }
-      return
+// The header is settled by the first reading under it. Until then, each row may change it.
+fn add_row(edit found: Table?, row: Row, above: Row) {
+  // A row under a header is a reading if it can be. Otherwise it's unreadable, or it changes the
+  // header, which loses no reading.
+  claim if old found is some(was) {
+    if reading_in(row.number, row.cells, was.header.columns) is some(reading) {
+      found is some(now)
+        and now == Table { ..was, readings: now.readings }
+        and now.readings == was.readings + [reading]
+    } else {
+      (found is some(now)
+          and now == Table { ..was, unreadable: now.unreadable }
+          and now.unreadable == was.unreadable + [row.number])
+        or (was.readings.is_empty() and match role_of(row, above, was.header) {
+          :ends(header) => found == Table { header }
+          :refuses => found is none
+          :no_part => false
+        })
     }
   }
 
-  @unreadable.push(row)
+  if edit found is some(current) {
+    reading = reading_in(row.number, row.cells, current.header.columns)
+    if reading is some(sound) { return current.readings.push(sound) }
+    if not current.readings.is_empty() { return current.unreadable.push(row.number) }
+  }
+
+  match role_of(row, above, found?.header) {
+    :ends(header) => found = Table { header }
+    :refuses => found = none
+    :no_part => if edit found is some(current) { current.unreadable.push(row.number) }
+  }
 }
 
 // Returns none for a blank row. A line with malformed quotes has no cells, so it's unreadable and

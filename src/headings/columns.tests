@@ -27,12 +27,6 @@ test "the liters of a concentration or a rate aren't the volume's unit" {
 expect find_columns(["Volume", "mV"]) is none
 expect find_columns(["Time", "pH"]) is none
 
-test "a row of units has nothing else in the two columns" {
-  columns = Columns { volume: 0, ph: 1, count: 2 }
-  expect columns.unit_in_row(["[uL]", "[pH]"]) == :microliters
-  expect columns.unit_in_row(["5 mL", ""]) is none and columns.unit_in_row(["mL", "7"]) is none
-}
-
 // Words about the titrant or the sample, many of which look like a unit.
 const descriptions = [
   "NaOH",
@@ -51,7 +45,7 @@ const descriptions = [
 ]
 
 // None stands for a unit that can't be converted.
-const unit_words: List<(Text, VolumeUnit?)> = [
+pub const unit_words: List<(Text, VolumeUnit?)> = [
   ("mL", :milliliters),
   ("cm^3", :milliliters),
   ("millilitre", :milliliters),
@@ -344,7 +338,7 @@ const common_asides: List<Text> = [
 ]
 
 // A volume's uncertainty may also have a unit of its own.
-const aside_texts = common_asides
+pub const aside_texts = common_asides
   + ["± 50 µL", "±50µL", "± 0.05 mL", "± 0.05 cm³", "± 0.001 L", "± 50 nL", "± 1 drop"]
 
 // The aside goes at A, after the unit U.
@@ -369,11 +363,6 @@ test "an uncertainty or a run's number after the unit changes neither column, no
       })
     }
   }
-}
-
-test "a row of units may have an uncertainty or a run's number too" {
-  (aside, (word, unit)) = (each(aside_texts), each(unit_words))
-  expect Columns { volume: 0, ph: 1, count: 2 }.unit_in_row(["{word} {aside}", "pH ± 0.01"]) == unit
 }
 
 test "an uncertainty or a run's number hides no scale" {

@@ -25,6 +25,9 @@ pub fn Heading.new(cell: Str) -> Heading {
   Heading { words: words_of(unnumbered), text: unnumbered, whole: heading.whole }
 }
 
+// A unit in the row under a heading means what it would in brackets after it.
+pub fn Heading.over_unit(cell: Str, unit: Str) -> Heading { Heading("{cell} ({unit})") }
+
 // The text with any uncertainty or run's number still in it.
 pub fn Heading.with_asides(self) -> Str {
   if @whole is some(whole) { whole } else { @text }

@@ -8,14 +8,39 @@ import ./vocabulary {
   ends_titrant_name, is_amount_of_matter, is_any_unit, unit_called, volume_words,
 }
 
+// Returns the columns that can't be used, in a row of headings.
+pub fn barred_among(headings: [Heading]) -> Set<Int> {
+  var barred = Set<Int>()
+  for at, heading in headings {
+    if is_stand_in(heading) { barred.add(at) }
+  }
+
+  if barred.is_empty() or headings.any(it => is_ruled_out_volume(it)) { barred } else { Set() }
+}
+
+// Whether the column `volume` can't be used, in a header of two rows. There a heading may also be
+// ruled out by the unit under it.
+pub fn is_barred_over_units(headings: [Text], units: [Text], volume: Int, ph: Int) -> Bool {
+  if not is_stand_in(Heading(headings.get(volume) else "")) { return false }
+  for at, cell in headings {
+    if at == volume or at == ph { continue }
+
+    // These are two statements so that a long heading's words aren't held twice.
+    if is_ruled_out_volume(Heading(cell)) { return true }
+    if is_ruled_out_volume(Heading.over_unit(cell, units.get(at) else "")) { return true }
+  }
+
+  false
+}
+
 // A total may include the sample, and a burette needn't start at 0.
-pub fn is_stand_in(heading: Heading) -> Bool {
+fn is_stand_in(heading: Heading) -> Bool {
   text = heading.with_asides()
   (text.contains("total") or text.contains("buret")) and not text.contains("added")
 }
 
 // Whether this may head the titrant's volume, but doesn't fit for its unit, a scale or a word.
-pub fn is_ruled_out_volume(heading: Heading) -> Bool {
+fn is_ruled_out_volume(heading: Heading) -> Bool {
   if volume_unit_of(heading) is not none or is_other_quantity(heading) { return false }
   if names_volume(heading.words) { not is_volts(heading) } else { has_unit_of_volume(heading) }
 }
