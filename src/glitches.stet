@@ -1,7 +1,6 @@
 // Short glitches: a few readings that leave the curve, upward, downward or both, and return to it.
 // Finding them doesn't depend on which way the curve goes, since a glitch can mislead that too.
-import ./kept_jumps { least_jump }
-import ./signal { longest_glitch, Point, slope_after, width_after }
+import ./points { least_jump, longest_glitch, Point, slope_after, turn_in }
 
 // The best choice of glitches up to a point. The last is the `length` points just before it.
 data Choice { score: F64, length: Int }
@@ -74,17 +73,6 @@ fn score_between(points: [Point], start: Int, end: Int, noise: F64) -> F64? {
   // Of two that are as large, the better one fits the curve more closely, and changes less of it.
   doubt = (misfit + (noise + across.abs() / 5.0) * steps) / 4.0
   size * size / (size + doubt)
-}
-
-// How far the pH goes against the direction that it takes over the whole span.
-pub fn turn_in(span: [Point]) -> F64 {
-  var up = 0.0, down = 0.0
-  for i in 1..span.size {
-    rise = span[i].ph - span[i - 1].ph
-    if rise > 0.0 { up += rise } else { down -= rise }
-  }
-
-  min(up, down)
 }
 
 // Adds up the changes of slope from `before` the span to `after` it, in pH per `width`.

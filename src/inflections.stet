@@ -7,7 +7,8 @@ import ./curve { Curve }
 import ./jumps { Jump }
 import ./kept_jumps { KeptJump }
 import ./opening { is_opening_rise }
-import ./signal { Point, Signal, slope_after, width_after }
+import ./points { Point, slope_after, width_after }
+import ./signal { Signal }
 import ./units { Milliliters, Volume }
 
 // Returns the volume of each jump's inflection, with the steepest first.

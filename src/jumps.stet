@@ -6,8 +6,9 @@
 // jump in noisy readings needs a lot. So the curve is smoothed more and more, and each jump is
 // taken from the first pass that shows it.
 import math { pi }
-import ./kept_jumps { least_jump, sunk_from }
-import ./signal { Point, Signal, slope_after, width_after }
+import ./kept_jumps { sunk_from }
+import ./points { least_jump, Point, slope_after, width_after }
+import ./signal { Signal }
 
 // A step goes from one of the signal's points to the next, and has the first one's index. A jump
 // covers the steps `first..=last`, and the top half of its peak is `first_steep..=last_steep`.

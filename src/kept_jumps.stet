@@ -1,12 +1,11 @@
 // The jumps that a curve keeps: rises so large and so lasting that they're no glitch, even if the
 // pH then sinks back a little. A falling curve has to be turned upside down first.
-import ./signal { deepest_fall, mean, Point, slope_after }
+import ./points { deepest_fall, least_jump, mean, Point, slope_after }
 import ./sinkings { Sinking }
-import ./units { Ph, PhUnits }
+import ./units { Ph }
 
 const readings_before = 5
 const readings_after = 3
-pub const least_jump: PhUnits = 2
 
 // The reading has five before it and three after, it's 2 or more above each of those five, and no
 // later reading gives back more than a quarter of its rise.

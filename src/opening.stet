@@ -1,8 +1,7 @@
 // A weak acid's pH rises fastest at its very start, on the way into its buffer region. If that rise
 // starts late or slowly, as behind a bubble or a lagging electrode, it looks like a small jump.
 import ./jumps { Jump }
-import ./kept_jumps { least_jump }
-import ./signal { Point, slope_after }
+import ./points { least_jump, Point, slope_after }
 
 // The most pH that the opening rise gains before its steepest step.
 const longest_lead = 0.5

@@ -3,13 +3,9 @@
 import ./curve { Curve, Reading }
 import ./glitches
 import ./kept_jumps { has_jump_from_start, KeptJump }
+import ./points { exact_phs, longest_glitch, mean, Point, turn_in }
 import ./stairs { Staircase }
 import ./units { Ph, PhUnits }
-
-// `burst` is the standard deviation of the pH where the curve is far noisier than usual, and is
-// otherwise 0. `lift` is how far the pH was raised, if it sank after a kept jump. `stray` is how
-// far the reading was from this pH, if it was mended as a glitch but may be part of a sinking.
-pub data Point { volume: F64, ph: F64, burst: F64 = 0.0, lift: F64 = 0.0, stray: F64 = 0.0 }
 
 // `noise` is the standard deviation of one pH reading, and `resolution` is the meter's least step.
 // If there's a `staircase`, the points are its updates.
@@ -61,10 +57,6 @@ fn index_in(readings: [Reading], reading: Reading) -> Int {
   readings.partition_point(it => it.volume < reading.volume)
 }
 
-fn exact_phs(points: [Point]) -> List<Ph> {
-  points.map(it => PhUnits.from_float(it.ph, :half_even) else panic("it's between two readings"))
-}
-
 fn noise_in(points: [Point], resolution: F64) -> F64 { max(scatter(points), resolution / 2.0) }
 
 // With fewer averages than this, the curve's own shape would be taken for noise.
@@ -80,22 +72,6 @@ pub fn Signal.noise_over(self, count: Int) -> F64? {
   averages = List.filled_by(@points.size / count, i => mean(@points[i * count..(i + 1) * count]))
   scatter(averages) * F64(count).sqrt()
 }
-
-// This is of the pH as it was measured, since a stretch that's held level has no noise.
-pub fn mean(points: [Point]) -> Point {
-  count = F64(points.size)
-  Point {
-    volume: points.sum(it => it.volume) / count,
-    ph: points.sum(it => it.ph - it.lift) / count,
-  }
-}
-
-// The slope from one point to the next, in pH per mL.
-pub fn slope_after(points: [Point], at: Int) -> F64 {
-  (points[at + 1].ph - points[at].ph) / width_after(points, at)
-}
-
-pub fn width_after(points: [Point], at: Int) -> F64 { points[at + 1].volume - points[at].volume }
 
 // A jump that the curve keeps shows which way it goes, however long the pH then sinks. Otherwise
 // this compares the two halves, since the first or the last reading alone may be a glitch.
@@ -168,16 +144,10 @@ fn mark_bursts(edit points: [Point], noise: F64) {
     burst = scatter(stretch)
 
     // Close jumps spoil the misfits too, but they never take the pH backward.
-    if burst > burst_ratio * noise and glitches.turn_in(stretch) > noise {
+    if burst > burst_ratio * noise and turn_in(stretch) > noise {
       for edit point in stretch { point.burst = max(point.burst, burst) }
     }
   }
-}
-
-pub fn deepest_fall(points: [Point]) -> F64 {
-  var deepest = 0.0
-  for i in 1..points.size { deepest = max(deepest, points[i - 1].ph - points[i].ph) }
-  deepest
 }
 
 // How far five points are from lying on a cubic. It's their fourth divided difference, scaled so
@@ -198,7 +168,6 @@ fn misfit(five: [Point]) -> F64 {
 }
 
 const setback_in_deviations = 6.0
-pub const longest_glitch = 4  // readings
 
 // A real fall in pH that's left is a glitch that couldn't be mended, as beside a jump or at an end
 // of the curve. Either of its two points may be the bad one, so both go.

@@ -1,3 +1,4 @@
+import ./points { slope_after }
 import ./samples { acetic, even_steps, Meter }
 
 test "the noise is estimated to within a fifth, in spite of the jump" {

@@ -1,6 +1,6 @@
 // The pH often sinks after a jump. Its climb back is steeper than the curve on either side, so it
 // looks like another jump.
-import ./signal { longest_glitch, Point }
+import ./points { longest_glitch, Point }
 
 // The pH had reached `level` at `volume`, and then sank.
 pub data Sinking { volume: F64, level: F64 }

@@ -1,8 +1,7 @@
 // A meter that updates less often than the volume is logged repeats its pH, so the curve moves in
 // stairs. Each would look like a jump, so the search is given only the updates.
 import ./curve { Reading }
-import ./kept_jumps { least_jump }
-import ./signal { longest_glitch }
+import ./points { least_jump, longest_glitch }
 import ./units { PhUnits }
 
 // `edges` has the volume halfway through the step that leads to each update but the first.
