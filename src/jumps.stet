@@ -7,7 +7,7 @@
 // taken from the first pass that shows it.
 import math { pi }
 import ./kept_jumps { sunk_from }
-import ./points { least_jump, Point, slope_after, width_after }
+import ./points { least_jump, Point, slope_after, steep_steps_around, width_after }
 import ./signal { Signal }
 
 // A step goes from one of the signal's points to the next, and has the first one's index. A jump
@@ -171,8 +171,5 @@ fn is_climb_back(signal: Signal, valley: Int, from: Int, to: Int) -> Bool {
 
 // The first and last of the unbroken steps around `middle` whose slopes are above `level`.
 fn steps_above(slopes: [Slope], level: F64, middle: Int) -> (Int, Int) {
-  var first = middle, last = middle
-  while first > 0 and slopes[first - 1].value > level { first -= 1 }
-  while last + 1 < slopes.size and slopes[last + 1].value > level { last += 1 }
-  (first, last)
+  steep_steps_around(middle, 0, slopes.size - 1, step => slopes[step].value > level)
 }

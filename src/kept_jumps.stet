@@ -1,6 +1,6 @@
 // The jumps that a curve keeps: rises so large and so lasting that they're no glitch, even if the
 // pH then sinks back a little. A falling curve has to be turned upside down first.
-import ./points { deepest_fall, least_jump, mean, Point, slope_after }
+import ./points { deepest_fall, least_jump, mean, Point, slope_after, steep_steps_around }
 import ./sinkings { Sinking }
 import ./units { Ph }
 
@@ -125,13 +125,12 @@ fn top_of(points: [Point], at: Int) -> Int {
 
 fn jump_at(points: [Point], at: Int, sunk: List<Sinking>) -> KeptJump {
   steep = slope_after(points, at - 1) / 4.0
-  var first = at - 1, last = at
-  while first > 0 and slope_after(points, first - 1) >= steep { first -= 1 }
-  while last + 1 < points.size and slope_after(points, last) >= steep { last += 1 }
+  (first, last) =
+    steep_steps_around(at - 1, 0, points.size - 2, step => slope_after(points, step) >= steep)
   KeptJump {
     middle: mean(points[at - 1..at + 1]).volume,
     from: points[first].volume,
-    to: points[last].volume,
+    to: points[last + 1].volume,
     steepness: slope_after(
       [mean(points[..at].last_items(2)), mean(points[at..].first_items(2))],
       0,

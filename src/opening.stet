@@ -1,7 +1,7 @@
 // A weak acid's pH rises fastest at its very start, on the way into its buffer region. If that rise
 // starts late or slowly, as behind a bubble or a lagging electrode, it looks like a small jump.
 import ./jumps { Jump }
-import ./points { least_jump, Point, slope_after }
+import ./points { least_jump, Point, slope_after, steep_steps_around }
 
 // The most pH that the opening rise gains before its steepest step.
 const longest_lead = 0.5
@@ -27,9 +27,10 @@ fn is_near_start(first: Point, foot: Point) -> Bool {
 // Whether the steps that are at least half as steep as the steepest gain as much as a kept jump.
 fn is_tall(points: [Point], jump: Jump, steepest: Int) -> Bool {
   steep = slope_after(points, steepest) / 2.0
-  var first = steepest, last = steepest
-  while first > jump.first_steep and slope_after(points, first - 1) >= steep { first -= 1 }
-  while last < jump.last_steep and slope_after(points, last + 1) >= steep { last += 1 }
+  (first, last) = steep_steps_around(steepest, jump.first_steep, jump.last_steep, step => {
+    slope_after(points, step) >= steep
+  })
+
   points[last + 1].ph - points[first].ph >= F64(least_jump)
 }
 

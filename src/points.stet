@@ -30,6 +30,20 @@ pub fn slope_after(points: [Point], at: Int) -> F64 {
 
 pub fn width_after(points: [Point], at: Int) -> F64 { points[at + 1].volume - points[at].volume }
 
+// Returns the first and last of the unbroken steep steps around the step `middle`, among the steps
+// `lowest..=highest`. A step has the index of the point that it starts from.
+pub fn steep_steps_around(
+  middle: Int,
+  lowest: Int,
+  highest: Int,
+  is_steep: fn(Int) -> Bool,
+) -> (Int, Int) {
+  var first = middle, last = middle
+  while first > lowest and is_steep(first - 1) { first -= 1 }
+  while last < highest and is_steep(last + 1) { last += 1 }
+  (first, last)
+}
+
 pub fn deepest_fall(points: [Point]) -> F64 {
   var deepest = 0.0
   for i in 1..points.size { deepest = max(deepest, points[i - 1].ph - points[i].ph) }
