@@ -1,5 +1,6 @@
-// Short glitches: a few readings that leave the curve, upward, downward or both, and return to it.
-// Finding them doesn't depend on which way the curve goes, since a glitch can mislead that too.
+// Glitches: readings that leave the curve, upward, downward or both, and return to it. The short
+// ones are mended first, whichever way the curve goes, since a glitch can mislead that too. Any
+// that are left are removed last, once the curve rises and its kept jumps are safe.
 import ./points { least_jump, longest_glitch, Point, slope_after, turn_in }
 
 // The best choice of glitches up to a point. The last is the `length` points just before it.
@@ -85,4 +86,81 @@ fn bends_in(span: [Point], width: F64, before: F64, after: F64) -> F64 {
   }
 
   total + (after - last).abs()
+}
+
+const setback_in_deviations = 6.0
+
+// The largest fall in pH that may only be noise.
+pub fn tolerance_for(noise: F64) -> F64 { setback_in_deviations * noise }
+
+// Returns a rising curve's points, less those of any glitch that `mend` had to leave.
+pub fn without_unmended(points: [Point], tolerance: F64) -> List<Point> {
+  var remaining = without_long_glitches(points, tolerance)
+  for _ in 0..longest_glitch { remaining = without_setbacks(remaining, tolerance) }
+  remaining
+}
+
+// A real fall in pH that's left is a glitch that couldn't be mended, as beside a jump or at an end
+// of the curve. Either of its two points may be the bad one, so both go.
+fn without_setbacks(points: [Point], tolerance: F64) -> List<Point> {
+  var remaining = List<Point>()
+  for i, point in points {
+    fell_to_here = i > 0 and is_setback(points, i - 1, tolerance)
+    falls_from_here = i + 1 < points.size and is_setback(points, i, tolerance)
+    if not fell_to_here and not falls_from_here { remaining.push(point) }
+  }
+
+  remaining
+}
+
+// A fall that's slight beside the jump that follows it is left alone. A blank has so few points
+// before its jump that it can't spare two.
+fn is_setback(points: [Point], at: Int, tolerance: F64) -> Bool {
+  fall = points[at].ph - points[at + 1].ph
+  ahead = points[min(at + longest_glitch, points.size - 1)]
+  fall > tolerance and 50.0 * fall > ahead.ph - points[at].ph
+}
+
+// `without_setbacks` wears a glitch down by one reading at a time, so it leaves part of a long one.
+fn without_long_glitches(points: [Point], tolerance: F64) -> List<Point> {
+  var remaining = List<Point>(), at = 0
+  while at < points.size {
+    match long_glitch_between(remaining, points[at..], tolerance) {
+      :spike(length) => remaining.truncate(remaining.size - length)
+      :dip(length) => at += length
+      :neither(passed) => {
+        remaining.extend(points[at..at + passed])
+        at += passed
+      }
+    }
+  }
+
+  remaining
+}
+
+// `passed` is how many points to move on by, so that no long stretch is searched again and again.
+type LongGlitch = spike(length: Int) | dip(length: Int) | neither(passed: Int)
+
+// A fall may end a spike or begin a dip, and this tries whichever has fewer points.
+fn long_glitch_between(before: [Point], after: [Point], tolerance: F64) -> LongGlitch {
+  (last, longest) = (before.size - 1, min(before.size, after.size))
+  for length in 0..longest {
+    spike_began = before[last - length].ph - after[0].ph <= tolerance
+    dip_ended = before[last].ph - after[length].ph <= tolerance
+    if not spike_began and not dip_ended { continue }
+    if length <= longest_glitch { return :neither(1) }
+
+    span = if spike_began { before[last - length..] } else { after[..length + 1] }
+    if not has_sudden_edge(span, before[last].ph - after[0].ph) { return :neither(length) }
+    return if spike_began { :spike(length) } else { :dip(length) }
+  }
+
+  :neither(max(longest, 1))
+}
+
+// A glitch makes up much of its fall at one end. A second titration in the same file doesn't.
+fn has_sudden_edge(span: [Point], fall: F64) -> Bool {
+  [span.first_items(longest_glitch + 1), span.last_items(longest_glitch + 1)].any(edge => {
+    edge[longest_glitch].ph - edge[0].ph >= fall / 2.0
+  })
 }

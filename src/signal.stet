@@ -3,7 +3,7 @@
 import ./curve { Curve, Reading }
 import ./glitches
 import ./kept_jumps { has_jump_from_start, KeptJump }
-import ./points { exact_phs, longest_glitch, mean, Point, turn_in }
+import ./points { exact_phs, mean, Point, turn_in }
 import ./stairs { Staircase }
 import ./units { Ph, PhUnits }
 
@@ -42,14 +42,13 @@ pub fn Signal.new(measured: Curve) -> Signal {
   // A glitch makes the curve around it seem noisier than it is, so the noise is estimated again.
   noise = noise_in(points, resolution)
   mark_bursts(edit points, noise)
-  setback = setback_in_deviations * noise
+  tolerance = glitches.tolerance_for(noise)
 
   // A jump is kept if it meets the rule with the glitches or without them.
   var rises = (kept_jumps.rises_in(exact_phs(points)) + if falls { downs } else { ups }).sorted()
   rises.dedup()
-  kept = kept_jumps.hold(edit points, rises, setback)
-  points = without_long_glitches(points, setback)
-  for _ in 0..longest_glitch { points = without_setbacks(points, setback) }
+  kept = kept_jumps.hold(edit points, rises, tolerance)
+  points = glitches.without_unmended(points, tolerance)
   Signal { points, noise, resolution, kept, staircase }
 }
 
@@ -165,71 +164,4 @@ fn misfit(five: [Point]) -> F64 {
   }
 
   difference.abs() / squares.sqrt()
-}
-
-const setback_in_deviations = 6.0
-
-// A real fall in pH that's left is a glitch that couldn't be mended, as beside a jump or at an end
-// of the curve. Either of its two points may be the bad one, so both go.
-fn without_setbacks(points: [Point], tolerance: F64) -> List<Point> {
-  var kept = List<Point>()
-  for i, point in points {
-    fell_to_here = i > 0 and is_setback(points, i - 1, tolerance)
-    falls_from_here = i + 1 < points.size and is_setback(points, i, tolerance)
-    if not fell_to_here and not falls_from_here { kept.push(point) }
-  }
-
-  kept
-}
-
-// A fall that's slight beside the jump that follows it is left alone. A blank has so few points
-// before its jump that it can't spare two.
-fn is_setback(points: [Point], at: Int, tolerance: F64) -> Bool {
-  fall = points[at].ph - points[at + 1].ph
-  ahead = points[min(at + longest_glitch, points.size - 1)]
-  fall > tolerance and 50.0 * fall > ahead.ph - points[at].ph
-}
-
-// `without_setbacks` wears a glitch down by one reading at a time, so it leaves part of a long one.
-fn without_long_glitches(points: [Point], tolerance: F64) -> List<Point> {
-  var kept = List<Point>(), at = 0
-  while at < points.size {
-    match long_glitch_between(kept, points[at..], tolerance) {
-      :spike(length) => kept.truncate(kept.size - length)
-      :dip(length) => at += length
-      :neither(passed) => {
-        kept.extend(points[at..at + passed])
-        at += passed
-      }
-    }
-  }
-
-  kept
-}
-
-// `passed` is how many points to move on by, so that no long stretch is searched again and again.
-type LongGlitch = spike(length: Int) | dip(length: Int) | neither(passed: Int)
-
-// A fall may end a spike or begin a dip, and this tries whichever has fewer points.
-fn long_glitch_between(before: [Point], after: [Point], tolerance: F64) -> LongGlitch {
-  (last, longest) = (before.size - 1, min(before.size, after.size))
-  for length in 0..longest {
-    spike_began = before[last - length].ph - after[0].ph <= tolerance
-    dip_ended = before[last].ph - after[length].ph <= tolerance
-    if not spike_began and not dip_ended { continue }
-    if length <= longest_glitch { return :neither(1) }
-
-    span = if spike_began { before[last - length..] } else { after[..length + 1] }
-    if not has_sudden_edge(span, before[last].ph - after[0].ph) { return :neither(length) }
-    return if spike_began { :spike(length) } else { :dip(length) }
-  }
-
-  :neither(max(longest, 1))
-}
-
-// A glitch makes up much of its fall at one end. A second titration in the same file doesn't.
-fn has_sudden_edge(span: [Point], fall: F64) -> Bool {
-  [span.first_items(longest_glitch + 1), span.last_items(longest_glitch + 1)].any(edge => {
-    edge[longest_glitch].ph - edge[0].ph >= fall / 2.0
-  })
 }
