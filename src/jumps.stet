@@ -7,6 +7,7 @@
 // taken from the first pass that shows it.
 import math { pi }
 import ./kept_jumps { sunk_from }
+import ./noise { noise_over }
 import ./points { least_jump, Point, slope_after, steep_steps_around, width_after }
 import ./signal { Signal }
 
@@ -46,7 +47,7 @@ pub fn find(signal: Signal) -> List<Jump> {
 
     // Each pass has to stand out from the electrode's wander over about the stretch that it
     // averages.
-    if signal.noise_over(if pass == 0 { 2 } else { 4 * stride }) is some(wander) {
+    if noise_over(signal.points, if pass == 0 { 2 } else { 4 * stride }) is some(wander) {
       noise = max(noise, wander)
     }
 
