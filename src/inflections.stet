@@ -22,7 +22,7 @@ pub fn find(measured: Curve) -> List<Volume> {
     to: signal.points[jump.last + 1].volume,
   })
 
-  add_kept_jumps(edit found, signal.kept)
+  add_kept_jumps(edit found, signal.kept_jumps)
   if found.size > jumps.max_jumps { fail jumps.TooManyJumps {} }
   found.sort_by(it => -it.steepness)
   found.map(it => {

@@ -166,7 +166,7 @@ fn is_climb_back(signal: Signal, valley: Int, from: Int, to: Int) -> Bool {
   var past_floor = valley + 1
   while past_floor <= to and points[past_floor].ph < rim { past_floor += 1 }
 
-  level = sunk_from(signal.kept, points[past_floor].volume) else return false
+  level = sunk_from(signal.kept_jumps, points[past_floor].volume) else return false
   points[from].ph < level + shortest_buffer and points[to + 1].ph < level + F64(least_jump)
 }
 

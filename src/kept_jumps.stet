@@ -1,6 +1,8 @@
 // The jumps that a curve keeps: rises so large and so lasting that they're no glitch, even if the
 // pH then sinks back a little. A falling curve has to be turned upside down first.
-import ./points { deepest_fall, least_jump, mean, Point, slope_after, steep_steps_around }
+import ./points {
+  deepest_fall, exact_phs, least_jump, mean, Point, slope_after, steep_steps_around,
+}
 import ./sinkings { Sinking }
 import ./units { Ph }
 
@@ -54,9 +56,13 @@ pub data KeptJump { middle: F64, from: F64, to: F64, steepness: F64, sinkings: L
 
 pub fn KeptJump.has(self, volume: F64) -> Bool { @from < volume < @to }
 
-// Returns the jumps at `rises`, and lifts the points that sank after each to its top. They'd
-// otherwise be removed as a glitch, and the jump with them. A fall of up to `setback` may be noise.
-pub fn hold(edit points: [Point], rises: [Int], setback: F64) -> List<KeptJump> {
+// Returns the kept jumps, and lifts the points that sank after each to its top. They'd otherwise be
+// removed as a glitch, and the jump with them. A fall of up to `setback` may be noise.
+pub fn hold(edit points: [Point], sent_rises: [Int], setback: F64) -> List<KeptJump> {
+  // A jump is kept if it meets the rule with the glitches mended, or as it was sent.
+  var rises = (rises_in(exact_phs(points)) + sent_rises).sorted()
+  rises.dedup()
+
   var kept = List<KeptJump>()
   for at in rises {
     if regains_level(kept, points[at]) or ends_dip(points, at) or is_buffer_region(points, at) {
