@@ -7,35 +7,34 @@ import ./units {
   Percent, PhUnits,
 }
 
-const run_headings: List<Text> = [
-  "Sample", "Uploaded", "Titrant (mol/L)", "Spacing (mL)", "Analyte (mmol)",
-]
-
-const endpoint_headings: List<Text> = [
-  "Endpoint",
-  "Equivalence volume (mL)",
-  "Half-equivalence volume (mL)",
-  "Half-equivalence pH",
-  "Titrant since previous endpoint (mmol)",
-]
-
-// These come last, so that a notebook that was set up without them still finds its columns.
-const assay_headings: List<Text> = [
-  "Analyte (mol/L)",
-  "Analyte (mg)",
-  "Purity (%)",
-  "No amount",
-  "Endpoints found",
-  "Endpoints expected",
-  "Chosen endpoint",
-  "Ratio (mol titrant/mol analyte)",
-  "Blank (mL)",
-  "Sample volume (mL)",
-  "Molar mass (g/mol)",
-  "Sample mass (g)",
-  "Reanalysis of",
-  "Decimals",
-]
+// These are in the sheet's order. Add a new one at the end, so that a notebook that was set up
+// without it still finds its columns.
+table Column        | heading: Text                            | is_of_endpoint: Bool = false {
+  sample            | "Sample"
+  uploaded          | "Uploaded"
+  concentration     | "Titrant (mol/L)"
+  spacing           | "Spacing (mL)"
+  analyte_mmol      | "Analyte (mmol)"
+  endpoint          | "Endpoint"                               | true
+  volume            | "Equivalence volume (mL)"                | true
+  half_volume       | "Half-equivalence volume (mL)"           | true
+  half_ph           | "Half-equivalence pH"                    | true
+  titrant_mmol      | "Titrant since previous endpoint (mmol)" | true
+  analyte_mol_per_l | "Analyte (mol/L)"
+  analyte_mg        | "Analyte (mg)"
+  purity            | "Purity (%)"
+  no_amount         | "No amount"
+  endpoints_found   | "Endpoints found"
+  expected          | "Endpoints expected"
+  chosen_endpoint   | "Chosen endpoint"
+  ratio             | "Ratio (mol titrant/mol analyte)"
+  blank             | "Blank (mL)"
+  sample_volume     | "Sample volume (mL)"
+  molar_mass        | "Molar mass (g/mol)"
+  sample_mass       | "Sample mass (g)"
+  reanalysis_of     | "Reanalysis of"
+  decimals          | "Decimals"
+}
 
 pub fn of_run(run: RunView) -> csv.Writer {
   // Every row is written, and nothing else but one row of headings.
@@ -43,7 +42,7 @@ pub fn of_run(run: RunView) -> csv.Writer {
   claim every row in rows_of(run) { csv.Writer.write_row(_, row) called }
 
   var sheet = csv.Writer.for_people(',', [:words])
-  sheet.write_row(run_headings + endpoint_headings + assay_headings)
+  sheet.write_row(Column.all.map(column => column.heading))
   for row in rows_of(run) { sheet.write_row(row) }
   sheet
 }
@@ -53,78 +52,79 @@ pub fn of_run(run: RunView) -> csv.Writer {
 fn rows_of(run: RunView) -> List<List<Text>> {
   claim result.size == max(run.endpoints.size, 1)
   claim every row in result {
-    row.size == run_headings.size + endpoint_headings.size + assay_headings.size
-      and row[0] == run.sample
-      and MolesPerLiter.read(row[2]) == run.concentration_mol_per_l
-      and Milliliters.read(row[3]) == run.spacing_ml
-      and Millimoles.read(row[4]) == run.analyte_mmol
-      and row[10..] == assay_cells(run)
+    row.size == Column.all.size and every column: Column {
+      column.is_of_endpoint or cell(row, column) == detail(run, column)
+    }
   }
 
-  // Each cell reads back as the reported number, or as no number where there's none.
+  // An endpoint's cells read back as its numbers, or as no number where there's none.
   claim every i, endpoint in run.endpoints {
-    rounding.reads_as(result[i][6], endpoint.volume_ml)
-      and Milliliters.read(result[i][7]) == endpoint.half_volume_ml
-      and PhUnits.read(result[i][8]) == endpoint.half_ph
-      and Millimoles.read(result[i][9]) == endpoint.titrant_mmol
+    rounding.reads_as(cell(result[i], :volume), endpoint.volume_ml)
+      and Milliliters.read(cell(result[i], :half_volume)) == endpoint.half_volume_ml
+      and PhUnits.read(cell(result[i], :half_ph)) == endpoint.half_ph
+      and Millimoles.read(cell(result[i], :titrant_mmol)) == endpoint.titrant_mmol
   }
 
-  details: List<Text> = [
-    run.sample,
-    "{run.uploaded}",
-    run.concentration_mol_per_l.text(),
-    run.spacing_ml.text(),
-    run.analyte_mmol?.text() else "",
-  ]
-
-  assay = assay_cells(run)
-  if run.endpoints.is_empty() {
-    return [details + endpoint_headings.map(_ => Text()) + assay]
-  }
+  details = Column.all.map(column => detail(run, column))
+  if run.endpoints.is_empty() { return [details] }
 
   List.filled_by(run.endpoints.size, i => {
     endpoint = run.endpoints[i]
-    (copy details)
-      + [
-        "{i + 1}",
-        rounding.text(endpoint.volume_ml, run.method.decimals),
-        endpoint.half_volume_ml.text(),
-        endpoint.half_ph?.text() else "",
-        endpoint.titrant_mmol.text(),
-      ]
-      + assay
+    var row = copy details
+    row[Int(Column.endpoint)] = "{i + 1}"
+    row[Int(Column.volume)] = rounding.text(endpoint.volume_ml, run.method.decimals)
+    row[Int(Column.half_volume)] = endpoint.half_volume_ml.text()
+    row[Int(Column.half_ph)] = endpoint.half_ph?.text() else ""
+    row[Int(Column.titrant_mmol)] = endpoint.titrant_mmol.text()
+    row
   })
 }
 
-fn assay_cells(run: RunView) -> List<Text> {
-  claim result.size == assay_headings.size
-  claim Molarity.read(result[0]) == run.analyte_mol_per_l
-    and Milligrams.read(result[1]) == run.analyte_mg
-    and Percent.read(result[2]) == run.purity_percent
-    and MolesPerMole.read(result[7]) == run.method.ratio
-    and Milliliters.read(result[8]) == run.method.blank
-    and Milliliters.read(result[9]) == run.method.sample_volume
-    and GramsPerMole.read(result[10]) == run.method.molar_mass
-    and Grams.read(result[11]) == run.method.sample_mass
+spec fn cell(row: [Text], column: Column) -> Text { row[Int(column)] }
+
+// What the run itself has in a column.
+fn detail(run: RunView, column: Column) -> Text {
+  // Each of these reads back as what the run reports, or as no number where there's none.
+  claim match column {
+    :sample => result == run.sample
+    :concentration => MolesPerLiter.read(result) == run.concentration_mol_per_l
+    :spacing => Milliliters.read(result) == run.spacing_ml
+    :analyte_mmol => Millimoles.read(result) == run.analyte_mmol
+    :analyte_mol_per_l => Molarity.read(result) == run.analyte_mol_per_l
+    :analyte_mg => Milligrams.read(result) == run.analyte_mg
+    :purity => Percent.read(result) == run.purity_percent
+    :ratio => MolesPerMole.read(result) == run.method.ratio
+    :blank => Milliliters.read(result) == run.method.blank
+    :sample_volume => Milliliters.read(result) == run.method.sample_volume
+    :molar_mass => GramsPerMole.read(result) == run.method.molar_mass
+    :sample_mass => Grams.read(result) == run.method.sample_mass
+    else => true
+  }
 
   method = run.method
-  [
-    run.analyte_mol_per_l?.text() else "",
-    run.analyte_mg?.text() else "",
-    run.purity_percent?.text() else "",
-    run.no_amount?.name else "",
-    "{run.endpoints_found}",
-    if method.expected is some(count) { "{count}" } else { "" },
-    match method.endpoint {
+  match column {
+    :sample => run.sample
+    :uploaded => "{run.uploaded}"
+    :concentration => run.concentration_mol_per_l.text()
+    :spacing => run.spacing_ml.text()
+    :analyte_mmol => run.analyte_mmol?.text() else ""
+    :endpoint | :volume | :half_volume | :half_ph | :titrant_mmol => ""
+    :analyte_mol_per_l => run.analyte_mol_per_l?.text() else ""
+    :analyte_mg => run.analyte_mg?.text() else ""
+    :purity => run.purity_percent?.text() else ""
+    :no_amount => run.no_amount?.name else ""
+    :endpoints_found => "{run.endpoints_found}"
+    :expected => if method.expected is some(count) { "{count}" } else { "" }
+    :chosen_endpoint => match method.endpoint {
       :number(number) => "{number}"
       :word(word) => word
-    },
-    method.ratio.text(),
-    method.blank.text(),
-    method.sample_volume?.text() else "",
-    method.molar_mass?.text() else "",
-    method.sample_mass?.text() else "",
-    run.reanalysis_of else "",
-    "{method.decimals}",
-  ]
+    }
+    :ratio => method.ratio.text()
+    :blank => method.blank.text()
+    :sample_volume => method.sample_volume?.text() else ""
+    :molar_mass => method.molar_mass?.text() else ""
+    :sample_mass => method.sample_mass?.text() else ""
+    :reanalysis_of => run.reanalysis_of else ""
+    :decimals => "{method.decimals}"
+  }
 }
