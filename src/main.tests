@@ -7,78 +7,27 @@ import server/access_test { Customer }
 import server/request_search
 import server/scenarios {
   Reply, TestClient, anonymous, as_user, becomes_true, count_files_containing,
-  count_writes_containing, day, kill, main_host, power_loss, remove_file, set_disk_fault, start,
-  stored_rows, wait, write_file,
+  count_writes_containing, day, kill, power_loss, remove_file, set_disk_fault, start, stored_rows,
+  wait, write_file,
 }
 import server/two_worlds
-import ./units { Millimoles, PhUnits }
+import ./scenes/client {
+  copy_paths, expect_saved, fields_in, files_per_run, has_no_amount, is_between, post_form,
+  post_run, reanalyze, refuses_field, results_of, sign_up, volumes_of,
+}
+import ./scenes/exports {
+  acetic_export, acetic_method, acetic_phs_before_jump, blank_phs, dosed_export, hydrochloric_phs,
+  marked_export, no_jump_export, numbers_in, phosphoric_export, phosphoric_method, two_jumps_export,
+}
+import ./units { Millimoles }
 
 with scenarios
 
 fn with_server(scenario: fn()) { scenarios.run(main, scenario) }
 
-fn sign_up(name: Str) -> TestClient {
-  as_user(name).with_login(anonymous().post("/join", "name={name}&password={name}+password", :form))
-}
-
 fn log_in(name: Str) -> TestClient {
   as_user(name)
     .with_login(anonymous().post("/login", "name={name}&password={name}+password", :form))
-}
-
-// This has two jumps, which are symmetrical about 4.5 mL and 10.5 mL.
-const two_jumps = """
-  Volume (mL),pH
-  0,2.0
-  1,2.1
-  2,2.2
-  3,2.3
-  4,2.4
-  5,6.0
-  6,6.1
-  7,6.2
-  8,6.3
-  9,6.4
-  10,6.5
-  11,11.0
-  12,11.1
-  13,11.2
-  14,11.3
-  15,11.4
-  """
-
-fn post_form(client: TestClient, parts: [multipart.Part], path: Str = "/runs") -> Reply {
-  form = multipart.encode(parts)
-  client.with_header("content-type", form.content_type).call_with_bytes("POST", path, form.body)
-}
-
-fn post_run(
-  client: TestClient,
-  export: [u8] = two_jumps,
-  sample: Str = "maleic acid",
-  concentration: Str = "0.1",
-  spacing: Str = "0.5",
-  method: Str = "",
-) -> Reply {
-  parts: List<multipart.Part> = [
-    :file("file", "run.csv", "text/csv", export),
-    :field("sample", sample),
-    :field("concentration", concentration),
-    :field("spacing", spacing),
-  ]
-
-  post_form(client, parts + fields_in(method))
-}
-
-// The fields of a text such as "ratio=2 blank=".
-fn fields_in(text: Str) -> List<multipart.Part> {
-  var parts = List<multipart.Part>()
-  for word in text.words() {
-    (name, value) = word.cut('=')
-    parts.push(:field(name, value else panic("a field has an equals sign")))
-  }
-
-  parts
 }
 
 test "an upload is answered with its run" {
@@ -114,26 +63,9 @@ test "of two endpoints that are closer than the spacing, the steeper is reported
   })
 }
 
-// The pH is read every `step` mL from `first_volume`.
-fn export_from(first_volume: F64, phs: Str, step: F64 = 0.5) -> Text {
-  rows = phs.words().list()
-  lines = List.filled_by(rows.size, i => "{first_volume + F64(i) * step},{rows[i]}")
-  "Volume (mL),pH\n{lines.join("\n")}"
-}
-
 fn post_readings(first_volume: F64, phs: Str) -> Reply {
-  post_run(sign_up("ann"), export_from(first_volume, phs))
+  post_run(sign_up("ann"), dosed_export(first_volume, phs))
 }
-
-fn is_between(run: Reply, path: Str, low: F64, high: F64) -> Bool {
-  run.json_at(path).to_float() is some(number) and low < number < high
-}
-
-// These readings go from 10 mL to 20 mL, and the pH jumps at the next.
-const before_jump = """
-  4.76 4.80 4.84 4.89 4.93 4.97 5.02 5.07 5.12 5.17 5.23
-  5.29 5.35 5.42 5.50 5.58 5.69 5.82 5.99 6.25 6.95
-  """
 
 test "an endpoint is where the pH jumped, though it then sinks back" {
   rest = each(
@@ -143,7 +75,7 @@ test "an endpoint is where the pH jumped, though it then sinks back" {
   )
 
   with_server(() => {
-    run = post_readings(10.0, "{before_jump} {rest}")
+    run = post_readings(10.0, "{acetic_phs_before_jump} {rest}")
     expect run.int_at("endpoints.size") == 1
     expect is_between(run, "endpoints.0.volume_ml", 20.0, 20.5)
     expect is_between(run, "analyte_mmol", 2.0, 2.05)
@@ -182,21 +114,12 @@ test "phosphoric acid has both its endpoints, though the pH overshoots at the fi
 
 test "a curve that never sinks has the same endpoint with a spike, a dip or neither" {
   at_17_ml = each("5.50 5.58", "8.50 8.38", "2.50 5.58")
-  phs = "{before_jump.replace("5.50 5.58", at_17_ml)} 10.72 11.09 11.28 11.41 11.51 11.59"
+  phs =
+    "{acetic_phs_before_jump.replace("5.50 5.58", at_17_ml)} 10.72 11.09 11.28 11.41 11.51 11.59"
   with_server(() => {
     run = post_readings(10.0, phs)
     expect run.int_at("endpoints.size") == 1 and run.json_at("endpoints.0.volume_ml") == "20.237490"
   })
-}
-
-// Its endpoint is at 20.237490 mL.
-const acetic = export_from(10.0, "{before_jump} 10.72 11.09 11.28 11.41 11.51 11.59")
-
-// Its endpoints are at 10.131535 mL and 20.260068 mL.
-const phosphoric: [u8] = embed "../examples/phosphoric.csv"
-
-fn volumes_of(run: Reply) -> List<Text> {
-  List.filled_by(run.int_at("endpoints.size"), i => run.json_at("endpoints.{i}.volume_ml"))
 }
 
 fn has_endpoints_between(run: Reply, ranges: [(F64, F64)]) -> Bool {
@@ -208,14 +131,10 @@ fn has_endpoints_between(run: Reply, ranges: [(F64, F64)]) -> Bool {
   true
 }
 
-fn numbers_in(phs: Str) -> List<PhUnits> {
-  phs.words().map(word => PhUnits.read(word) else panic("it's a pH"))
-}
-
 fn upside_down(phs: Str) -> Text { numbers_in(phs).map(ph => "{14 - ph}").join(" ") }
 
 // Acetic acid, whose pH doesn't move with the first dose. It jumps after the 22nd reading.
-const slow_start = """
+const slow_start_phs = """
   3.23 3.23 3.58 3.83 4.01 4.16 4.28 4.38 4.48 4.57 4.66 4.74 4.83 4.92
   5.01 5.10 5.20 5.32 5.46 5.64 5.89 6.46 10.70 11.12 11.33 11.46 11.57 11.65
   """
@@ -223,13 +142,13 @@ const slow_start = """
 test "a slow start adds no endpoint" {
   with_server(() => {
     ann = sign_up("ann")
-    for phs in [Text(slow_start), upside_down(slow_start)] {
-      run = post_run(ann, export_from(0.0, phs))
+    for phs in [Text(slow_start_phs), upside_down(slow_start_phs)] {
+      run = post_run(ann, dosed_export(0.0, phs))
       expect has_endpoints_between(run, [(10.7, 10.8)])
       expect is_between(run, "analyte_mmol", 1.07, 1.08)
     }
 
-    later = post_run(ann, export_from(0.0, slow_start.replace_first("3.23", "3.23 3.24 3.22")))
+    later = post_run(ann, dosed_export(0.0, slow_start_phs.replace_first("3.23", "3.23 3.24 3.22")))
     expect has_endpoints_between(later, [(11.7, 11.8)])
   })
 }
@@ -242,43 +161,35 @@ test "a slow start is no endpoint, though the run stops before its jump" {
 
   with_server(() => {
     ann = sign_up("ann")
-    stopped = slow_start.words().list()[..20].join(" ")
-    for export in [export_from(0.0, stopped), export_from(0.0, lagging, step: 0.25)] {
+    stopped = slow_start_phs.words().list()[..20].join(" ")
+    for export in [dosed_export(0.0, stopped), dosed_export(0.0, lagging, step: 0.25)] {
       run = post_run(ann, export)
       expect run.json_at("endpoints") == "[]" and has_no_amount(run, "too_few_endpoints")
     }
   })
 }
 
-const blank = "3.00 ".repeat(3) + "11.00 ".repeat(26)
-
 test "a sharp jump near the start keeps its endpoint" {
   little_phosphoric =
     "2.74 2.86 3.01 3.24 3.71 6.28 6.89 7.28 7.72 9.04 10.62 10.93 11.11 11.23 11.33"
   with_server(() => {
     ann = sign_up("ann")
-    expect volumes_of(post_run(ann, export_from(0.0, blank))) == ["1.250000"]
-    run = post_run(ann, export_from(0.0, little_phosphoric, step: 0.25))
+    expect volumes_of(post_run(ann, dosed_export(0.0, blank_phs))) == ["1.250000"]
+    run = post_run(ann, dosed_export(0.0, little_phosphoric, step: 0.25))
     expect volumes_of(run) == ["1.129297", "2.267732"]
   })
 }
 
-// Its endpoint is at 10.247626 mL.
-const hydrochloric = """
-  1.69 1.72 1.74 1.77 1.80 1.83 1.87 1.90 1.94 1.98 2.02 2.07 2.12 2.18 2.25
-  2.33 2.42 2.54 2.69 2.93 3.48 10.70 11.12 11.33 11.46 11.57 11.65 11.72 11.77
-  """
-
 test "a short spike far from the jump adds no endpoint" {
   at_4_ml = each("1.94 1.98 2.02 2.07", "2.44 1.48 2.02 2.07", "2.44 2.48 2.52 2.57")
   with_server(() => {
-    run = post_readings(0.0, hydrochloric.replace("1.94 1.98 2.02 2.07", at_4_ml))
+    run = post_readings(0.0, hydrochloric_phs.replace("1.94 1.98 2.02 2.07", at_4_ml))
     expect volumes_of(run) == ["10.247626"]
   })
 }
 
 test "a large spike between two jumps moves neither endpoint" {
-  export = phosphoric.utf8_lossy().replace("6.743", "8.743").replace("6.943", "4.943")
+  export = phosphoric_export.replace("6.743", "8.743").replace("6.943", "4.943")
   with_server(() => {
     expect volumes_of(post_run(sign_up("ann"), export)) == ["10.131535", "20.260068"]
   })
@@ -287,14 +198,14 @@ test "a large spike between two jumps moves neither endpoint" {
 // Hydrochloric acid's table. `layout` has a letter for each column: V for the volume, p for the pH,
 // and the others for columns that are no part of the curve.
 fn table_under(headings: Str, layout: Str) -> Text {
-  (phs, blank_phs) = (numbers_in(hydrochloric), numbers_in(blank))
+  (phs, blanks) = (numbers_in(hydrochloric_phs), numbers_in(blank_phs))
   var lines: List<Text> = [headings]
   for i, ph in phs {
     volume = F64(i) / 2.0
     cells = layout.bytes.map(letter => match letter {
       'V' => "{volume}"
       'p' => "{ph}"
-      'b' => "{blank_phs[i]}"
+      'b' => "{blanks[i]}"
       'c' => "{ph - phs[max(i - 1, 0)]}"
       'd' => "{i * 10}"
       'e' => "0.3"
@@ -378,7 +289,7 @@ test "a remark that looks like headings makes every row under refused headings u
 
 // The meter updates at every fifth reading, and those are 0.1 mL apart.
 fn in_stairs(phs: Str) -> Text {
-  export_from(0.0, phs.words().map(ph => "{ph} ".repeat(5)).join(""), step: 0.1)
+  dosed_export(0.0, phs.words().map(ph => "{ph} ".repeat(5)).join(""), step: 0.1)
 }
 
 test "a slow meter's stairs add no endpoint, and hide none" {
@@ -390,7 +301,7 @@ test "a slow meter's stairs add no endpoint, and hide none" {
   with_server(() => {
     ann = sign_up("ann")
     expect volumes_of(post_run(ann, in_stairs(two_protons))) == ["5.450000", "10.450000"]
-    for phs in [Text(hydrochloric), upside_down(hydrochloric)] {
+    for phs in [Text(hydrochloric_phs), upside_down(hydrochloric_phs)] {
       run = post_run(ann, in_stairs(phs))
       expect volumes_of(run) == ["10.450000"] and run.json_at("analyte_mmol") == "1.045000000"
     }
@@ -398,7 +309,7 @@ test "a slow meter's stairs add no endpoint, and hide none" {
 }
 
 test "two stairs of one jump share one endpoint" {
-  export = in_stairs(hydrochloric.replace("3.48 10.70", "3.48 7.00 10.70"))
+  export = in_stairs(hydrochloric_phs.replace("3.48 10.70", "3.48 7.00 10.70"))
   with_server(() => {
     run = post_run(sign_up("ann"), export, spacing: "0.1")
     expect run.json_at("endpoints")
@@ -409,7 +320,7 @@ test "two stairs of one jump share one endpoint" {
 
 // Hydrochloric acid's pHs, with volumes from 0 to 1400.
 fn microliters_under(heading: [u8]) -> List<u8> {
-  export = export_from(0.0, hydrochloric, step: 50.0)
+  export = dosed_export(0.0, hydrochloric_phs, step: 50.0)
   concat([heading, export.trim_prefix("Volume (mL)")])
 }
 
@@ -481,7 +392,7 @@ test "a heading's uncertainty or run number is no scale" {
 }
 
 test "a false early endpoint is left out if only one is expected" {
-  export = export_from(10.0, """
+  export = dosed_export(10.0, """
     4.16 4.20 4.24 4.29 4.33 4.37 4.42 4.47 5.12 5.17 5.23 5.29 5.35 5.42
     5.50 5.58 5.69 5.82 5.99 6.25 6.95 10.72 11.09 11.28 11.41 11.51 11.59
     """)
@@ -518,17 +429,9 @@ test "the steepest endpoints are reported, and not the first or the tallest" {
   })
 }
 
-const acetic_method = "blank=0.05 sample_volume=25 molar_mass=60.052 sample_mass=0.12"
-const phosphoric_method = "endpoint=last ratio=2 molar_mass=97.994 sample_mass=0.1168"
-
-fn results_of(run: Reply) -> Text {
-  names = ["analyte_mmol", "analyte_mol_per_l", "analyte_mg", "purity_percent", "no_amount"]
-  names.map(name => run.json_at(name)).join(" ")
-}
-
 test "a method gives the amount, concentration, mass and purity, and its blank moves no endpoint" {
   with_server(() => {
-    run = post_run(sign_up("ann"), acetic, method: acetic_method)
+    run = post_run(sign_up("ann"), acetic_export, method: acetic_method)
     expect results_of(run) == "2.018749000 0.080749960 121.229915 101.0249 null"
     expect run.json_at("endpoints")
       == `[{"volume_ml":20.237490,"half_volume_ml":10.118745,"half_ph":4.7695,"titrant_mmol":2.023749000}]`
@@ -540,10 +443,10 @@ test "a method gives the amount, concentration, mass and purity, and its blank m
 test "the amount comes from the chosen endpoint and the ratio, which leave the endpoints alone" {
   with_server(() => {
     ann = sign_up("ann")
-    plain = post_run(ann, phosphoric)
+    plain = post_run(ann, phosphoric_export)
     expect results_of(plain) == "1.013153500 null null null null"
 
-    run = post_run(ann, phosphoric, method: phosphoric_method)
+    run = post_run(ann, phosphoric_export, method: phosphoric_method)
     expect results_of(run) == "1.013003400 null 99.268255 84.9899 null"
     expect run.text_at("method.endpoint") == "last"
     expect volumes_of(run) == ["10.131535", "20.260068"]
@@ -551,22 +454,23 @@ test "the amount comes from the chosen endpoint and the ratio, which leave the e
   })
 }
 
-fn has_no_amount(run: Reply, reason: Str) -> Bool {
-  run.status() == 201 and results_of(run) == "null null null null \"{reason}\""
-}
-
 test "a run with too few endpoints is saved with those that it has, and no amount" {
   with_server(() => {
     ann = sign_up("ann")
     for method in ["expected=3", "endpoint=3", "expected=3 {acetic_method}"] {
-      run = post_run(ann, phosphoric, method: method)
+      run = post_run(ann, phosphoric_export, method: method)
       expect has_no_amount(run, "too_few_endpoints")
       expect volumes_of(run) == ["10.131535", "20.260068"]
-      expect_saved(ann, run, phosphoric)
+      expect_saved(ann, run, phosphoric_export)
     }
 
     // This blank is too large as well.
-    run = post_run(ann, phosphoric, spacing: "15", method: "expected=2 endpoint=last blank=30")
+    run = post_run(
+      ann,
+      phosphoric_export,
+      spacing: "15",
+      method: "expected=2 endpoint=last blank=30",
+    )
     expect has_no_amount(run, "too_few_endpoints")
     expect volumes_of(run) == ["10.131535"] and run.int_at("endpoints_found") == 1
   })
@@ -576,18 +480,18 @@ test "a blank that takes all of the endpoint's volume leaves no amount" {
   with_server(() => {
     ann = sign_up("ann")
     for method in ["blank=20.23749", acetic_method.replace("0.05 ", "30 ")] {
-      run = post_run(ann, acetic, method: method)
+      run = post_run(ann, acetic_export, method: method)
       expect has_no_amount(run, "blank_too_large") and volumes_of(run) == ["20.237490"]
     }
 
-    least = post_run(ann, acetic, method: "blank=20.237489 ratio=40 molar_mass=10000")
+    least = post_run(ann, acetic_export, method: "blank=20.237489 ratio=40 molar_mass=10000")
     expect results_of(least) == "0.000000003 null 0.000025 null null"
   })
 }
 
 test "the results are worked out from the rounded endpoint" {
   with_server(() => {
-    run = post_run(sign_up("ann"), acetic, method: "decimals=2 {acetic_method}")
+    run = post_run(sign_up("ann"), acetic_export, method: "decimals=2 {acetic_method}")
     expect run.json_at("endpoints")
       == `[{"volume_ml":20.240000,"half_volume_ml":10.120000,"half_ph":4.7696,"titrant_mmol":2.024000000}]`
     expect results_of(run) == "2.019000000 0.080760000 121.244988 101.0375 null"
@@ -597,7 +501,7 @@ test "the results are worked out from the rounded endpoint" {
 
 test "a later endpoint is measured from the rounded one before it" {
   with_server(() => {
-    run = post_run(sign_up("ann"), phosphoric, method: "decimals=3 endpoint=last ratio=2")
+    run = post_run(sign_up("ann"), phosphoric_export, method: "decimals=3 endpoint=last ratio=2")
     expect run.json_at("endpoints.0")
       == `{"volume_ml":10.132000,"half_volume_ml":5.066000,"half_ph":2.4751,"titrant_mmol":1.013200000}`
     expect run.json_at("endpoints.1")
@@ -609,11 +513,11 @@ test "a later endpoint is measured from the rounded one before it" {
 test "five decimals round a half up, and six, the default, change nothing" {
   with_server(() => {
     ann = sign_up("ann")
-    five = post_run(ann, phosphoric, method: "decimals=5")
+    five = post_run(ann, phosphoric_export, method: "decimals=5")
     expect volumes_of(five) == ["10.131540", "20.260070"]
     expect five.json_at("analyte_mmol") == "1.013154000"
     for method in ["decimals=6", "decimals=", ""] {
-      run = post_run(ann, phosphoric, method: method)
+      run = post_run(ann, phosphoric_export, method: method)
       expect volumes_of(run) == ["10.131535", "20.260068"]
       expect run.json_at("analyte_mmol") == "1.013153500" and run.int_at("method.decimals") == 6
     }
@@ -623,9 +527,9 @@ test "five decimals round a half up, and six, the default, change nothing" {
 test "the blank isn't rounded, and is measured against the rounded endpoint" {
   with_server(() => {
     ann = sign_up("ann")
-    run = post_run(ann, acetic, method: "decimals=1 blank=20.2")
+    run = post_run(ann, acetic_export, method: "decimals=1 blank=20.2")
     expect has_no_amount(run, "blank_too_large") and volumes_of(run) == ["20.200000"]
-    expect post_run(ann, acetic, method: "decimals=2 blank=20.238").json_at("analyte_mmol")
+    expect post_run(ann, acetic_export, method: "decimals=2 blank=20.238").json_at("analyte_mmol")
       == "0.000200000"
   })
 }
@@ -634,19 +538,17 @@ test "rounding that would break the spacing loses no endpoint, so the amount is 
   with_server(() => {
     // At two places, these would be 10.13 mL apart, and at three, 10.128 mL.
     ann = sign_up("ann")
-    expect volumes_of(post_run(ann, phosphoric, spacing: "10.1285", method: "decimals=2"))
+    expect volumes_of(post_run(ann, phosphoric_export, spacing: "10.1285", method: "decimals=2"))
       == ["10.130000", "20.260000"]
-    run = post_run(ann, phosphoric, spacing: "10.1285", method: "decimals=3")
+    run = post_run(ann, phosphoric_export, spacing: "10.1285", method: "decimals=3")
     expect volumes_of(run) == ["10.131500", "20.260100"] and run.int_at("method.decimals") == 3
     expect run.json_at("analyte_mmol") == "1.013150000"
   })
 }
 
-const no_jump = "V,pH\n0,7\n1,7.1\n"
-
 test "a curve with no jump is saved, with no endpoints and no amount" {
   with_server(() => {
-    run = post_run(sign_up("ann"), no_jump)
+    run = post_run(sign_up("ann"), no_jump_export)
     expect run.status() == 201
     expect run.json_at("endpoints") == "[]" and has_no_amount(run, "too_few_endpoints")
   })
@@ -683,7 +585,7 @@ test "the sheet has a row for each endpoint" {
 test "the sheet's later columns have the assay and its method, in every row" {
   with_server(() => {
     ann = sign_up("ann")
-    first = post_run(ann, acetic, method: acetic_method)
+    first = post_run(ann, acetic_export, method: acetic_method)
     rows = sheet_of(ann, first)
     expect rows[1][4..10].join("|") == "2.018749000|1|20.237490|10.118745|4.7695|2.023749000"
     expect rows.map(row => row[10..].join("|")) == [
@@ -691,7 +593,7 @@ test "the sheet's later columns have the assay and its method, in every row" {
       "0.080749960|121.229915|101.0249||1||1|1.000000|0.050000|25.000000|60.052000|0.120000||6",
     ]
 
-    second = post_run(ann, phosphoric, method: phosphoric_method)
+    second = post_run(ann, phosphoric_export, method: phosphoric_method)
     again = reanalyze(ann, second, "expected=3")
     cells =
       "|||too_few_endpoints|2|3|last|2.000000|0.000000||97.994000|0.116800|{second.text_at("id")}|6"
@@ -703,11 +605,16 @@ test "the sheet's later columns have the assay and its method, in every row" {
 test "the sheet writes each equivalence volume to the decimals, and hides no further place" {
   with_server(() => {
     ann = sign_up("ann")
-    row = sheet_of(ann, post_run(ann, acetic, method: "decimals=2 {acetic_method}"))[1]
+    row = sheet_of(ann, post_run(ann, acetic_export, method: "decimals=2 {acetic_method}"))[1]
     expect row[6..10] == ["20.24", "10.120000", "4.7696", "2.024000000"] and row.last() == "2"
 
     for (spacing, cells) in [("0.5", "10.132|20.260"), ("10.1285", "10.1315|20.2601")] {
-      run = post_run(ann, phosphoric, spacing: spacing, method: "decimals=3 endpoint=last ratio=2")
+      run = post_run(
+        ann,
+        phosphoric_export,
+        spacing: spacing,
+        method: "decimals=3 endpoint=last ratio=2",
+      )
       rows = sheet_of(ann, run)
       expect "{rows[1][6]}|{rows[2][6]}" == cells and rows[2].last() == "3"
     }
@@ -717,19 +624,15 @@ test "the sheet writes each equivalence volume to the decimals, and hides no fur
 test "the sheet leaves blank what wasn't measured, and a sample's name can't run as a formula" {
   with_server(() => {
     ann = sign_up("ann")
-    rows = sheet_of(ann, post_run(ann, no_jump, "=1+1"))
+    rows = sheet_of(ann, post_run(ann, no_jump_export, "=1+1"))
     expect rows.size == 2 and rows[1][0] == "'=1+1"
     expect rows[1][4..10] == ["", "", "", "", "", ""]
     expect rows[1][10..].join("|") == "|||too_few_endpoints|0||1|1.000000|0.000000|||||6"
 
-    late_start = two_jumps.replace("0,2.0\n1,2.1\n2,2.2\n", "2.5,2.25\n")
+    late_start = two_jumps_export.replace("0,2.0\n1,2.1\n2,2.2\n", "2.5,2.25\n")
     first = sheet_of(ann, post_run(ann, late_start))[1]
     expect first[6].starts_with("4.") and first[8] == ""
   })
-}
-
-fn refuses_field(reply: Reply, name: Str) -> Bool {
-  reply.status() == 400 and reply.text_at("field") == name
 }
 
 test "a field that's missing or wrong is named" {
@@ -752,7 +655,7 @@ test "each part of the form has to be sent exactly once" {
   with_server(() => {
     ann = sign_up("ann")
     parts: List<multipart.Part> = [
-      :file("file", "run.csv", "text/csv", two_jumps),
+      :file("file", "run.csv", "text/csv", two_jumps_export),
       :field("sample", "a"),
       :field("concentration", "0.1"),
       :field("spacing", "0.5"),
@@ -770,7 +673,7 @@ test "a field or a file that the form doesn't have is named, and nothing is stor
   with_server(() => {
     ann = sign_up("ann")
     parts: List<multipart.Part> = [
-      :file("file", "run.csv", "text/csv", two_jumps),
+      :file("file", "run.csv", "text/csv", two_jumps_export),
       :field("sample", "a"),
       :field("concentration", "0.1"),
       :field("spacing", "0.5"),
@@ -799,12 +702,12 @@ test "a file's name may have 255 bytes, and no more" {
     ann = sign_up("ann")
     fields = fields_in("sample=a concentration=0.1 spacing=0.5")
     for longest in ["x".repeat(255), "é".repeat(127) + "x"] {
-      run = post_form(ann, fields + [:file("file", longest, "text/csv", two_jumps)])
+      run = post_form(ann, fields + [:file("file", longest, "text/csv", two_jumps_export)])
       expect run.status() == 201 and run.text_at("file_name") == longest
-      expect_saved(ann, run, two_jumps)
+      expect_saved(ann, run, two_jumps_export)
 
       too_long = "{longest}x"
-      reply = post_form(ann, fields + [:file("file", too_long, "text/csv", two_jumps)])
+      reply = post_form(ann, fields + [:file("file", too_long, "text/csv", two_jumps_export)])
       expect refuses_field(reply, "file")
     }
   })
@@ -824,7 +727,7 @@ test "fields at the ends of their ranges are accepted" {
   with_server(() => {
     ann = sign_up("ann")
     for (concentration, spacing) in [("100.000000", "0.000001"), ("0.000001", "10000.000000")] {
-      run = post_run(ann, two_jumps, "é".repeat(200), concentration, spacing)
+      run = post_run(ann, two_jumps_export, "é".repeat(200), concentration, spacing)
       expect run.status() == 201 and run.json_at("spacing_ml") == spacing
       expect run.json_at("concentration_mol_per_l") == concentration
     }
@@ -914,14 +817,10 @@ test "an export that can't be read is rejected with the reason" {
   })
 }
 
-fn reanalyze(client: TestClient, run: Reply, changes: Str = "") -> Reply {
-  post_form(client, fields_in(changes), "/runs/{run.text_at("id")}/reanalyze")
-}
-
 test "analyzing again makes a new run, which keeps the fields that are left out" {
   with_server(() => {
     ann = sign_up("ann")
-    first = post_run(ann, acetic, "vinegar", method: acetic_method)
+    first = post_run(ann, acetic_export, "vinegar", method: acetic_method)
     expect first.json_at("reanalysis_of") == "null"
 
     again = reanalyze(ann, first, "ratio=2 sample_mass= sample_volume=")
@@ -931,12 +830,12 @@ test "analyzing again makes a new run, which keeps the fields that are left out"
     expect again.json_at("method.blank") == "0.050000"
     expect again.json_at("method.molar_mass") == "60.052000"
     expect results_of(again) == "1.009374500 null 60.614957 null null"
-    expect_saved(ann, first, acetic)
+    expect_saved(ann, first, acetic_export)
 
     expect ann.delete("/runs/{first.text_at("id")}").status() == 204
     wait(day)  // By now, the deleted run's file is erased.
     start([])
-    expect_saved(ann, again, acetic)
+    expect_saved(ann, again, acetic_export)
   })
 }
 
@@ -955,7 +854,7 @@ test "a run that's made by analyzing again has the time of that" {
 test "analyzing again keeps or clears the decimals, and rounds from the volume that was found" {
   with_server(() => {
     ann = sign_up("ann")
-    first = post_run(ann, acetic, method: "decimals=2 {acetic_method}")
+    first = post_run(ann, acetic_export, method: "decimals=2 {acetic_method}")
     start([])
 
     halved = reanalyze(ann, first, "ratio=2")
@@ -965,16 +864,14 @@ test "analyzing again keeps or clears the decimals, and rounds from the volume t
     cleared = reanalyze(ann, first, "decimals=")
     expect volumes_of(cleared) == ["20.237490"]
     expect results_of(cleared) == "2.018749000 0.080749960 121.229915 101.0249 null"
-    expect_saved(ann, first, acetic)
+    expect_saved(ann, first, acetic_export)
   })
 }
-
-const files_per_run = 2  // These are the original, and the copy for analyzing it again.
 
 test "a new run has its own file, and deleting it leaves the old run whole" {
   with_server(() => {
     ann = sign_up("ann")
-    first = post_run(ann, export_of("twice"))
+    first = post_run(ann, marked_export("twice"))
     second = reanalyze(ann, first)
     third = reanalyze(ann, second)
     expect third.text_at("reanalysis_of") == second.text_at("id")
@@ -982,7 +879,7 @@ test "a new run has its own file, and deleting it leaves the old run whole" {
 
     expect ann.delete("/runs/{second.text_at("id")}").status() == 204
     expect becomes_true(day, () => count_files_containing("Sample twice") == 2 * files_per_run)
-    for run in [first, third] { expect_saved(ann, run, export_of("twice")) }
+    for run in [first, third] { expect_saved(ann, run, marked_export("twice")) }
     expect reanalyze(ann, second).status() == 404
   })
 }
@@ -990,7 +887,7 @@ test "a new run has its own file, and deleting it leaves the old run whole" {
 test "analyzing again is refused a wrong field or a file, and nothing is stored" {
   with_server(() => {
     ann = sign_up("ann")
-    run = post_run(ann, phosphoric, method: phosphoric_method)
+    run = post_run(ann, phosphoric_export, method: phosphoric_method)
     for name in ["molar_mass", "spacing", "concentration", "sample", "file", "ratoi"] {
       expect refuses_field(reanalyze(ann, run, "{name}="), name)
     }
@@ -1000,7 +897,7 @@ test "analyzing again is refused a wrong field or a file, and nothing is stored"
     }
 
     path = "/runs/{run.text_at("id")}/reanalyze"
-    for export in [two_jumps, two_jumps.repeat(1_000)] {
+    for export in [two_jumps_export, two_jumps_export.repeat(1_000)] {
       expect refuses_field(
         post_form(ann, [:file("file", "b.csv", "text/csv", export)], path),
         "file",
@@ -1017,7 +914,11 @@ test "a run whose copy is lost or damaged has to be uploaded again, and nothing 
     ann = sign_up("ann")
     run = post_run(ann)
     path = copy_paths()[0]
-    if is_lost { remove_file(path) } else { write_file(path, two_jumps.replace("6.0", "2.5")) }
+    if is_lost {
+      remove_file(path)
+    } else {
+      write_file(path, two_jumps_export.replace("6.0", "2.5"))
+    }
 
     // That comes before any field that's wrong.
     for changes in ["ratio=2", "ratio=0"] {
@@ -1027,7 +928,7 @@ test "a run whose copy is lost or damaged has to be uploaded again, and nothing 
 
     expect reanalyze(sign_up("bo"), run).status() == 404
     expect stored_rows("runs").size == 1
-    expect_saved(ann, run, two_jumps)
+    expect_saved(ann, run, two_jumps_export)
     expect ann.delete("/runs/{run.text_at("id")}").status() == 204
   })
 }
@@ -1035,7 +936,7 @@ test "a run whose copy is lost or damaged has to be uploaded again, and nothing 
 test "nobody else can analyze a run again, whatever they send" {
   with_server(() => {
     (ann, bo) = (sign_up("ann"), sign_up("bo"))
-    run = post_run(ann, phosphoric, method: phosphoric_method)
+    run = post_run(ann, phosphoric_export, method: phosphoric_method)
     for changes in ["ratio=1", "ratio=0"] { expect reanalyze(bo, run, changes).status() == 404 }
     expect bo.post("/runs/{run.text_at("id")}/reanalyze", `{}`).status() == 404
     expect reanalyze(anonymous(), run, "ratio=1").status() == 401
@@ -1081,7 +982,7 @@ test "analyzing again answers as an upload of the resulting fields does" (rounds
   set_time_limit(5m)
   with_server(() => {
     ann = sign_up("ann")
-    file: List<multipart.Part> = [:file("file", "cola.csv", "text/csv", phosphoric)]
+    file: List<multipart.Part> = [:file("file", "cola.csv", "text/csv", phosphoric_export)]
     var kept = Map<Text, Text>()
     for (name, values) in choices { kept[name] = values[0] }
     var run = post_form(ann, file + fields_in(form_text(kept)))
@@ -1096,7 +997,7 @@ test "analyzing again answers as an upload of the resulting fields does" (rounds
       resulting.retain((_, value) => not value.is_empty())
       again = reanalyze(ann, run, form_text(sent))
       expect outcome_of(again) == outcome_of(post_form(ann, file + fields_in(form_text(resulting))))
-      expect_saved(ann, run, phosphoric)
+      expect_saved(ann, run, phosphoric_export)
       if again.status() == 201 {
         run = again
         kept = resulting
@@ -1120,7 +1021,7 @@ test "analyzing a run while it's deleted gives a whole new run or 404" {
     expect replies[0].status() == 204
     wait(day)
     for reply in replies[1..] {
-      if reply.status() != 404 { expect_saved(ann, reply, two_jumps) }
+      if reply.status() != 404 { expect_saved(ann, reply, two_jumps_export) }
     }
 
     expect stored_rows("runs").size == replies.count(reply => reply.status() == 201)
@@ -1134,13 +1035,13 @@ test "whatever fails, analyzing again leaves the old run whole, and saves a whol
     run = post_run(ann)
     again = simulate(() => reanalyze(ann, run, "endpoint=last"))
 
-    expect_saved(ann, run, two_jumps)
+    expect_saved(ann, run, two_jumps_export)
     saved = ann.get("/runs")
     if again.end is :status(201) { expect saved.json_at("runs.0") == again.body }
     expect again.end is not :status(400 | 404 | 409 | 422)
     if saved.int_at("runs.size") > 1 {
       expect saved.json_at("runs.0.analyte_mmol") == "1.050000000"
-      expect ann.get("/runs/{saved.text_at("runs.0.id")}/original").body == two_jumps
+      expect ann.get("/runs/{saved.text_at("runs.0.id")}/original").body == two_jumps_export
       expect post_form(ann, [], "/runs/{saved.text_at("runs.0.id")}/reanalyze").status() == 201
     }
   })
@@ -1155,7 +1056,7 @@ test "a run and its file survive a crash, until the run is deleted" {
     start([])
     expect ann.get(path).body == run.body
     original = ann.get("{path}/original")
-    expect original.body == two_jumps
+    expect original.body == two_jumps_export
     expect original.header("content-disposition").contains("run.csv")
 
     expect ann.delete(path).status() == 204
@@ -1183,9 +1084,9 @@ test "a file is erased with its run or its account, and a rejected one is never 
     expect count_writes_containing("Sample rejected") == 0
 
     // Bo's file has the same bytes as one of Ann's.
-    deleted = post_run(ann, export_of("deleted"))
-    for sample in ["left", "shared"] { expect post_run(ann, export_of(sample)).status() == 201 }
-    kept = post_run(bo, export_of("shared"))
+    deleted = post_run(ann, marked_export("deleted"))
+    for sample in ["left", "shared"] { expect post_run(ann, marked_export(sample)).status() == 201 }
+    kept = post_run(bo, marked_export("shared"))
     for text in ["Sample deleted", "Sample left"] {
       expect count_files_containing(text) == files_per_run
     }
@@ -1197,7 +1098,7 @@ test "a file is erased with its run or its account, and a rejected one is never 
     expect ann.call("DELETE", "/me", `{"password":"ann password"}`).status() == 204
     expect becomes_true(5s, () => count_files_containing("Sample left") == 0)
     expect stored_rows("runs").size == 1
-    expect bo.get("/runs/{kept.text_at("id")}/original").body == export_of("shared")
+    expect bo.get("/runs/{kept.text_at("id")}/original").body == marked_export("shared")
     expect sign_up("ann").get("/runs").int_at("runs.size") == 0
   })
 }
@@ -1206,7 +1107,7 @@ test "an upload that races with its account's deletion leaves nothing behind" {
   with_server(() => {
     ann = sign_up("ann")
     statuses = simulate(only: [], () => tasks.map_index(3, i => {
-      (if i == 0 { ann.delete("/me") } else { post_run(ann, export_of("late")) }).status()
+      (if i == 0 { ann.delete("/me") } else { post_run(ann, marked_export("late")) }).status()
     }))
 
     expect statuses[0] == 204 and statuses[1..].all(status => status is 201 | 401)
@@ -1219,7 +1120,7 @@ test "a full disk refuses an upload and keeps none of it" {
   with_server(() => {
     ann = sign_up("ann")
     set_disk_fault(:full)
-    expect post_run(ann, export_of("late")).status() == 507
+    expect post_run(ann, marked_export("late")).status() == 507
     expect count_files_containing("Sample late") == 0
   })
 }
@@ -1227,7 +1128,7 @@ test "a full disk refuses an upload and keeps none of it" {
 test "a deleted run's files are erased, though the power fails right after the reply" {
   with_server(() => {
     ann = sign_up("ann")
-    run = post_run(ann, export_of("deleted"))
+    run = post_run(ann, marked_export("deleted"))
     expect ann.delete("/runs/{run.text_at("id")}").status() == 204
     power_loss()
     start([])
@@ -1237,9 +1138,9 @@ test "a deleted run's files are erased, though the power fails right after the r
 
 test "a start erases a copy that no run has, and no other" {
   with_server(() => {
-    expect post_run(sign_up("ann"), export_of("saved")).status() == 201
+    expect post_run(sign_up("ann"), marked_export("saved")).status() == 201
     kill()
-    write_file("data/copies/stray", export_of("stray"))
+    write_file("data/copies/stray", marked_export("stray"))
     start([])
     expect becomes_true(5s, () => count_files_containing("Sample stray") == 0)
     expect count_files_containing("Sample saved") == files_per_run
@@ -1283,19 +1184,12 @@ test "when two requests delete the same run, only one succeeds" {
   })
 }
 
-fn copy_paths() -> List<Text> {
-  paths = main_host().edit_disk(disk => disk.files.keys())
-  paths.filter(path => path.starts_with("data/copies/"))
-}
-
-fn export_of(sample: Str) -> Text { "Sample {sample}\n{two_jumps}" }
-
 // Each run of this has a different fault: a crash, a power loss, a full disk or a failed sync.
 test "whatever fails, an acknowledged run is kept, and every saved run has its own file" {
   set_time_limit(5m)
   with_server(() => {
     ann = sign_up("ann")
-    replies = simulate(() => tasks.map_index(2, i => post_run(ann, export_of("{i}"), "{i}")))
+    replies = simulate(() => tasks.map_index(2, i => post_run(ann, marked_export("{i}"), "{i}")))
 
     saved = ann.get("/runs")
     for reply in replies {
@@ -1304,7 +1198,7 @@ test "whatever fails, an acknowledged run is kept, and every saved run has its o
 
     for i in 0..saved.int_at("runs.size") {
       original = ann.get("/runs/{saved.text_at("runs.{i}.id")}/original")
-      expect original.body == export_of(saved.text_at("runs.{i}.sample"))
+      expect original.body == marked_export(saved.text_at("runs.{i}.sample"))
     }
 
     // This leaves out the originals. server/attachments keeps one whose run's sync had failed.
@@ -1323,19 +1217,14 @@ test "whatever fails, a deletion takes all of its run or none, and nothing of an
     path = "/runs/{doomed.text_at("id")}"
     deletion = simulate(() => ann.delete(path))
 
-    expect_saved(ann, kept, two_jumps)
+    expect_saved(ann, kept, two_jumps_export)
     if deletion.end is :status(204) or ann.get(path).status() == 404 {
       expect_missing(ann, doomed)
       expect becomes_true(1m, () => copy_paths().size == 1)
     } else {
-      expect_saved(ann, doomed, two_jumps)
+      expect_saved(ann, doomed, two_jumps_export)
     }
   })
-}
-
-fn expect_saved(client: TestClient, run: Reply, export: [u8]) {
-  path = "/runs/{run.text_at("id")}"
-  expect client.get(path).body == run.body and client.get("{path}/original").bytes() == export
 }
 
 fn expect_missing(client: TestClient, run: Reply) {
@@ -1364,7 +1253,7 @@ test "the server agrees with a plain list of runs" (actions: Actions) {
     for step, action in [Action.upload(:ann), :upload(:bo)] + actions {
       match action {
         :upload(owner) => {
-          export = export_of("{step}")
+          export = marked_export("{step}")
           reply = post_run(clients[Int(owner)], export, "{step}", concentration: "{step + 1}")
           expect reply.status() == 201
           expect Millimoles.read(reply.json_at("analyte_mmol"))
@@ -1372,7 +1261,7 @@ test "the server agrees with a plain list of runs" (actions: Actions) {
           model.push(ModelRun { owner, reply, export })
         }
         :upload_unsorted(member) => {
-          expect post_run(clients[Int(member)], "{two_jumps}\n14.5,11.35").status() == 422
+          expect post_run(clients[Int(member)], "{two_jumps_export}\n14.5,11.35").status() == 422
         }
         :delete(member, which) => {
           edit run = model[Int(which) % model.size]
@@ -1408,7 +1297,7 @@ test "the server agrees with a plain list of runs" (actions: Actions) {
 // The access test and the search find each route by themselves, but can't make up an upload.
 fn set_up_customer(name: Str) -> Customer {
   (owner, spare) = (sign_up(name), log_in(name))
-  expect reanalyze(owner, post_run(owner, export_of(name), name), "ratio=2").status() == 201
+  expect reanalyze(owner, post_run(owner, marked_export(name), name), "ratio=2").status() == 201
   Customer { people: [owner], leavers: [(spare, spare.new_request("POST", "/logout", ""))] }
 }
 
