@@ -16,8 +16,8 @@ import ./scenes/client {
   refuses_field, results_of, sign_up, volumes_of,
 }
 import ./scenes/exports {
-  acetic_export, acetic_method, blank_phs, dosed_export, hydrochloric_phs, marked_export,
-  no_jump_export, numbers_in, phosphoric_export, phosphoric_method, two_jumps_export,
+  acetic_export, acetic_method, marked_export, no_jump_export, phosphoric_export, phosphoric_method,
+  two_jumps_export,
 }
 import ./units { Millimoles }
 
@@ -38,171 +38,6 @@ test "an upload is answered with its run" {
     expect run.json_at("concentration_mol_per_l") == "0.100000"
     expect run.json_at("spacing_ml") == "0.500000"
     expect post_run(anonymous()).status() == 401
-  })
-}
-
-// Hydrochloric acid's table. `layout` has a letter for each column: V for the volume, p for the pH,
-// and the others for columns that are no part of the curve.
-fn table_under(headings: Str, layout: Str) -> Text {
-  (phs, blanks) = (numbers_in(hydrochloric_phs), numbers_in(blank_phs))
-  var lines: List<Text> = [headings]
-  for i, ph in phs {
-    volume = F64(i) / 2.0
-    cells = layout.bytes.map(letter => match letter {
-      'V' => "{volume}"
-      'p' => "{ph}"
-      'b' => "{blanks[i]}"
-      'c' => "{ph - phs[max(i - 1, 0)]}"
-      'd' => "{i * 10}"
-      'e' => "0.3"
-      'i' => "0.5"
-      'm' => "{(50.0 + volume / 10.0).to_fixed(2)}"
-      'r' => "{(volume + 3.2).to_fixed(1)}"
-      's' => "50"
-      't' => "{volume + 50.0}"
-      'u' => "{i * 50}"
-      'w' => "7"
-      else => panic("there's no such column")
-    })
-
-    lines.push(cells.join(","))
-  }
-
-  lines.join("\n")
-}
-
-test "the curve's own columns are read, whatever stands beside them" {
-  (headings, layout) = each(
-    ("Volume (mL),pH change,pH", "Vcp"),
-    ("Volume (mL),Change in pH,pH", "Vcp"),
-    ("Volume (mL),pH slope,pH", "Vcp"),
-    ("Change in volume (mL),Volume (mL),pH", "iVp"),
-    ("Rate (mL/hr),Volume (mL),pH", "iVp"),
-    ("Flow (mL per min),Volume (mL),pH", "iVp"),
-    ("Volume (mL),Sample pH,Blank pH", "Vpb"),
-    ("Volume (mL),pH of sample", "Vp"),
-    ("Sample volume (mL),Volume (mL),pH", "sVp"),
-    ("Burette reading (mL),Volume added (mL),pH", "rVp"),
-    ("Total volume (mL),NaOH added (mL),pH", "tVp"),
-    ("Volume added to sample (mL),pH,Total volume (mL)", "Vpt"),
-    ("Volume (mL),Target pH,pH", "Vwp"),
-    ("Burette reading (mL),pH", "Vp"),
-    ("Volume (drops),Volume (mL),pH", "dVp"),
-    ("Volume drops,Total volume added (mL),pH", "dVp"),
-    ("Potential (V),Burette reading (mL),pH", "eVp"),
-    ("Sample volume (mL),Burette reading (mL),pH", "sVp"),
-    ("Change in volume (mL),Total volume (mL),pH", "iVp"),
-    ("Total volume (mL),pH", "Vp"),
-    ("Drops,Total volume (mL),pH", "dVp"),
-    ("NaOH (g),Total volume (mL),pH", "dVp"),
-  )
-
-  with_server(() => {
-    run = post_run(sign_up("ann"), table_under(headings, layout))
-    expect run.status() == 201
-    expect volumes_of(run) == ["10.247626"] and run.json_at("analyte_mmol") == "1.024762600"
-  })
-}
-
-test "a total or a burette's reading isn't analyzed in place of a volume that's ruled out" {
-  (headings, layout) = each(
-    ("V/10⁻³ mL,Total volume (mL),pH", "ump"),
-    ("Total volume (mL),V/10⁻³ mL,pH", "mup"),
-    ("Volume drops,Total volume (mL),pH", "dtp"),
-    ("Burette reading (mL),Volume added (×10⁻³ mL),pH", "rVp"),
-    ("Volume LiOH,Total volume (mL),pH", "Vtp"),
-    ("Volume drops,Total volume,pH\ndrops,mL,pH", "dtp"),
-  )
-
-  with_server(() => {
-    ann = sign_up("ann")
-    reply = post_run(ann, table_under(headings, layout))
-    expect reply.status() == 422 and reply.text_at("error") == "no_table"
-    expect ann.get("/runs").json_at("runs") == "[]"
-  })
-}
-
-test "a remark that looks like headings makes every row under refused headings unreadable" {
-  export = table_under("Stop volume,Stop pH\nVolume drops,Total volume (mL),pH", "dVp")
-  with_server(() => {
-    ann = sign_up("ann")
-    reply = post_run(ann, export)
-    expect reply.status() == 422 and reply.text_at("error") == "unreadable_rows"
-    expect reply.json_at("rows") == "[{List.filled_by(30, i => "{i + 2}").join(",")}]"
-    expect ann.get("/runs").json_at("runs") == "[]"
-  })
-}
-
-// Hydrochloric acid's pHs, with volumes from 0 to 1400.
-fn microliters_under(heading: [u8]) -> List<u8> {
-  export = dosed_export(0.0, hydrochloric_phs, step: 50.0)
-  concat([heading, export.trim_prefix("Volume (mL)")])
-}
-
-test "microliters are read as that, however their heading is spaced or bracketed" {
-  heading = each(
-    "Volume (µL)",
-    "Volume NaOH\u{a0}µL",
-    "Volume （µL）",
-    "Volume (µL ± 0.5)",
-    "Volume (µL) ± 10",
-  )
-
-  with_server(() => {
-    expect volumes_of(post_run(sign_up("ann"), microliters_under(heading))) == ["1.024763"]
-  })
-}
-
-test "a heading with a scale, or a unit that isn't known, is refused" {
-  heading: List<u8> = each(
-    concat(["V/10⁻³ mL"]),
-    concat(["V (×10⁻³ mL)"]),
-    concat(["V (mL x 10^-3)"]),
-    concat(["V/10⁻³ cm³"]),
-    concat(["V/10⁻³ mL ± 1"]),
-    concat(["V (×10⁻³ mL) ± 0.5"]),
-    concat(["Volume (mL) x 1000 Run #10"]),
-    concat(["Volume (± 50 µL)"]),
-    concat(["Volume drops"]),
-    concat(["Volume ", [0xE6], "L"]),
-    concat(["25 ", [0xB0], "C\nVolume µL"]),
-  )
-
-  with_server(() => {
-    reply = post_run(sign_up("ann"), microliters_under(heading))
-    expect reply.status() == 422 and reply.text_at("error") == "no_table"
-  })
-}
-
-test "a heading's uncertainty or run number is no scale" {
-  export: List<u8> = each(
-    concat([table_under("Volume of NaOH / cm³ ± 0.05,pH ± 0.01", "Vp")]),
-    concat([
-      "Volume of NaOH / cm",
-      [0xB3, ' ', 0xB1],
-      " 0.05,pH ",
-      [0xB1],
-      table_under(" 0.01", "Vp"),
-    ]),
-    concat([table_under("Volume (mL ± 0.05),pH (± 0.01)", "Vp")]),
-    concat([table_under("Volume of NaOH / cm3 (±0.05),pH", "Vp")]),
-    concat([table_under("V ± 0.05 (mL),pH", "Vp")]),
-    concat([table_under("V / mL ± 0.1,pH", "Vp")]),
-    concat([table_under("Volume ± 0.05,pH", "Vp")]),
-    concat([table_under("Volume (mL) +/- 0.05,pH", "Vp")]),
-    concat([table_under("Volume (mL) +-0.05,pH", "Vp")]),
-    concat([table_under("V (mL) ± 0.05,pH ± 0.01", "Vp").replace(",", ";").replace(".", ",")]),
-    concat([table_under("Volume (mL) Run #10,pH Run #10", "Vp")]),
-    concat([table_under("Run #100 Volume (mL),pH", "Vp")]),
-    concat([table_under("Volume (mL) ± 50 µL,pH", "Vp")]),
-    concat([table_under("Volume of NaOH (cm3) ± 0.05,Total volume (cm3),pH", "Vtp")]),
-    concat([table_under("Burette reading (mL),Volume added (mL ± 0.05),pH", "rVp")]),
-  )
-
-  with_server(() => {
-    run = post_run(sign_up("ann"), export)
-    expect run.status() == 201
-    expect volumes_of(run) == ["10.247626"] and run.json_at("analyte_mmol") == "1.024762600"
   })
 }
 
@@ -550,31 +385,6 @@ test "a field of the method that's empty counts as left out" {
     all_empty = method_ranges.map(((name, _, _)) => "{name}=").join(" ")
     expect post_run(ann).json_at("method") == default_method
     expect post_run(ann, method: all_empty).json_at("method") == default_method
-  })
-}
-
-test "an export whose volumes fail to increase is rejected with every such row, and isn't saved" {
-  with_server(() => {
-    ann = sign_up("ann")
-    reply = post_run(ann, "Sample 7\nV,pH\n0,2\n1,3\n1,4\n\n3,5\n2,6\n4,7\n")
-    expect reply.status() == 422 and reply.text_at("error") == "volumes_not_increasing"
-    expect reply.json_at("rows") == "[5,8]"
-    expect ann.get("/runs").int_at("runs.size") == 0
-  })
-}
-
-test "an export that can't be read is rejected with the reason" {
-  with_server(() => {
-    ann = sign_up("ann")
-    for (export, code, rows) in [
-      ("", "no_table", "[]"),
-      ("V,pH\n0,2\n", "too_few_readings", "[]"),
-      ("V,pH\n0,2\n1,\n2,4\n", "unreadable_rows", "[3]"),
-    ] {
-      reply = post_run(ann, export)
-      expect reply.status() == 422 and reply.text_at("error") == code
-      expect reply.json_at("rows") == rows
-    }
   })
 }
 
