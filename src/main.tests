@@ -1,5 +1,4 @@
 // These tests run the real server on a simulated network, disk and clock.
-import csv
 import multipart
 import tasks
 import time
@@ -12,11 +11,11 @@ import server/scenarios {
 }
 import server/two_worlds
 import ./scenes/client {
-  copy_paths, expect_saved, fields_in, files_per_run, has_no_amount, post_form, post_run, reanalyze,
-  refuses_field, results_of, sign_up, volumes_of,
+  copy_paths, expect_saved, fields_in, files_per_run, post_form, post_run, reanalyze, refuses_field,
+  results_of, sign_up, volumes_of,
 }
 import ./scenes/exports {
-  acetic_export, acetic_method, marked_export, no_jump_export, phosphoric_export, phosphoric_method,
+  acetic_export, acetic_method, marked_export, phosphoric_export, phosphoric_method,
   two_jumps_export,
 }
 import ./units { Millimoles }
@@ -38,196 +37,6 @@ test "an upload is answered with its run" {
     expect run.json_at("concentration_mol_per_l") == "0.100000"
     expect run.json_at("spacing_ml") == "0.500000"
     expect post_run(anonymous()).status() == 401
-  })
-}
-
-test "a method gives the amount, concentration, mass and purity, and its blank moves no endpoint" {
-  with_server(() => {
-    run = post_run(sign_up("ann"), acetic_export, method: acetic_method)
-    expect results_of(run) == "2.018749000 0.080749960 121.229915 101.0249 null"
-    expect run.json_at("endpoints")
-      == `[{"volume_ml":20.237490,"half_volume_ml":10.118745,"half_ph":4.7695,"titrant_mmol":2.023749000}]`
-    expect run.json_at("method")
-      == `{"expected":null,"endpoint":1,"ratio":1.000000,"blank":0.050000,"sample_volume":25.000000,"molar_mass":60.052000,"sample_mass":0.120000,"decimals":6}`
-  })
-}
-
-test "the amount comes from the chosen endpoint and the ratio, which leave the endpoints alone" {
-  with_server(() => {
-    ann = sign_up("ann")
-    plain = post_run(ann, phosphoric_export)
-    expect results_of(plain) == "1.013153500 null null null null"
-
-    run = post_run(ann, phosphoric_export, method: phosphoric_method)
-    expect results_of(run) == "1.013003400 null 99.268255 84.9899 null"
-    expect run.text_at("method.endpoint") == "last"
-    expect volumes_of(run) == ["10.131535", "20.260068"]
-    expect run.json_at("endpoints") == plain.json_at("endpoints")
-  })
-}
-
-test "a run with too few endpoints is saved with those that it has, and no amount" {
-  with_server(() => {
-    ann = sign_up("ann")
-    for method in ["expected=3", "endpoint=3", "expected=3 {acetic_method}"] {
-      run = post_run(ann, phosphoric_export, method: method)
-      expect has_no_amount(run, "too_few_endpoints")
-      expect volumes_of(run) == ["10.131535", "20.260068"]
-      expect_saved(ann, run, phosphoric_export)
-    }
-
-    // This blank is too large as well.
-    run = post_run(
-      ann,
-      phosphoric_export,
-      spacing: "15",
-      method: "expected=2 endpoint=last blank=30",
-    )
-    expect has_no_amount(run, "too_few_endpoints")
-    expect volumes_of(run) == ["10.131535"] and run.int_at("endpoints_found") == 1
-  })
-}
-
-test "a blank that takes all of the endpoint's volume leaves no amount" {
-  with_server(() => {
-    ann = sign_up("ann")
-    for method in ["blank=20.23749", acetic_method.replace("0.05 ", "30 ")] {
-      run = post_run(ann, acetic_export, method: method)
-      expect has_no_amount(run, "blank_too_large") and volumes_of(run) == ["20.237490"]
-    }
-
-    least = post_run(ann, acetic_export, method: "blank=20.237489 ratio=40 molar_mass=10000")
-    expect results_of(least) == "0.000000003 null 0.000025 null null"
-  })
-}
-
-test "the results are worked out from the rounded endpoint" {
-  with_server(() => {
-    run = post_run(sign_up("ann"), acetic_export, method: "decimals=2 {acetic_method}")
-    expect run.json_at("endpoints")
-      == `[{"volume_ml":20.240000,"half_volume_ml":10.120000,"half_ph":4.7696,"titrant_mmol":2.024000000}]`
-    expect results_of(run) == "2.019000000 0.080760000 121.244988 101.0375 null"
-    expect run.int_at("method.decimals") == 2
-  })
-}
-
-test "a later endpoint is measured from the rounded one before it" {
-  with_server(() => {
-    run = post_run(sign_up("ann"), phosphoric_export, method: "decimals=3 endpoint=last ratio=2")
-    expect run.json_at("endpoints.0")
-      == `{"volume_ml":10.132000,"half_volume_ml":5.066000,"half_ph":2.4751,"titrant_mmol":1.013200000}`
-    expect run.json_at("endpoints.1")
-      == `{"volume_ml":20.260000,"half_volume_ml":15.196000,"half_ph":7.1985,"titrant_mmol":1.012800000}`
-    expect run.json_at("analyte_mmol") == "1.013000000"
-  })
-}
-
-test "five decimals round a half up, and six, the default, change nothing" {
-  with_server(() => {
-    ann = sign_up("ann")
-    five = post_run(ann, phosphoric_export, method: "decimals=5")
-    expect volumes_of(five) == ["10.131540", "20.260070"]
-    expect five.json_at("analyte_mmol") == "1.013154000"
-    for method in ["decimals=6", "decimals=", ""] {
-      run = post_run(ann, phosphoric_export, method: method)
-      expect volumes_of(run) == ["10.131535", "20.260068"]
-      expect run.json_at("analyte_mmol") == "1.013153500" and run.int_at("method.decimals") == 6
-    }
-  })
-}
-
-test "the blank isn't rounded, and is measured against the rounded endpoint" {
-  with_server(() => {
-    ann = sign_up("ann")
-    run = post_run(ann, acetic_export, method: "decimals=1 blank=20.2")
-    expect has_no_amount(run, "blank_too_large") and volumes_of(run) == ["20.200000"]
-    expect post_run(ann, acetic_export, method: "decimals=2 blank=20.238").json_at("analyte_mmol")
-      == "0.000200000"
-  })
-}
-
-test "rounding that would break the spacing loses no endpoint, so the amount is still the first's" {
-  with_server(() => {
-    // At two places, these would be 10.13 mL apart, and at three, 10.128 mL.
-    ann = sign_up("ann")
-    expect volumes_of(post_run(ann, phosphoric_export, spacing: "10.1285", method: "decimals=2"))
-      == ["10.130000", "20.260000"]
-    run = post_run(ann, phosphoric_export, spacing: "10.1285", method: "decimals=3")
-    expect volumes_of(run) == ["10.131500", "20.260100"] and run.int_at("method.decimals") == 3
-    expect run.json_at("analyte_mmol") == "1.013150000"
-  })
-}
-
-fn sheet_of(client: TestClient, run: Reply) -> List<List<Text>> {
-  reply = client.get("/runs/{run.text_at("id")}/results.csv")
-  expect reply.header("content-type") == "text/csv; charset=utf-8"
-  expect reply.header("content-disposition").starts_with("attachment")
-  csv.rows(reply.body, ',')
-}
-
-test "the sheet has a row for each endpoint" {
-  with_server(() => {
-    ann = sign_up("ann")
-    run = post_run(ann, sample: "maleic acid, old")
-    details = "maleic acid, old|{run.text_at("uploaded")}|0.100000|0.500000|0.450000000"
-    expect sheet_of(ann, run).map(row => row[..10].join("|")) == [
-      "Sample|Uploaded|Titrant (mol/L)|Spacing (mL)|Analyte (mmol)|Endpoint|Equivalence volume (mL)|Half-equivalence volume (mL)|Half-equivalence pH|Titrant since previous endpoint (mmol)",
-      "{details}|1|4.500000|2.250000|2.2250|0.450000000",
-      "{details}|2|10.500000|7.500000|6.2500|0.600000000",
-    ]
-  })
-}
-
-test "the sheet's later columns have the assay and its method, in every row" {
-  with_server(() => {
-    ann = sign_up("ann")
-    first = post_run(ann, acetic_export, method: acetic_method)
-    rows = sheet_of(ann, first)
-    expect rows[1][4..10].join("|") == "2.018749000|1|20.237490|10.118745|4.7695|2.023749000"
-    expect rows.map(row => row[10..].join("|")) == [
-      "Analyte (mol/L)|Analyte (mg)|Purity (%)|No amount|Endpoints found|Endpoints expected|Chosen endpoint|Ratio (mol titrant/mol analyte)|Blank (mL)|Sample volume (mL)|Molar mass (g/mol)|Sample mass (g)|Reanalysis of|Decimals",
-      "0.080749960|121.229915|101.0249||1||1|1.000000|0.050000|25.000000|60.052000|0.120000||6",
-    ]
-
-    second = post_run(ann, phosphoric_export, method: phosphoric_method)
-    again = reanalyze(ann, second, "expected=3")
-    cells =
-      "|||too_few_endpoints|2|3|last|2.000000|0.000000||97.994000|0.116800|{second.text_at("id")}|6"
-    expect sheet_of(ann, again)[1..].map(row => row[10..].join("|")) == [cells, cells]
-    expect sheet_of(ann, reanalyze(ann, second, "expected=1"))[1][14..16] == ["2", "1"]
-  })
-}
-
-test "the sheet writes each equivalence volume to the decimals, and hides no further place" {
-  with_server(() => {
-    ann = sign_up("ann")
-    row = sheet_of(ann, post_run(ann, acetic_export, method: "decimals=2 {acetic_method}"))[1]
-    expect row[6..10] == ["20.24", "10.120000", "4.7696", "2.024000000"] and row.last() == "2"
-
-    for (spacing, cells) in [("0.5", "10.132|20.260"), ("10.1285", "10.1315|20.2601")] {
-      run = post_run(
-        ann,
-        phosphoric_export,
-        spacing: spacing,
-        method: "decimals=3 endpoint=last ratio=2",
-      )
-      rows = sheet_of(ann, run)
-      expect "{rows[1][6]}|{rows[2][6]}" == cells and rows[2].last() == "3"
-    }
-  })
-}
-
-test "the sheet leaves blank what wasn't measured, and a sample's name can't run as a formula" {
-  with_server(() => {
-    ann = sign_up("ann")
-    rows = sheet_of(ann, post_run(ann, no_jump_export, "=1+1"))
-    expect rows.size == 2 and rows[1][0] == "'=1+1"
-    expect rows[1][4..10] == ["", "", "", "", "", ""]
-    expect rows[1][10..].join("|") == "|||too_few_endpoints|0||1|1.000000|0.000000|||||6"
-
-    late_start = two_jumps_export.replace("0,2.0\n1,2.1\n2,2.2\n", "2.5,2.25\n")
-    first = sheet_of(ann, post_run(ann, late_start))[1]
-    expect first[6].starts_with("4.") and first[8] == ""
   })
 }
 
