@@ -12,6 +12,22 @@ pub fn post_form(client: TestClient, parts: [multipart.Part], path: Str = "/runs
   client.with_header("content-type", form.content_type).call_with_bytes("POST", path, form.body)
 }
 
+// The four parts that an upload needs.
+pub fn form_of(
+  export: [u8] = two_jumps_export,
+  sample: Str = "maleic acid",
+  concentration: Str = "0.1",
+  spacing: Str = "0.5",
+  file_name: Str = "run.csv",
+) -> List<multipart.Part> {
+  [
+    :file("file", file_name, "text/csv", export),
+    :field("sample", sample),
+    :field("concentration", concentration),
+    :field("spacing", spacing),
+  ]
+}
+
 pub fn post_run(
   client: TestClient,
   export: [u8] = two_jumps_export,
@@ -20,14 +36,7 @@ pub fn post_run(
   spacing: Str = "0.5",
   method: Str = "",
 ) -> Reply {
-  parts: List<multipart.Part> = [
-    :file("file", "run.csv", "text/csv", export),
-    :field("sample", sample),
-    :field("concentration", concentration),
-    :field("spacing", spacing),
-  ]
-
-  post_form(client, parts + fields_in(method))
+  post_form(client, form_of(export, sample, concentration, spacing) + fields_in(method))
 }
 
 pub fn reanalyze(client: TestClient, run: Reply, changes: Str = "") -> Reply {
