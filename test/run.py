@@ -65,6 +65,7 @@ def largest(row):
 
 
 def noisy_row(i):
+    """A dense curve, with jumps at 10 mL and 11 mL."""
     volume = i / 10_000
     ph = 6 + 2 * math.tanh((volume - 10) * 5) + 2 * math.tanh((volume - 11) * 5) + volume / 10
     return f"{volume:.4f},{ph + random.gauss(0, 0.01):.3f}"
@@ -81,13 +82,22 @@ def stair_row(i):
     return f"{i}e-3,{6 + 4 * math.tanh((i // 5 * 5 - 100_000) / 20) + i // 5 / 100_000:.3f}"
 
 
+def sign_in(route, name):
+    body = json.dumps({"name": name, "password": "a long password"}).encode()
+    return json.loads(call(route, body)[1])["token"]
+
+
+def volumes_of(run):
+    return [endpoint["volume_ml"] for endpoint in run["endpoints"]]
+
+
 def check_old_run():
     """The data folder is from before there were copies or decimals, and has one run of Ann's."""
-    token = json.loads(call("/login", b'{"name":"ann","password":"a long password"}')[1])["token"]
+    token = sign_in("/login", "ann")
     [run] = json.loads(call("/runs", token=token)[1])["runs"]
     results = [run[name] for name in ["analyte_mmol", "analyte_mol_per_l", "analyte_mg", "purity_percent"]]
     assert results == [2.018749, 0.08074996, 121.229915, 101.0249], run
-    assert [endpoint["volume_ml"] for endpoint in run["endpoints"]] == [20.23749], run
+    assert volumes_of(run) == [20.23749], run
     assert run["method"]["decimals"] == 6, run
 
     phs = """4.76 4.80 4.84 4.89 4.93 4.97 5.02 5.07 5.12 5.17 5.23 5.29 5.35 5.42 5.50 5.58 5.69
@@ -101,76 +111,104 @@ def check_old_run():
     assert os.listdir("data/copies") == []
 
 
-random.seed(1)
-with tarfile.open(os.path.join(os.path.dirname(__file__), "data", "old_run.tar.gz")) as archive:
-    archive.extractall()
-
-server = start()
-try:
-    check_old_run()
-    token = json.loads(call("/join", b'{"name":"bo","password":"a long password"}')[1])["token"]
-
-    dense = largest(noisy_row)
+def check_uploads_at_once(token, dense):
+    """Returns the three runs."""
     with ThreadPoolExecutor(3) as pool:
-        for status, run in pool.map(lambda _: upload(token, "dense", dense), range(3)):
-            volumes = [round(endpoint["volume_ml"], 1) for endpoint in run["endpoints"]]
-            assert status == 201 and volumes == [10, 11], run
+        replies = list(pool.map(lambda _: upload(token, "dense", dense), range(3)))
+    for status, run in replies:
+        assert status == 201 and [round(volume, 1) for volume in volumes_of(run)] == [10, 11], run
+    return [run for _, run in replies]
 
+
+def check_largest_curves(token):
     status, reply = upload(token, "most readings", largest(lambda i: f"{i}e-3,7"))
     assert status == 201 and reply["endpoints"] == [], reply
     status, reply = reanalyze(token, reply)
     assert status == 201 and reply["no_amount"] == "too_few_endpoints", reply
 
     status, reply = upload(token, "most sinkings", largest(sinking_row))
-    steps = [int(endpoint["volume_ml"] * 1000) for endpoint in reply["endpoints"]]
+    steps = [int(volume * 1000) for volume in volumes_of(reply)]
     assert status == 201 and steps == list(range(7, 120, 8)), reply
 
     status, reply = upload(token, "most glitches", largest(lambda i: f"{i}e-3,{7 + (i % 9 == 4)}"))
     assert status == 201 and reply["endpoints"] == [], reply
 
     status, reply = upload(token, "most stairs", largest(stair_row))
-    assert status == 201 and [round(it["volume_ml"], 2) for it in reply["endpoints"]] == [100], reply
+    assert status == 201 and [round(volume, 2) for volume in volumes_of(reply)] == [100], reply
 
     status, reply = upload(token, "most jumps", largest(lambda i: f"{i}e-3,{i // 20 % 20}"))
     assert status == 422 and reply["error"] == "too_many_jumps", reply
 
+
+def check_most_bad_rows(token):
     for row, error, first_row in [("1,7", "volumes_not_increasing", 3), ("x", "unreadable_rows", 2)]:
         export = largest(lambda _: row)
         status, reply = upload(token, error, export)
         assert status == 422 and reply["error"] == error, (status, reply["error"])
         assert reply["rows"] == list(range(first_row, export.count("\n") + 1))
 
-    for filler in ["x\n", "\n", ",", "v ", "a," * 900 + "\n"]:
-        status, reply = upload(token, "no table", filler * (MAX_FILE_BYTES // len(filler)))
+
+def check_largest_without_table(token):
+    def expect_no_table(name, export):
+        status, reply = upload(token, name, export)
         assert status == 422 and reply["error"] == "no_table", reply
+
+    for filler in ["x\n", "\n", ",", "v ", "a," * 900 + "\n"]:
+        expect_no_table("no table", filler * (MAX_FILE_BYTES // len(filler)))
 
     for filler in ["/1", "(", "\ufdfa"]:
         heading = filler * (MAX_FILE_BYTES // len(filler.encode()) - 10)
-        status, reply = upload(token, "longest heading", f"pH,V drops {heading}")
-        assert status == 422 and reply["error"] == "no_table", reply
+        expect_no_table("longest heading", f"pH,V drops {heading}")
 
     for filler in ["±", "±1", "± 1 µL ", "+-", "#", "#1", "Run #1 ", "/1", "v ", "("]:
         heading = filler * (MAX_FILE_BYTES // len(filler.encode()) - 40)
-        status, reply = upload(token, "longest heading beside a total", f"pH,Total volume,V drops {heading}\npH,mL")
-        assert status == 422 and reply["error"] == "no_table", reply
+        expect_no_table("longest heading beside a total", f"pH,Total volume,V drops {heading}\npH,mL")
 
-    status, again = reanalyze(token, run, expected=2, endpoint="last", ratio=2)
-    assert status == 201 and again["endpoints"] == run["endpoints"], again
+
+def check_analyzing_again(token, dense_run):
+    """Returns the first new run."""
+    status, again = reanalyze(token, dense_run, expected=2, endpoint="last", ratio=2)
+    assert status == 201 and again["endpoints"] == dense_run["endpoints"], again
     assert round(again["analyte_mmol"], 2) == 0.55, again
 
-    status, reply = reanalyze(token, again, decimals=1)
-    assert status == 201 and [endpoint["volume_ml"] for endpoint in reply["endpoints"]] == [10, 11], reply
+    status, rounded = reanalyze(token, again, decimals=1)
+    assert status == 201 and volumes_of(rounded) == [10, 11], rounded
+    return again
 
-    server.kill()
-    server.wait()
-    server = start()
-    for saved in [run, again]:
-        path = f"/runs/{saved['id']}"
-        assert json.loads(call(path, token=token)[1]) == saved
+
+def check_still_saved(token, dense_runs, dense):
+    for run in dense_runs:
+        path = f"/runs/{run['id']}"
+        assert json.loads(call(path, token=token)[1]) == run
         assert call(f"{path}/original", token=token) == (200, dense.encode())
         assert len(call(f"{path}/results.csv", token=token)[1].splitlines()) == 3
 
-    server.terminate()
-    assert server.wait(20) == 0
-finally:
-    server.kill()
+
+def main():
+    random.seed(1)
+    with tarfile.open(os.path.join(os.path.dirname(__file__), "data", "old_run.tar.gz")) as archive:
+        archive.extractall()
+
+    server = start()
+    try:
+        check_old_run()
+        token = sign_in("/join", "bo")
+        dense = largest(noisy_row)
+        dense_runs = check_uploads_at_once(token, dense)
+        check_largest_curves(token)
+        check_most_bad_rows(token)
+        check_largest_without_table(token)
+        again = check_analyzing_again(token, dense_runs[0])
+
+        server.kill()
+        server.wait()
+        server = start()
+        check_still_saved(token, dense_runs + [again], dense)
+
+        server.terminate()
+        assert server.wait(20) == 0
+    finally:
+        server.kill()
+
+
+main()
