@@ -1,43 +1,81 @@
 # Titration Endpoint Finder
 
-An HTTP service that finds the equivalence points on pH titration curves. Upload a titrator's
-export, and it stores the run and reports each endpoint, the pH at each half-equivalence point and
-the analyte's amount, concentration, mass and purity.
+This is an HTTP service for lab staff and students who run pH titrations. You upload your titrator's
+export of volume against pH, and it finds the equivalence points, so that you needn't read the curve
+by eye. It stores the run, and reports each endpoint, the pH at each half-equivalence point and the
+analyte's amount, concentration, mass and purity. You can download those as a sheet for your notebook.
 
-## Running it
+The rules that the endpoints follow and the arithmetic on them are proved. Finding the endpoints and
+choosing your file's columns are only tested, and can go wrong with no warning.
+[Where the search goes wrong](#where-the-search-goes-wrong) and
+[What's proved and what's tested](#whats-proved-and-whats-tested) say more.
+
+## A first run
+
+Build the server and start it, from this folder. It listens on http://127.0.0.1:8080. Read
+[Running a server](#running-a-server) before you let anyone else reach it.
 
     stet build
     tmp/main
 
-It listens on http://127.0.0.1:8080 and keeps its data in data/. HOST, PORT and DATA change those.
+Then run these commands in a second terminal, in the same folder. They need `curl` and `jq`. They sign
+you up, upload a simulated titration of phosphoric acid, print its endpoints and download its sheet.
 
-**Anyone who can reach the service may sign up, and its total storage has no limit.** Only each
-member's is limited, so whoever runs it has to control who can reach it, and watch the disk. Each
-file is on the disk twice, though it counts once toward a member's limit. The second copy is in
-data/copies/, for analyzing it again. Stet's own backups leave that folder out, so back it up too.
-**A start erases any stray file among the copies,** so keep nothing else in that folder.
+    TOKEN=$(curl -s 127.0.0.1:8080/join \
+      --json '{"name": "ann", "password": "a long password"}' | jq -r .token)
 
-Sign up, and send the token that comes back with each request:
+    RUN=$(curl -s 127.0.0.1:8080/runs -H "Authorization: Bearer $TOKEN" \
+      -F file=@examples/phosphoric.csv -F 'sample=Phosphoric acid' \
+      -F concentration=0.1 -F spacing=0.5)
+    echo "$RUN" | jq -c '[.endpoints[].volume_ml]'
 
-    curl 127.0.0.1:8080/join --json '{"name": "ann", "password": "a long password"}'
-    curl 127.0.0.1:8080/runs -H "Authorization: Bearer $TOKEN" -F file=@examples/phosphoric.csv \
-      -F 'sample=Phosphoric acid' -F concentration=0.1 -F spacing=0.5
-    curl 127.0.0.1:8080/runs/$ID/results.csv -H "Authorization: Bearer $TOKEN"
+    ID=$(echo "$RUN" | jq -r .id)
+    curl -s "127.0.0.1:8080/runs/$ID/results.csv" -H "Authorization: Bearer $TOKEN"
 
-`concentration` is the titrant's, in mol/L. `spacing` is the least distance between two separate
-endpoints, in mL. The reply has the run's `id`, `analyte_mmol` and `endpoints`, each with its
-`volume_ml`, `half_volume_ml`, `half_ph` and `titrant_mmol`.
+You get this answer, with your own time under "Uploaded":
+
+    [10.131535,20.260068]
+    Sample,Uploaded,Titrant (mol/L),Spacing (mL),Analyte (mmol),Endpoint,Equivalence volume (mL),Half-equivalence volume (mL),Half-equivalence pH,Titrant since previous endpoint (mmol),Analyte (mol/L),Analyte (mg),Purity (%),No amount,Endpoints found,Endpoints expected,Chosen endpoint,Ratio (mol titrant/mol analyte),Blank (mL),Sample volume (mL),Molar mass (g/mol),Sample mass (g),Reanalysis of,Decimals
+    Phosphoric acid,2027-01-07T21:17:29.475Z,0.100000,0.500000,1.013153500,1,10.131535,5.065767,2.4751,1.013153500,,,,,2,,1,1.000000,0.000000,,,,,6
+    Phosphoric acid,2027-01-07T21:17:29.475Z,0.100000,0.500000,1.013153500,2,20.260068,15.195801,7.1984,1.012853300,,,,,2,,1,1.000000,0.000000,,,,,6
+
+So the acid has endpoints at 10.13 and 20.26 mL, its half-equivalence pHs are 2.48 and 7.20, and there
+is 1.013 mmol of it. To get a token another time, send the same name and password to `/login`.
+
+## Routes and limits
+
+Send your token with each request, except to sign up or log in.
 
 | Route | What it does |
 |-|-|
-| `POST /runs` | Analyzes and stores an upload of up to 4 MiB |
-| `POST /runs/:id/reanalyze` | Analyzes a run's file again, as a new run |
-| `GET /runs` | Lists your runs, newest first. It takes `limit`, and the last page's `next` as `from` |
-| `GET /runs/:id` | Shows a run |
-| `GET /runs/:id/results.csv` | Downloads a sheet with a row for each endpoint |
-| `GET /runs/:id/original` | Downloads the file that was uploaded |
-| `DELETE /runs/:id` | Deletes a run and its file |
-| `POST /join`, `POST /login`, `POST /logout`, `DELETE /me` | Manage your account |
+| `POST /runs` | It analyzes an upload, and stores it as a run. |
+| `POST /runs/:id/reanalyze` | It analyzes a run's file again, as a new run. |
+| `GET /runs` | It lists your runs, newest first. For the next page, pass this one's `next` as `from`. |
+| `GET /runs/:id` | It shows a run. |
+| `GET /runs/:id/results.csv` | It downloads a sheet with a row for each endpoint. |
+| `GET /runs/:id/original` | It downloads the file that was uploaded. |
+| `DELETE /runs/:id` | It deletes a run and its file. |
+| `POST /join`, `POST /login`, `POST /logout` | They sign you up, in and out. |
+| `DELETE /me` | It deletes your account, with its runs and files. |
+
+An upload is a multipart form. It needs these four fields, and may have those of
+[your method](#your-method). A field that's missing, wrong or unknown gets 400, with its name as `field`.
+
+| Field | Meaning | Allowed |
+|-|-|-|
+| `file` | The titrator's export | A name of up to 255 bytes |
+| `sample` | The sample's name | 1 to 200 characters |
+| `concentration` | The titrant's, in mol/L | Above 0 and up to 100, with up to 6 places |
+| `spacing` | The least distance between two separate endpoints, in mL | Above 0 and up to 10000, with up to 6 places |
+
+- The whole form may have up to 4 MiB.
+- A curve needs at least two readings, and may have up to 100 jumps, however few you expect. Its
+  volumes may be from 0 to 10,000 mL, and its pH from -20 to 20.
+- You may keep 10,000 runs and 1 GiB of files. Each run's file counts once, even if the run was made
+  by analyzing again.
+- A page of the list has 50 runs, unless you pass a `limit` from 1 to 200.
+
+## Your file
 
 An export is text, separated by commas, semicolons or tabs, with a volume heading such as `V`,
 `Volume (µL)` or `NaOH (mL)`, and a `pH` heading. Volumes are in mL, µL or L. It may have other
@@ -60,7 +98,8 @@ with "total", "burette" or "buret" isn't used in its place, unless it says "adde
 sample's own volume don't bring this rule into play. **Any other volume that fits is still used,**
 with no warning, even if it isn't the titrant's.
 
-An export that can't be used gets 422, with the lines of the file that are at fault:
+An export that can't be used gets 422, and isn't stored. The reply lists any lines that are at fault,
+as it does here for volumes that fail to increase:
 
     {"error":"volumes_not_increasing","message":"In these rows, the volume isn't greater than in the reading before.","rows":[5,8]}
 
@@ -77,7 +116,7 @@ An export that can't be used gets 422, with the lines of the file that are at fa
 **By default, the analyte amount is the titrant up to the first endpoint, one for one.** That doubles
 it for sulfuric acid, or where the spacing drops a diprotic acid's first endpoint, and nothing marks
 such a run. These optional fields of the form say otherwise. An empty one counts as left out, and
-numbers have up to 6 places. A wrong or unknown field gets 400, with its name as `field`.
+numbers have up to 6 places.
 
 | Field | Meaning | Allowed | Default |
 |-|-|-|-|
@@ -102,8 +141,18 @@ or two closer than the spacing, all of that run's endpoints get the fewest furth
 that. So with `decimals=1`, 20.04 mL stays 20.04 mL if the readings begin at 20.0 mL. The method still
 shows the `decimals` that you asked for.
 
-A run shows the eight fields as `method`, and has these results. Each is rounded once, from exact
-values, with halves going up, and is null if a field that it needs is missing.
+## Your results
+
+A run has an `id`, shows the eight fields above as `method`, and lists its `endpoints`. Each of those
+has these numbers:
+- `volume_ml` is the equivalence volume.
+- `half_volume_ml` is halfway to it from the reported endpoint before, or from 0 mL for the first.
+- `half_ph` is the pH at that volume, on the line between the two readings that bracket it. It's null
+  if no two do.
+- `titrant_mmol` is the titrant that was used since the endpoint before, or since 0 mL.
+
+The run also has four results for the analyte. Each is rounded once, from exact values, with halves
+going up, and is null if a field that it needs is missing.
 
 | Result | Formula | Places |
 |-|-|-|
@@ -114,22 +163,22 @@ values, with halves going up, and is null if a field that it needs is missing.
 
 `no_amount` is normally null. It's `too_few_endpoints` if there are fewer than expected, or the chosen
 one doesn't exist. Otherwise it's `blank_too_large` if the blank is at least that endpoint's volume.
-Either way all four results are null, and the run is still saved with its endpoints.
+Either way all four results are null, and the run is still saved with its endpoints. So a curve with
+no jump is saved too, with no endpoints and `too_few_endpoints`.
 
-The sheet has the amount in its fifth column. After each endpoint's own columns come the other three
-results, `no_amount`, `endpoints_found`, the first seven fields, `reanalysis_of` and `decimals`. An
+The sheet has the columns that [the first run](#a-first-run) shows, in that order. There, an
 equivalence volume is written with `decimals` places, as in `20.260`, or more if it has them.
 
-### Analyzing a run again
+## Analyzing a run again
 
-    curl 127.0.0.1:8080/runs/$ID/reanalyze -H "Authorization: Bearer $TOKEN" \
-      -F endpoint=last -F ratio=2 -F molar_mass=97.994 -F sample_mass=0.1168
+To try another method without uploading the file again, send `POST /runs/:id/reanalyze` the same
+multipart form, but no `file`. For the first run, `-F endpoint=last -F ratio=2` would take the amount
+from its second endpoint.
 
-This takes the same multipart form, but no `file`. A field that's left out keeps that run's value, and
-an empty one is cleared, as if it had never been given. The answer is what uploading that run's file
-with the resulting fields would give: a new run, or the same refusal. The new run's `reanalysis_of` is
-the old id, which is null for an upload. The old run never changes, and deleting either leaves the
-other whole.
+A field that's left out keeps that run's value, and an empty one is cleared, as if it had never been
+given. The answer is what uploading that run's file with the resulting fields would give: a new run,
+or the same refusal. The new run's `reanalysis_of` is the old id, which is null for an upload. The old
+run never changes, and deleting either leaves the other whole.
 
 **A run that was stored before there was `decimals` can't be analyzed again.** That gets 409 and
 `upload_again`, and stores nothing. The run still shows, so download its original and upload that. The
@@ -169,7 +218,7 @@ unless it's sharp. It's sharp if the steps that are at least half as steep gain 
 it goes on to gain no more than a quarter of what that step did. If your readings begin after 0 mL,
 the pH is taken to have moved as fast before them, and that counts toward the 0.5.
 
-### Its limits
+## Where the search goes wrong
 
 These figures are from simulated curves. No real instrument's export has been tried.
 
@@ -230,25 +279,37 @@ the readings begin well after 0 mL, and very rarely noise of 0.01 pH. Nothing ma
   noise keeps the pH from being repeated exactly. A glitch among stairs added an endpoint in about 2
   runs in 1,000. Two true jumps in consecutive updates are taken for one.
 
-## What's checked
+## Running a server
+
+The server listens on 127.0.0.1:8080 and keeps its data in data/. The environment variables HOST, PORT
+and DATA change those.
+
+**Anyone who can reach the service may sign up, and its total storage has no limit.** Only each
+member's is limited, so you have to control who can reach it, and watch the disk.
+
+Each file is on the disk twice, though it counts once toward a member's limit. The second copy is in
+data/copies/, for analyzing it again. Stet's own backups leave that folder out, so back it up too.
+**A start erases any stray file among the copies,** so keep nothing else in that folder.
+
+## What's proved and what's tested
 
 **No proof says that an endpoint is a true equivalence point, or that any is found.** The search for
-jumps is only tested, and can be wrong (see "Its limits"). What's proved is that the rules and the
-arithmetic hold for whatever volumes it finds.
+jumps is only tested, and [can be wrong](#where-the-search-goes-wrong). What's proved is that the
+rules and the arithmetic hold for whatever volumes it finds.
 
 The proofs say what an answer is, and not that there always is one. They trust Stet's libraries,
 including sign-in, the store and the readers of forms and CSV.
 
 ### Proved
 
-**Reading your file** (src/instrument.stet)
+**Reading your file** (src/instrument.stet and src/headings/header.stet)
 - If the file is read, its readings keep the file's order, and each comes from the line that it names.
 - No row is skipped. Under the headings and any row of units, each row is blank or is a reading.
 - A table isn't passed over for a later one that has another separator.
 
-Only tested: **choosing the volume and pH columns and the volume's unit**, decoding the text, reading
-a row's cells and numbers, telling a blank row, and which files are refused as unreadable. The rules
-below are about the readings as they were read, so they'd hold even for the wrong column or unit.
+**Choosing the volume and pH columns and the volume's unit is only tested.** So are decoding the text,
+reading a row's cells and numbers, telling a blank row, and which files are refused as unreadable. The
+rules below are about the readings as they were read, so they'd hold even for the wrong column or unit.
 
 **Reading your form** (src/fields.stet, src/method.stet and src/upload.stet)
 - A form that's accepted has no unknown field, and each value is the one that you sent, within its range.
@@ -256,7 +317,8 @@ below are about the readings as they were read, so they'd hold even for the wron
   the old run's value.
 - `endpoint` is never more than `expected`, and a sample mass always has a molar mass.
 
-Only tested: trimming spaces, that a valid form is accepted, and that a refusal names the wrong field.
+It's only tested that spaces are trimmed, that a valid form is accepted, and that a refusal names the
+field that's wrong.
 
 **Volumes that fail to increase** (src/upload.stet and src/curve.stet)
 - If a volume isn't greater than the one before, the upload is rejected. You're told each such row
@@ -276,9 +338,9 @@ Only tested: trimming spaces, that a valid form is accepted, and that a refusal 
   that rank highest.
 - On a rising curve, the test for a kept jump picks exactly the readings that meet its three conditions.
 
-Only tested: that the steepest ranks highest, and **that a kept jump then gets its endpoint**. That
-includes telling which way the curve goes, and leaving out a climb back, a dip's return or a buffer
-region.
+It's only tested that the steepest ranks highest, and **that a kept jump then gets its endpoint**.
+That includes telling which way the curve goes, and leaving out a climb back, a dip's return or a
+buffer region.
 
 **Your results** (src/upload.stet, src/analysis.stet, src/curve.stet and src/assay.stet)
 - They're for your file's readings, and your form's spacing, concentration and method.
@@ -287,7 +349,7 @@ region.
 - Each half-equivalence pH is on the line between the two neighboring readings that bracket its
   volume, to the last place. It's left out only if no two readings do.
 - The amount, concentration, mass and purity follow from the chosen endpoint's reported volume by the
-  formulas above, to the last place, and can't overflow. Each is null exactly when "Your method" says,
+  formulas above, to the last place, and can't overflow. Each is null exactly when "Your results" says,
   and a run with no amount gives the right reason.
 - With the default method, the amount is the first endpoint's `titrant_mmol`.
 
@@ -302,9 +364,10 @@ region.
   ratio and molar mass are those same numbers, with no digit lost.
 - Deleting a run removes that run, and no other.
 
-These are proved of the functions that the routes call. Only tested: that each route goes on to save,
-delete or send the result, with the right status and JSON names, and that a list leaves out no run.
-So are the sheet's headings, its CSV text, its other columns and how many places it gives a volume.
+These are proved of the functions that the routes call. It's only tested that each route goes on to
+save, delete or send the result, with the right status and JSON names, and that a list leaves out no
+run. The sheet's headings, its CSV text, its other columns and how many places it gives a volume are
+only tested too.
 
 **Who can reach a run** (src/access.stet, src/state.stet and src/main.stet)
 - No route edits a saved run, changes another member's runs, or stores a run under another's name.
@@ -312,8 +375,8 @@ So are the sheet's headings, its CSV text, its other columns and how many places
 - Showing, downloading, analyzing again or deleting finds a run by its id exactly when it's yours.
   Other members' runs make no difference to that answer or its refusal.
 
-Only tested: that others' runs make no difference to your list's pages or your uploads. Nothing checks
-what the time of a reply gives away.
+It's only tested that others' runs make no difference to your list's pages or your uploads. Nothing
+checks what the time of a reply gives away.
 
 **No proof covers a run's files once they're on the disk.** Writing, reading and erasing the right
 file is only tested, though a copy's SHA-256 is checked against the original's on every read. Anyone
@@ -327,14 +390,31 @@ who can read the data folder can read every member's files.
 The file store enforces the limit of 1 GiB a member, which no test here reaches.
 
 ### Only tested
-Besides what's named above:
-- Finding the jumps, placing their endpoints and ranking the steepest first. The tests use curves
+The tests also cover these, which nothing proves:
+- The search finds the jumps, places their endpoints and ranks the steepest first. Its tests use curves
   worked out from charge balance, with noise, bursts, wander, glitches, overshoots, coarse meters and
   uneven steps, and generated curves that start slowly, glitch, move in stairs, or jump, sink and
-  climb back. They repeat some of the measurements in "Its limits", and fail if those get worse.
-- That analyzing again answers as an upload of the resulting fields does, over generated changes.
-- That runs and their files survive crashes and disk faults, byte for byte, until they're deleted.
-- That deleting a run or an account erases its files and their copies, that a start erases a copy that
-  no run has, and that a rejected upload isn't written.
-- That a run from before there was `decimals` shows, downloads and gets `upload_again` (test/run.py).
-- The largest uploads, and analyzing them again, through the built server (test/run.py).
+  climb back. They repeat some of the measurements above, and fail if those get worse.
+- Analyzing again answers as an upload of the resulting fields does, over generated changes.
+- Runs and their files survive crashes and disk faults, byte for byte, until they're deleted.
+- Deleting a run or an account erases its files and their copies. A start erases a copy that no run
+  has, and a rejected upload isn't written.
+- A run from before there was `decimals` shows, downloads and gets `upload_again` (test/run.py).
+- The built server takes the largest uploads, and analyzes them again (test/run.py).
+
+## Working on the code
+
+NOTES.md has the rules that must always hold, and the finer ones that this page leaves out. A change
+has to pass `stet prove --thorough`, and then `stet test --thorough --scripts`.
+
+An upload goes through the code in this order:
+1. src/runs.stet has the routes, and src/upload.stet reads the form.
+2. src/instrument.stet reads the file's table. In src/headings/, header.stet decides where its header
+   ends, and columns.stet chooses its columns.
+3. src/signal.stet repairs the curve, src/jumps.stet finds its jumps, and src/inflections.stet places
+   their endpoints.
+4. src/analysis.stet chooses which to report, and src/assay.stet works out the analyte's results.
+5. src/state.stet stores the run, and src/report.stet and src/sheet.stet show it.
+
+A module's tests are beside it. Those that run the whole server in a simulation are in src/scenes/,
+by subject, and in src/main.tests. test/run.py runs the built server.
