@@ -35,19 +35,18 @@
 
 ## Other rules
 - A row number is a line of the file, counted from 1, with its remarks, headings and blank lines.
-- A volume fails to increase if it isn't greater than the one just before it. So one volume that's
-  far too high is reported at the row after it.
+- One volume that's far too high is reported at the row after it, where the volumes stop rising.
 - Under the headings, there may be one row of units, which has to agree with them. Any other line
   that isn't blank or a reading, such as a footer, rejects the upload. Those rows are reported before
   any that are out of order.
-- A volume with no unit is in mL. A unit that's alone in brackets is the column's, whatever else the
-  heading says, but for a scale. A heading doesn't fit if its unit is unknown or in doubt, as in
-  `V (drops)` or `Volume of L-histidine`. In the brackets of one with no unit, there may only be a
-  common titrant and its concentration, as in `V (0.1 M NaOH)`. Any unknown word after "volume" is
-  taken for a unit too, unless it's in a name that follows "of", as in `Volume of vinegar`.
-- A scale is refused, and never applied. A number in a volume's heading is taken for one if it has an
-  exponent or a times sign, unless it's a concentration. So is 10, or a number of three or more
-  characters, that's beside no name or unit.
+- A unit that's alone in brackets is the column's, whatever else the heading says, but for a scale. A
+  heading doesn't fit if its unit is in doubt, as in `Volume of L-histidine`. In the brackets of one
+  with no unit, there may only be a common titrant and its concentration, as in `V (0.1 M NaOH)`. Any
+  unknown word after "volume" is taken for a unit too, unless it's in a name that follows "of", as in
+  `Volume of vinegar`.
+- A number in a volume's heading is taken for a scale if it has an exponent or a times sign, unless
+  it's a concentration. So is 10, or a number of three or more characters, that's beside no name or
+  unit.
 - An uncertainty may have an exponent, as in `± 5e-2`, and a percent sign or a unit of its own. A times
   sign after it still makes a scale, as in `± 5 × 10⁻²`. A unit that's alone in brackets is never the
   uncertainty's. A run's number is whole. Both may also be in a row of units, or in a plain `pH`.
@@ -59,7 +58,9 @@
 - A comma inside a number is a decimal comma. A row whose volume and pH have different marks, such
   as `1,500` and `4.2`, is unreadable.
 - The file's table is the first that has a reading, whatever its separator. All that's above its
-  headings is a remark. A second table rejects the upload, as a footer does.
+  headings is a remark. A second table rejects the upload, as a footer does. If the headings are
+  refused, a remark that looks like headings stands in for them, so the answer can be
+  `unreadable_rows` and not `no_table`.
 - A form that has the same field or file twice is refused. A form that's sent twice makes two runs,
   even with the same idempotency key.
 - An unknown field is refused even if it's empty, and is named before any other that's wrong. So is a
@@ -70,20 +71,18 @@
   by dose. Volts don't fit either, as in `E (V)`. A plain `pH` may have capitals or brackets. A volume
   with the word "sample" fits if it's added to or into the sample, or has the word "titrant".
 - An export may be in UTF-8, Latin-1, or little-endian UTF-16 with a byte-order mark.
-- Volumes are from 0 to 10,000 mL, and are rounded to 6 decimal places. A pH is from -20 to 20, and
-  is rounded to 4. A concentration or a spacing with more than 6 places is refused.
+- As a file is read, each volume is rounded to 6 decimal places in mL, and each pH to 4.
 - The pH may rise or fall with the titrant. A kept jump shows which, unless the pH had first gone 2
-  or more the other way. Readings that go sharply the other way are leveled or left out in the search
-  for endpoints, but a half-equivalence pH always uses the readings as they were sent.
+  or more the other way. Readings that go sharply the other way are leveled or left out, but only in
+  the search for endpoints.
 - A kept jump's steep steps are the unbroken ones around it that are at least a quarter as steep. Two
   kept jumps that are joined by such steps may share an endpoint.
-- A dose is across a buffer region if the curve is steeper on both sides of it.
 - A rise is a long dip's return if the pH had come within 1 of the return's, after staying above the
   middle of that rise for longer than the dip lasted. Otherwise it's a jump.
 - If a fall could end a spike or begin a dip, each of five readings or more, the shorter is the
   glitch. It has to return to the curve, and to gain half of that fall in its first or last four steps.
-- A curve that moves only in stairs of up to 0.5 pH, with flat stretches between them, is taken to
-  be from a coarse meter. Those stairs aren't jumps.
+- A curve that moves only in ticks of up to 0.5 pH, with flat stretches between them, is taken to
+  be from a coarse meter. Those ticks aren't jumps.
 - A curve is from a slow meter if most of its ten tallest stairs are beside a repeated pH. Stairs
   under 0.05 pH or close to its lowest don't count, and at least two have to, with one under 2 pH.
   Its steps are then those between updates, though every reading counts toward a kept jump.
@@ -91,13 +90,8 @@
   wanders. Citric acid's weak endpoints needn't be found with coarse or dynamic dosing.
 - Endpoints that are exactly the spacing apart count as separate. Of two that are closer, the steeper
   stays. For that and for `expected`, steepness is a jump's greatest smoothed slope, in pH per mL.
-- An endpoint is found to 6 places, and that volume is rounded to `decimals`, with halves going up.
-  The spacing and `expected` apply before that, so `decimals` never changes which are reported. If
-  rounding would break rule 1 or 2, the run's endpoints get the fewest further places that keep them.
-- The first half-equivalence point is halfway from 0 mL, and a later one is halfway from the reported
-  endpoint before it. If no two readings bracket it, it has no pH.
-- A curve with no jump is saved, with no endpoints and `too_few_endpoints`. One with fewer than two
-  readings, or more than 100 jumps, is rejected, whatever is expected. A rejected upload isn't stored.
+- An endpoint is found to 6 places. The spacing and `expected` apply to that volume, so `decimals` never
+  changes which are reported.
 - A run's endpoints are found once, when it's made, so a later version of the search doesn't change
   them. Analyzing it again uses today's search.
 - A run that was stored before there were methods shows the default one. If it has no endpoints, its
@@ -105,5 +99,3 @@
 - Analyzing again answers `upload_again` before it names a field that's wrong.
 - A run that's made by analyzing again has the time of that as `uploaded`. Its `reanalysis_of` stays
   after the old run is deleted.
-- A member may keep 10,000 runs and 1 GiB of files. Each run's file counts once, even if the run was
-  made by analyzing again. Deleting the account deletes them.
