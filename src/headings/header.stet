@@ -51,7 +51,8 @@ pub fn role_of(row: Row, above: Row, so_far: Header?) -> Role {
     Header { columns: find_columns(row.cells) else return :no_part, last_row: row.number }
   }
 
-  // If the headings were refused, their row of units may just have passed for headings.
+  // A row of units is judged with the headings above it, even if those were refused and it has
+  // passed for headings itself, as "drops,mL,pH" can.
   Columns { volume, ph, .. } = header.columns
   is_units = unit_under_volume(header.columns, row.cells) is not none
   if is_units and totals.is_barred_over_units(above.cells, row.cells, volume, ph) {
